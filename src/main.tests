@@ -1,0 +1,74 @@
+// These tests run the real main on a simulated network, disk and clock.
+import server/scenarios { checkpoint, power_loss, send_sigterm, start, write_bytes }
+
+with scenarios
+
+fn with_server(scenario: fn()) {
+  scenarios.run(main, settings: ["--listen", "127.0.0.1:8090"], scenario)
+}
+
+// Sends a request on the named connection, which stays open. Returns the reply, which is empty if
+// there wasn't one.
+fn send(connection: Str, request: Str) -> Text {
+  write_bytes(connection, "{request}\n", 10s).bytes().utf8_lossy().trim_end()
+}
+
+fn post(id: Str, body: Str = "Hello") -> Text {
+  """
+    \{"type":"post","id":"{id}","published":"2027-01-01T00:00:00Z","author":"Pat","body":"{body}"}
+    """
+}
+
+fn is_error(reply: Str, code: Str) -> Bool {
+  reply.starts_with(`{"type":"error","code":"` + code + `",`)
+}
+
+const changed = `{"type":"accepted","changed":true}`
+const unchanged = `{"type":"accepted","changed":false}`
+
+test "a confirmed post survives a power failure, so repeating it changes nothing" {
+  with_server(() => {
+    expect send("before", post("blog/1")) == changed
+    power_loss()
+    start([])
+    expect send("after", post("blog/1")) == unchanged
+  })
+}
+
+test "an invalid request is refused, and the connection stays open" {
+  with_server(() => {
+    for request in [
+      post("Blog/1"),
+      post("blog/1", "x".repeat(32_769)),
+      post("blog/1").replace("Pat", ""),
+      post("blog/1").replace("2027-01", "2027-13"),
+      post("blog/1").replace(`"author"`, `"parent":"blog/0","author"`),
+      `{"type":"like","id":"blog/1"}`,
+      `[]`,
+    ] {
+      expect is_error(send("blog", request), "invalid")
+    }
+
+    expect send("blog", post("blog/1", "x".repeat(32_768))) == changed
+  })
+}
+
+test "a line that isn't JSON, or is too long, closes the connection before the next one is run" {
+  with_server(() => {
+    (line, code) = each(("HELLO", "not_json"), (" ".repeat(262_145), "too_long"))
+    reply = write_bytes("blog", "{line}\n{post("blog/1")}\n", 5s)
+    expect is_error(reply.bytes().utf8_lossy(), code)
+    expect reply.is_closed()
+    expect send("again", post("blog/1")) == changed
+  })
+}
+
+test "a shutdown doesn't wait for an idle client" {
+  with_server(() => {
+    expect send("blog", post("blog/1")) == changed
+    since = checkpoint()
+    send_sigterm()
+    expect since.exit_codes() == [0]
+    expect checkpoint().at - since.at < 1000
+  })
+}

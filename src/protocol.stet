@@ -1,0 +1,39 @@
+// The messages on the wire, each of which is one line of JSON. README.md describes them.
+import json { Json }
+import ./comment { Author, Body, Comment }
+import ./ids { CommentId }
+
+// This leaves room for the largest body, even if each of its bytes is written as a \u escape.
+pub const max_line_size = 256 << 10
+
+pub type Request = post(Post)
+pub Request is Json { tag = :member("type") }
+
+pub data Post { id: CommentId, published: Moment, author: Author, body: Body }
+
+pub fn Post.news(self) -> Comment {
+  Comment { published: @published, author: @author, body: @body }
+}
+
+pub type Response = accepted(Accepted) | error(Refusal)
+pub Response is Json { tag = :member("type") }
+
+pub data Accepted { changed: Bool }
+pub data Refusal { code: Code, message: Text }
+
+// Why a request was refused, and whether the server then closes the connection.
+pub table Code | closes: Bool {
+  not_json     | true  // The client may be speaking some other protocol.
+  too_long     | true
+  invalid      | false
+  try_later    | false
+}
+
+pub fn parse(line: [u8]) -> Request {
+  json.decode_strict<Request>(line) catch e {
+    code: Code = if e.cause is :not_json { :not_json } else { :invalid }
+    fail Refusal { code, message: e.public_message() }
+  }
+}
+
+pub fn Response.line(self) -> Text { "{json.encode(self)}\n" }
