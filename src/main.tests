@@ -1,11 +1,37 @@
 // These tests run the real main on a simulated network, disk and clock.
-import server/scenarios { checkpoint, power_loss, send_sigterm, start, write_bytes }
+import server/scenarios {
+  checkpoint, close, power_loss, run_command, send_sigterm, start, write_bytes,
+}
 
 with scenarios
 
+const tokens = """
+  blog 1 secret-token-of-blog
+  ann 1 secret-token-of-ann
+  bob 1 secret-token-of-bob
+  theme 0 secret-token-of-theme
+  """
+
+// Starts the server, and signs each caller in on a connection that has their name.
 fn with_server(scenario: fn()) {
-  scenarios.run(main, settings: ["--listen", "127.0.0.1:8090"], scenario)
+  scenarios.run(
+    main,
+    settings: ["--listen", "127.0.0.1:8090", "--tokens", "tokens"],
+    files: [("tokens", tokens)],
+    () => {
+      for name in ["blog", "ann", "bob", "theme"] { sign_in(name, name) }
+      scenario()
+    },
+  )
 }
+
+fn sign_in(connection: Str, name: Str) {
+  expect send(connection, hello("secret-token-of-{name}")) == """
+    \{"type":"welcome","name":"{name}"}
+    """
+}
+
+fn hello(token: Str) -> Text { `{"type":"hello","token":"` + token + `"}` }
 
 // Sends a request on the named connection, which stays open. Returns the reply, which is empty if
 // there wasn't one.
@@ -28,9 +54,10 @@ const unchanged = `{"type":"accepted","changed":false}`
 
 test "a confirmed post survives a power failure, so repeating it changes nothing" {
   with_server(() => {
-    expect send("before", post("blog/1")) == changed
+    expect send("blog", post("blog/1")) == changed
     power_loss()
     start([])
+    sign_in("after", "blog")
     expect send("after", post("blog/1")) == unchanged
   })
 }
@@ -59,6 +86,7 @@ test "a line that isn't JSON, or is too long, closes the connection before the n
     reply = write_bytes("blog", "{line}\n{post("blog/1")}\n", 5s)
     expect is_error(reply.bytes().utf8_lossy(), code)
     expect reply.is_closed()
+    sign_in("again", "blog")
     expect send("again", post("blog/1")) == changed
   })
 }
@@ -70,5 +98,36 @@ test "a shutdown doesn't wait for an idle client" {
     send_sigterm()
     expect since.exit_codes() == [0]
     expect checkpoint().at - since.at < 1000
+  })
+}
+
+test "a connection that doesn't begin with a known token is closed" {
+  with_server(() => {
+    first = each(hello("secret-token-of-eve"), hello(""), post("blog/1"), "HELO")
+    reply = write_bytes("stranger", "{first}\n{hello("secret-token-of-blog")}\n", 1s)
+    [line] = reply.bytes().utf8_lossy().lines() else panic("a second line was answered")
+    expect is_error(line, "unauthorized")
+    expect reply.is_closed()
+  })
+}
+
+test "a site can't write under another's name, and a theme can't write at all" {
+  with_server(() => {
+    for (caller, id) in [("ann", "blog/1"), ("ann", "ann.blog/1"), ("theme", "theme/1")] {
+      expect is_error(send(caller, post(id)), "forbidden")
+    }
+
+    expect send("blog", post("blog/1")) == changed
+  })
+}
+
+test "the server doesn't start if a caller's name or role is wrong" {
+  bad_tokens = each(
+    "Ann.example 1 secret-token-of-ann\n",
+    "ann 2 secret-token-of-ann\n",
+    "ann 0 secret-token-of-theme\nann 1 secret-token-of-ann\n",
+  )
+  scenarios.run(main, autostart: false, files: [("tokens", bad_tokens)], () => {
+    expect run_command("--listen 127.0.0.1:8090 --tokens tokens").exit_code == 2
   })
 }

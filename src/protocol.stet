@@ -6,6 +6,16 @@ import ./ids { CommentId }
 // This leaves room for the largest body, even if each of its bytes is written as a \u escape.
 pub const max_line_size = 256 << 10
 
+// A client that hasn't signed in gets to use very little memory.
+pub const max_greeting_size = 1 << 10
+
+// The first line of a connection.
+pub type Greeting = hello(Hello)
+pub Greeting is Json { tag = :member("type") }
+
+pub data Hello { token: Text }
+
+// Each line after that.
 pub type Request = post(Post)
 pub Request is Json { tag = :member("type") }
 
@@ -15,9 +25,10 @@ pub fn Post.news(self) -> Comment {
   Comment { published: @published, author: @author, body: @body }
 }
 
-pub type Response = accepted(Accepted) | error(Refusal)
+pub type Response = welcome(Welcome) | accepted(Accepted) | error(Refusal)
 pub Response is Json { tag = :member("type") }
 
+pub data Welcome { name: Text }
 pub data Accepted { changed: Bool }
 pub data Refusal { code: Code, message: Text }
 
@@ -25,12 +36,14 @@ pub data Refusal { code: Code, message: Text }
 pub table Code | closes: Bool {
   not_json     | true  // The client may be speaking some other protocol.
   too_long     | true
+  unauthorized | true
   invalid      | false
+  forbidden    | false
   try_later    | false
 }
 
-pub fn parse(line: [u8]) -> Request {
-  json.decode_strict<Request>(line) catch e {
+pub fn parse<T: Json + Owned>(line: [u8]) -> T {
+  json.decode_strict<T>(line) catch e {
     code: Code = if e.cause is :not_json { :not_json } else { :invalid }
     fail Refusal { code, message: e.public_message() }
   }

@@ -1,6 +1,7 @@
 // The stored data, and the rules that every change to it has to follow.
 import server/saved_state
 import server/store
+import ./access { MayWrite }
 import ./comment { Comment, merge }
 import ./ids { CommentId }
 
@@ -15,7 +16,8 @@ pub State is saved_state.Stored {
 }
 
 // Adds what an activity says about a comment, and returns whether any of it was new.
-pub fn State.receive(edit self, id: CommentId, news: Comment) -> Bool {
+pub fn State.receive(edit self, permission: MayWrite, news: Comment) -> Bool {
+  id = permission.id
   known = @comments.get(id)
   merged = if known is some(comment) { merge(comment, news) } else { news }
   if known == merged { return false }

@@ -4,9 +4,10 @@ import error
 import net
 import server/listener
 import server/rules
+import ./access { Caller, Callers, SignInError }
 import ./comment { Comment }
 import ./ids { CommentId }
-import ./protocol { Accepted, Refusal, Request, Response }
+import ./protocol { Accepted, Greeting, Refusal, Request, Response, Welcome }
 import ./state { database }
 
 pub const options: listener.Options = listener.Options {
@@ -15,29 +16,54 @@ pub const options: listener.Options = listener.Options {
   shutdown_timeout: 4s,
 }
 
-pub fn handle_connection(edit connection: listener.Connection) {
+pub fn handle_connection(edit connection: listener.Connection, callers: Callers) {
+  caller = greet(edit connection, callers) catch Refusal(refusal) {
+    return connection.send(Response.error(refusal).line())
+  }
+
   loop {
     connection.mark_idle()  // A shutdown doesn't wait for a connection that is between requests.
     line = connection.read_line(protocol.max_line_size)
-    respond(edit connection, protocol.parse(line)) catch Refusal(refusal) {
+    respond(edit connection, caller, protocol.parse<Request>(line)) catch Refusal(refusal) {
       connection.send(Response.error(refusal).line())
       if refusal.code.closes { return }
     }
   }
 }
 
-fn respond(edit connection: listener.Connection, request: Request) {
+fn greet(edit connection: listener.Connection, callers: Callers) -> Caller {
+  connection.mark_idle()
+  line = connection.read_line(protocol.max_greeting_size)
+  :hello(hello) = protocol.parse<Greeting>(line) catch _ {
+    fail Refusal { code: :unauthorized, message: "the first line must be a hello" }
+  }
+
+  caller = callers.sign_in(connection.socket, hello.token) catch e {
+    fail match e {
+      :wrong_token => Refusal { code: :unauthorized, message: "that token isn't known" }
+      :too_many_tries => Refusal { code: :try_later, message: "too many wrong tokens were tried" }
+    }
+  }
+
+  connection.send(Response.welcome(Welcome { name: caller.name }).line())
+  caller
+}
+
+fn respond(edit connection: listener.Connection, caller: Caller, request: Request) {
   response = match request {
-    :post(post) => save(post.id, post.news())
+    :post(post) => save(caller, post.id, post.news())
   }
 
   connection.send(response.line())
 }
 
-fn save(id: CommentId, news: Comment) -> Response {
+fn save(caller: Caller, id: CommentId, news: Comment) -> Response {
+  permission = caller.may_write(id)
+    else fail Refusal { code: :forbidden, message: "only a comment's home site can change it" }
+
   changed = database.change(
     rules.no_caller(),
-    (state, _) => state.receive(id, news),
+    (state, _) => state.receive(permission, news),
   ) catch error.Error(e) {
     // It may have been saved all the same, but an activity is always safe to repeat.
     Log.line("can't save an activity: {e}")

@@ -1,0 +1,57 @@
+// Who is calling, and which comments they may change.
+import net
+import server/auth_throttle
+import server/config
+import ./ids { CommentId, Site }
+
+// The roles in the tokens file.
+const theme_role = 0
+const site_role = 1
+
+// A theme only reads. A site also sends activities about its own comments.
+pub type Role = theme | site
+
+// Only signing in makes one of these.
+pub type Caller { pub readonly name: Text, pub readonly role: Role }
+
+// The callers whom the blog's owner has given a token.
+pub type Callers { tokens: config.Tokens, sites: Set<Text> }
+
+pub fn Callers.load(file: Path) -> Callers {
+  tokens = config.tokens_from_file(file)
+  sites = Set.of(tokens.names_with(site_role))
+  themes = Set.of(tokens.names_with(theme_role))
+  for name in tokens.names() {
+    if sites.has(name) == themes.has(name) {
+      fail config.exit_error(2, "{name} must have just one role: 0 for a theme, or 1 for a site")
+    }
+
+    if sites.has(name) and Site.of(name) is none {
+      fail config.exit_error(2, "a site's name must be a host name in lower case, unlike {name}")
+    }
+  }
+
+  Callers { tokens, sites }
+}
+
+pub type SignInError = wrong_token | too_many_tries
+
+pub fn Callers.sign_in(self, socket: net.Conn, token: Str) -> Caller {
+  match auth_throttle.verify_token_text(socket, token, @tokens) {
+    :valid(name) => Caller { name, role: if @sites.has(name) { :site } else { :theme } }
+    :invalid => fail SignInError.wrong_token
+    :try_later => fail SignInError.too_many_tries
+  }
+}
+
+// Permission to change one comment. The State can't be changed without one.
+pub type MayWrite { caller: Caller, pub readonly id: CommentId }
+  // **Home sites.** Only a comment's home site is ever permitted to change it.
+  claim @caller.role is :site and @caller.name == @id.site
+
+pub fn Caller.may_write(self, id: CommentId) -> MayWrite? {
+  claim (result is not none) == (@role is :site and @name == id.site)
+  claim if result is some(permission) { permission.id == id and permission.caller == self }
+
+  if @role is :site and @name == id.site { MayWrite { caller: self, id } } else { none }
+}
