@@ -45,6 +45,14 @@ fn post(id: Str, body: Str = "Hello") -> Text {
     """
 }
 
+fn reply_to(parent: Str, id: Str, body: Str = "Hello") -> Text {
+  post(id, body).replace(`"type":"post"`, `"type":"reply","parent":"` + parent + `"`)
+}
+
+fn about(kind: Str, id: Str) -> Text { `{"type":"` + kind + `","id":"` + id + `"}` }
+
+fn read_thread(id: Str) -> List<Text> { send("theme", about("thread", id)).lines().map(it => it) }
+
 fn is_error(reply: Str, code: Str) -> Bool {
   reply.starts_with(`{"type":"error","code":"` + code + `",`)
 }
@@ -129,5 +137,20 @@ test "the server doesn't start if a caller's name or role is wrong" {
   )
   scenarios.run(main, autostart: false, files: [("tokens", bad_tokens)], () => {
     expect run_command("--listen 127.0.0.1:8090 --tokens tokens").exit_code == 2
+  })
+}
+
+test "a theme gets a thread that has a reply which arrived before its post" {
+  with_server(() => {
+    _ = send("ann", reply_to("blog/1", "ann/1", `Two\nlines`))
+    expect is_error(send("theme", about("thread", "blog/1")), "no_such_post")
+
+    expect send("blog", post("blog/1")) == changed
+    expect read_thread("blog/1") == [
+      `{"type":"thread","entries":2}`,
+      `{"type":"comment","id":"blog/1","depth":0,"published":"2027-01-01T00:00:00.000Z","author":"Pat","body":"Hello"}`,
+      `{"type":"comment","id":"ann/1","parent":"blog/1","depth":1,"published":"2027-01-01T00:00:00.000Z","author":"Pat","body":"Two\nlines"}`,
+    ]
+    expect is_error(send("theme", about("thread", "ann/1")), "no_such_post")
   })
 }

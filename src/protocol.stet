@@ -1,6 +1,6 @@
 // The messages on the wire, each of which is one line of JSON. README.md describes them.
 import json { Json }
-import ./comment { Author, Body, Comment }
+import ./comment { Author, Body, Comment, Place }
 import ./ids { CommentId }
 
 // This leaves room for the largest body, even if each of its bytes is written as a \u escape.
@@ -16,20 +16,43 @@ pub Greeting is Json { tag = :member("type") }
 pub data Hello { token: Text }
 
 // Each line after that.
-pub type Request = post(Post)
+pub type Request = post(Post) | reply(Reply) | thread(About)
 pub Request is Json { tag = :member("type") }
 
 pub data Post { id: CommentId, published: Moment, author: Author, body: Body }
+pub data Reply { id: CommentId, parent: CommentId, published: Moment, author: Author, body: Body }
+pub data About { id: CommentId }
 
 pub fn Post.news(self) -> Comment {
-  Comment { published: @published, author: @author, body: @body }
+  Comment { place: Place { published: @published, parent: none }, author: @author, body: @body }
 }
 
-pub type Response = welcome(Welcome) | accepted(Accepted) | error(Refusal)
+pub fn Reply.news(self) -> Comment {
+  Comment { place: Place { published: @published, parent: @parent }, author: @author, body: @body }
+}
+
+pub type Response =
+  | welcome(Welcome)
+  | accepted(Accepted)
+  | thread(ThreadHead)
+  | comment(ShownComment)
+  | error(Refusal)
+
 pub Response is Json { tag = :member("type") }
 
 pub data Welcome { name: Text }
 pub data Accepted { changed: Bool }
+pub data ThreadHead { entries: Int }  // That many lines follow.
+
+pub data ShownComment {
+  id: CommentId,
+  parent: CommentId?,
+  depth: Int,
+  published: Moment,
+  author: Author,
+  body: Body,
+}
+
 pub data Refusal { code: Code, message: Text }
 
 // Why a request was refused, and whether the server then closes the connection.
@@ -39,6 +62,7 @@ pub table Code | closes: Bool {
   unauthorized | true
   invalid      | false
   forbidden    | false
+  no_such_post | false
   try_later    | false
 }
 
@@ -50,3 +74,8 @@ pub fn parse<T: Json + Owned>(line: [u8]) -> T {
 }
 
 pub fn Response.line(self) -> Text { "{json.encode(self)}\n" }
+
+pub fn Response.for_entry(id: CommentId, depth: Int, comment: Comment) -> Response {
+  Comment { place: Place { published, parent }, author, body } = comment
+  :comment(ShownComment { id, parent, depth, published, author, body })
+}

@@ -5,11 +5,24 @@ import ./access { MayWrite }
 import ./comment { Comment, merge }
 import ./ids { CommentId }
 
-pub type State { pub readonly comments: store.Table<CommentId, Comment> = store.Table() }
+pub data CommentIndexes { parent: store.Index<CommentId> }
+
+pub CommentIndexes is store.Indexes<CommentId, Comment> {
+  fn add_keys(edit self, _id: CommentId, comment: Comment) {
+    if comment.place.parent is some(parent) { @parent.add(parent) }
+  }
+}
+
+pub type State {
+  pub readonly comments: store.Table<CommentId, Comment, store.InMemory, CommentIndexes> =
+    store.Table(),
+}
 
 pub State is store.Tables
 
 pub const database = saved_state.Database<State>.new()
+
+pub fn State.new() -> State { State {} }
 
 pub State is saved_state.Stored {
   fn rules(_before: State, _after: State, edit _tx: saved_state.Tx) {}
@@ -24,4 +37,17 @@ pub fn State.receive(edit self, permission: MayWrite, news: Comment) -> Bool {
 
   @comments.put(id, merged)
   true
+}
+
+pub fn State.is_post(self, id: CommentId) -> Bool {
+  @comments.get(id) is some(comment) and comment.place.parent is none
+}
+
+// Returns the direct answers to a comment, oldest first. Ties are in the order of their ids.
+pub fn State.answers_to(self, id: CommentId) -> List<CommentId> {
+  @comments
+    .all_with_key(it => it.parent, id)
+    .map(row => (row.value().place.published, row.key()))
+    .sorted()
+    .map(((_, answer)) => answer)
 }

@@ -1,5 +1,6 @@
 // Handles one connection. An activity is confirmed only once it's safely on disk, and a read sees
 // only what's on disk.
+import cores
 import error
 import net
 import server/listener
@@ -7,14 +8,17 @@ import server/rules
 import ./access { Caller, Callers, SignInError }
 import ./comment { Comment }
 import ./ids { CommentId }
-import ./protocol { Accepted, Greeting, Refusal, Request, Response, Welcome }
+import ./protocol { Accepted, Greeting, Refusal, Request, Response, ThreadHead, Welcome }
 import ./state { database }
+import ./thread
 
 pub const options: listener.Options = listener.Options {
   idle_timeout: 5m,
   request_read_timeout: 30s,
   shutdown_timeout: 4s,
 }
+
+const busy = Refusal { code: :try_later, message: "the server is busy" }
 
 pub fn handle_connection(edit connection: listener.Connection, callers: Callers) {
   caller = greet(edit connection, callers) catch Refusal(refusal) {
@@ -52,6 +56,8 @@ fn greet(edit connection: listener.Connection, callers: Callers) -> Caller {
 fn respond(edit connection: listener.Connection, caller: Caller, request: Request) {
   response = match request {
     :post(post) => save(caller, post.id, post.news())
+    :reply(reply) => save(caller, reply.id, reply.news())
+    :thread(about) => return send_thread(edit connection, about.id)
   }
 
   connection.send(response.line())
@@ -73,10 +79,23 @@ fn save(caller: Caller, id: CommentId, news: Comment) -> Response {
   :accepted(Accepted { changed })
 }
 
+// The whole thread comes from one snapshot, whatever arrives while it's being sent.
+fn send_thread(edit connection: listener.Connection, post: CommentId) {
+  state = database.state()
+  found = cores.compute(() => thread.outline(state, post)) else fail busy
+  entries = found else fail Refusal { code: :no_such_post, message: "no post has that id" }
+
+  connection.send(Response.thread(ThreadHead { entries: entries.size }).line())
+  for entry in entries {
+    comment = state.comments.get(entry.id) else panic("a thread has only stored comments")
+    connection.send(Response.for_entry(entry.id, entry.depth, comment).line())
+  }
+}
+
 // The listener calls this whenever a connection ends, unless handle_connection returned normally.
 pub fn send_goodbye(socket: net.Conn, reason: listener.EndReason) {
   refusal = match reason {
-    :full => Refusal { code: :try_later, message: "the server is busy" }
+    :full => busy
     :too_long => Refusal { code: :too_long, message: "the line is too long" }
     :draining | :idle | :stopped(_) | :closed | :aborted => return
   }

@@ -1,0 +1,4 @@
+// For the tests of other modules, which have no connection to sign in on.
+pub fn as_home_of(id: CommentId) -> MayWrite {
+  Caller { name: id.site, role: :site }.may_write(id) else panic("a home site may always write")
+}

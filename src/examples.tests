@@ -1,0 +1,31 @@
+// Short ways to write activities, for the tests that need no server.
+import ./access
+import ./comment { Comment }
+import ./ids { CommentId }
+import ./protocol { Post, Reply }
+import ./state { State }
+
+pub data Activity { id: CommentId, news: Comment }
+
+pub fn id_of(text: Str) -> CommentId { CommentId.read(text) else panic("a bad id in a test") }
+
+pub fn post(id: Str, second: u8 = 0, body: Str = "hi") -> Activity {
+  request = Post { id: id_of(id), published: Moment.from_seconds(second), author: "Pat", body }
+  Activity { id: request.id, news: request.news() }
+}
+
+pub fn reply(id: Str, parent: Str, second: u8 = 0, body: Str = "hi") -> Activity {
+  published = Moment.from_seconds(second)
+  request = Reply { id: id_of(id), parent: id_of(parent), published, author: "Pat", body }
+  Activity { id: request.id, news: request.news() }
+}
+
+pub fn deliver(edit state: State, activity: Activity) -> Bool {
+  state.receive(access.as_home_of(activity.id), activity.news)
+}
+
+pub fn state_after(activities: [Activity]) -> State {
+  var state = State.new()
+  for activity in activities { _ = deliver(edit state, activity) }
+  state
+}

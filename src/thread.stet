@@ -1,0 +1,26 @@
+// Works out a post's thread. No tree is stored, so a reply whose parent is missing is parked just
+// by being out of reach of any post, and joins its thread as soon as the gap is filled.
+import ./ids { CommentId }
+import ./state { State }
+
+// One line of a thread. The post has depth 0.
+pub data Entry { id: CommentId, depth: Int }
+
+// Lists a thread from the top down, with each comment followed by its answers. Returns none if
+// there's no such post.
+pub fn outline(state: State, post: CommentId) -> List<Entry>? {
+  if not state.is_post(post) { return none }
+
+  // A thread may be too deep to recurse over. This ends even if replies form a loop, because each
+  // has just one parent, so a loop can't be reached from a post.
+  var entries = List<Entry>(), to_visit: List<Entry> = [Entry { id: post, depth: 0 }]
+  while to_visit.pop() is some(entry) {
+    for id in reverse state.answers_to(entry.id) {
+      to_visit.push(Entry { id, depth: entry.depth + 1 })
+    }
+
+    entries.push(entry)
+  }
+
+  entries
+}

@@ -1,0 +1,45 @@
+import ./examples { Activity, id_of, post, reply, state_after }
+
+// Draws the thread of blog/1, with a > for each level.
+fn drawn(activities: [Activity]) -> Text {
+  entries = outline(state_after(activities), id_of("blog/1")) else return "no post"
+  entries.map(entry => "{">".repeat(entry.depth)}{entry.id}").join(" ")
+}
+
+test "answers follow their parent, oldest first, and ties go by id" {
+  activities = [
+    post("blog/1", second: 5),
+    reply("ann/late", "blog/1", second: 9),
+    reply("bob/tie", "blog/1", second: 7),
+    reply("ann/tie", "blog/1", second: 7),
+    reply("bob/under", "ann/tie", second: 1),  // Its site's clock is slow.
+    post("blog/2"),
+    reply("ann/elsewhere", "blog/2"),
+  ]
+  expected = "blog/1 >ann/tie >>bob/under >bob/tie >ann/late"
+  expect drawn(activities) == expected
+  expect drawn(activities.reversed()) == expected
+}
+
+test "replies stay parked until the gap above them is filled" {
+  parked = [post("blog/1"), reply("ann/3", "bob/2"), reply("bob/2", "ann/1")]
+  expect drawn(parked) == "blog/1"
+  expect drawn(parked + [reply("ann/1", "blog/1")]) == "blog/1 >ann/1 >>bob/2 >>>ann/3"
+}
+
+test "replies that form a loop are never shown" {
+  loops = [reply("ann/1", "bob/1"), reply("bob/1", "ann/1"), reply("ann/2", "ann/2")]
+  expect drawn(loops + [post("blog/1"), reply("bob/2", "ann/1")]) == "blog/1"
+  expect drawn([reply("blog/1", "ann/1"), reply("ann/1", "blog/1")]) == "no post"
+}
+
+test "a second original can't put a comment under its own answer" {
+  activities = [
+    post("blog/1"),
+    reply("ann/1", "blog/1", second: 5),
+    reply("bob/1", "ann/1", second: 6),
+    reply("ann/1", "bob/1", second: 4),
+  ]
+  expect drawn(activities) == "blog/1"
+  expect drawn(activities.reversed()) == "blog/1"
+}
