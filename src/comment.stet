@@ -8,12 +8,59 @@ pub const max_body_size = 32 << 10
 
 pub type Author = Text where 1 <= it.size <= 256
 pub type Body = Text where it.size <= max_body_size
+pub type RevisionNumber = Int where it >= 1
 
 // Where a comment belongs in its thread. A post has no parent.
 pub data Place { published: Moment, parent: CommentId? }
 
-// A comment as it was first written. If its home sends two that differ, the lesser one is kept.
-pub data Comment { place: Place, author: Author, body: Body }
+// A comment as it was first written.
+pub data Original { place: Place, author: Author, body: Body }
+
+// An edit, which replaces the whole body.
+pub data Revision { number: RevisionNumber, body: Body }
+Revision is Ordered
+
+// Either part may arrive first.
+pub data Comment { original: Original? = none, revision: Revision? = none }
+
+// What readers see of a comment.
+pub data Content { author: Author, body: Body, revision: RevisionNumber? }
+
+// Returns none while the comment's place isn't known.
+pub fn Comment.place(self) -> Place? { @original?.place }
+
+// Returns none if there's nothing to show.
+pub fn Comment.content(self) -> Content? {
+  original = try @original
+  body = @revision?.body else original.body
+  Content { author: original.author, body, revision: @revision?.number }
+}
+
+pub fn merge(a: Comment, b: Comment) -> Comment {
+  Comment {
+    original: earlier_original(a.original, b.original),
+    revision: later_revision(a.revision, b.revision),
+  }
+}
+
+// ## Choosing between two versions
+// Ties are broken by every field in turn, so that two versions tie only if they're the same.
+
+fn later_revision(a: Revision?, b: Revision?) -> Revision? {
+  if (a, b) is (some(x), some(y)) {
+    if x < y { b } else { a }
+  } else {
+    a else b
+  }
+}
+
+fn earlier_original(a: Original?, b: Original?) -> Original? {
+  if (a, b) is (some(x), some(y)) {
+    if y.is_before(x) { b } else { a }
+  } else {
+    a else b
+  }
+}
 
 fn Place.is_before(self, other: Place) -> Bool {
   if @published != other.published { return @published < other.published }
@@ -22,11 +69,7 @@ fn Place.is_before(self, other: Place) -> Bool {
   parent < other_parent
 }
 
-fn Comment.is_before(self, other: Comment) -> Bool {
+fn Original.is_before(self, other: Original) -> Bool {
   if @place != other.place { return @place.is_before(other.place) }
   (@author, @body) < (other.author, other.body)
-}
-
-pub fn merge(a: Comment, b: Comment) -> Comment {
-  if b.is_before(a) { b } else { a }
 }

@@ -1,8 +1,8 @@
 // Short ways to write activities, for the tests that need no server.
 import ./access
-import ./comment { Comment }
+import ./comment { Comment, RevisionNumber }
 import ./ids { CommentId }
-import ./protocol { Post, Reply }
+import ./protocol { Edit, Post, Reply }
 import ./state { State }
 
 pub data Activity { id: CommentId, news: Comment }
@@ -17,6 +17,11 @@ pub fn post(id: Str, second: u8 = 0, body: Str = "hi") -> Activity {
 pub fn reply(id: Str, parent: Str, second: u8 = 0, body: Str = "hi") -> Activity {
   published = Moment.from_seconds(second)
   request = Reply { id: id_of(id), parent: id_of(parent), published, author: "Pat", body }
+  Activity { id: request.id, news: request.news() }
+}
+
+pub fn revise(id: Str, revision: RevisionNumber, body: Str) -> Activity {
+  request = Edit { id: id_of(id), revision, body }
   Activity { id: request.id, news: request.news() }
 }
 

@@ -49,6 +49,12 @@ fn reply_to(parent: Str, id: Str, body: Str = "Hello") -> Text {
   post(id, body).replace(`"type":"post"`, `"type":"reply","parent":"` + parent + `"`)
 }
 
+fn revise(id: Str, revision: Int, body: Str) -> Text {
+  """
+    \{"type":"edit","id":"{id}","revision":{revision},"body":"{body}"}
+    """
+}
+
 fn about(kind: Str, id: Str) -> Text { `{"type":"` + kind + `","id":"` + id + `"}` }
 
 fn read_thread(id: Str) -> List<Text> { send("theme", about("thread", id)).lines().map(it => it) }
@@ -79,6 +85,7 @@ test "an invalid request is refused, and the connection stays open" {
       post("blog/1").replace("2027-01", "2027-13"),
       post("blog/1").replace(`"author"`, `"parent":"blog/0","author"`),
       `{"type":"like","id":"blog/1"}`,
+      revise("blog/1", 0, "Too early"),
       `[]`,
     ] {
       expect is_error(send("blog", request), "invalid")
@@ -152,5 +159,17 @@ test "a theme gets a thread that has a reply which arrived before its post" {
       `{"type":"comment","id":"ann/1","parent":"blog/1","depth":1,"published":"2027-01-01T00:00:00.000Z","author":"Pat","body":"Two\nlines"}`,
     ]
     expect is_error(send("theme", about("thread", "ann/1")), "no_such_post")
+  })
+}
+
+test "an edit waits for its original, and only the home site's latest is shown" {
+  with_server(() => {
+    _ = send("blog", revise("blog/1", 2, "Second"))
+    expect is_error(send("theme", about("thread", "blog/1")), "no_such_post")
+
+    expect send("blog", post("blog/1")) == changed
+    expect send("blog", revise("blog/1", 1, "First")) == unchanged
+    expect is_error(send("ann", revise("blog/1", 3, "Forged")), "forbidden")
+    expect read_thread("blog/1")[1].ends_with(`"body":"Second","revision":2}`)
   })
 }

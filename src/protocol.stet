@@ -1,6 +1,6 @@
 // The messages on the wire, each of which is one line of JSON. README.md describes them.
 import json { Json }
-import ./comment { Author, Body, Comment, Place }
+import ./comment { Author, Body, Comment, Content, Original, Place, Revision, RevisionNumber }
 import ./ids { CommentId }
 
 // This leaves room for the largest body, even if each of its bytes is written as a \u escape.
@@ -16,19 +16,26 @@ pub Greeting is Json { tag = :member("type") }
 pub data Hello { token: Text }
 
 // Each line after that.
-pub type Request = post(Post) | reply(Reply) | thread(About)
+pub type Request = post(Post) | reply(Reply) | edit(Edit) | thread(About)
 pub Request is Json { tag = :member("type") }
 
 pub data Post { id: CommentId, published: Moment, author: Author, body: Body }
 pub data Reply { id: CommentId, parent: CommentId, published: Moment, author: Author, body: Body }
+pub data Edit { id: CommentId, revision: RevisionNumber, body: Body }
 pub data About { id: CommentId }
 
 pub fn Post.news(self) -> Comment {
-  Comment { place: Place { published: @published, parent: none }, author: @author, body: @body }
+  place = Place { published: @published, parent: none }
+  Comment { original: Original { place, author: @author, body: @body } }
 }
 
 pub fn Reply.news(self) -> Comment {
-  Comment { place: Place { published: @published, parent: @parent }, author: @author, body: @body }
+  place = Place { published: @published, parent: @parent }
+  Comment { original: Original { place, author: @author, body: @body } }
+}
+
+pub fn Edit.news(self) -> Comment {
+  Comment { revision: Revision { number: @revision, body: @body } }
 }
 
 pub type Response =
@@ -51,6 +58,7 @@ pub data ShownComment {
   published: Moment,
   author: Author,
   body: Body,
+  revision: RevisionNumber?,
 }
 
 pub data Refusal { code: Code, message: Text }
@@ -76,6 +84,7 @@ pub fn parse<T: Json + Owned>(line: [u8]) -> T {
 pub fn Response.line(self) -> Text { "{json.encode(self)}\n" }
 
 pub fn Response.for_entry(id: CommentId, depth: Int, comment: Comment) -> Response {
-  Comment { place: Place { published, parent }, author, body } = comment
-  :comment(ShownComment { id, parent, depth, published, author, body })
+  Place { published, parent } = comment.place() else panic("a comment in a thread has a place")
+  Content { author, body, revision } = comment.content() else panic("it has its original")
+  :comment(ShownComment { id, parent, depth, published, author, body, revision })
 }

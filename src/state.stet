@@ -9,7 +9,7 @@ pub data CommentIndexes { parent: store.Index<CommentId> }
 
 pub CommentIndexes is store.Indexes<CommentId, Comment> {
   fn add_keys(edit self, _id: CommentId, comment: Comment) {
-    if comment.place.parent is some(parent) { @parent.add(parent) }
+    if comment.place()?.parent is some(parent) { @parent.add(parent) }
   }
 }
 
@@ -40,14 +40,17 @@ pub fn State.receive(edit self, permission: MayWrite, news: Comment) -> Bool {
 }
 
 pub fn State.is_post(self, id: CommentId) -> Bool {
-  @comments.get(id) is some(comment) and comment.place.parent is none
+  @comments.get(id) is some(comment) and comment.place() is some(place) and place.parent is none
 }
 
 // Returns the direct answers to a comment, oldest first. Ties are in the order of their ids.
 pub fn State.answers_to(self, id: CommentId) -> List<CommentId> {
   @comments
     .all_with_key(it => it.parent, id)
-    .map(row => (row.value().place.published, row.key()))
+    .map(row => {
+      place = row.value().place() else panic("a comment that has a parent has a place")
+      (place.published, row.key())
+    })
     .sorted()
     .map(((_, answer)) => answer)
 }
