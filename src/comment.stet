@@ -20,26 +20,33 @@ pub data Original { place: Place, author: Author, body: Body }
 pub data Revision { number: RevisionNumber, body: Body }
 Revision is Ordered
 
-// Either part may arrive first.
-pub data Comment { original: Original? = none, revision: Revision? = none }
+// A live comment's two parts may arrive in either order. A deleted one keeps only its place, which
+// its answers need.
+pub type Comment = live(original: Original?, revision: Revision?) | deleted(place: Place?)
 
 // What readers see of a comment.
 pub data Content { author: Author, body: Body, revision: RevisionNumber? }
 
 // Returns none while the comment's place isn't known.
-pub fn Comment.place(self) -> Place? { @original?.place }
+pub fn Comment.place(self) -> Place? {
+  match self {
+    :live(original, _) => original?.place
+    :deleted(place) => place
+  }
+}
 
 // Returns none if there's nothing to show.
 pub fn Comment.content(self) -> Content? {
-  original = try @original
-  body = @revision?.body else original.body
-  Content { author: original.author, body, revision: @revision?.number }
+  :live(some(original), revision) = self else return none
+  body = revision?.body else original.body
+  Content { author: original.author, body, revision: revision?.number }
 }
 
 pub fn merge(a: Comment, b: Comment) -> Comment {
-  Comment {
-    original: earlier_original(a.original, b.original),
-    revision: later_revision(a.revision, b.revision),
+  match (a, b) {
+    (:live(a_original, a_revision), :live(b_original, b_revision)) =>
+      :live(earlier_original(a_original, b_original), later_revision(a_revision, b_revision))
+    else => :deleted(earlier_place(a.place(), b.place()))
   }
 }
 
@@ -62,6 +69,14 @@ fn earlier_original(a: Original?, b: Original?) -> Original? {
   }
 }
 
+fn earlier_place(a: Place?, b: Place?) -> Place? {
+  if (a, b) is (some(x), some(y)) {
+    if y.is_before(x) { b } else { a }
+  } else {
+    a else b
+  }
+}
+
 fn Place.is_before(self, other: Place) -> Bool {
   if @published != other.published { return @published < other.published }
   other_parent = other.parent else return false
@@ -69,6 +84,7 @@ fn Place.is_before(self, other: Place) -> Bool {
   parent < other_parent
 }
 
+// The place has to be compared first, since it's all that a deleted comment has left to compare.
 fn Original.is_before(self, other: Original) -> Bool {
   if @place != other.place { return @place.is_before(other.place) }
   (@author, @body) < (other.author, other.body)

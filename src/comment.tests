@@ -1,4 +1,4 @@
-import ./examples { Activity, post, reply, revise }
+import ./examples { Activity, delete, post, reply, revise }
 
 // Merges two activities, and fails the test if their order matters.
 fn merged(a: Activity, b: Activity) -> Comment {
@@ -26,4 +26,10 @@ test "of two originals, the earlier wins whole, and then the lower parent and bo
   expect merged(winner, reply("ann/1", "blog/3", second: 5, body: "a")) == winner.news
   expect merged(winner, reply("ann/1", "blog/2", second: 5, body: "z")) == winner.news
   expect merged(winner, post("ann/1", second: 5)) == post("ann/1", second: 5).news
+}
+
+test "a deletion keeps the place, and nothing that was written" {
+  original = reply("ann/1", "blog/1")
+  expect merged(delete("ann/1"), original) == :deleted(original.news.place())
+  expect merged(delete("ann/1"), revise("ann/1", 9, "back again")) == :deleted(none)
 }

@@ -2,7 +2,7 @@
 import ./access
 import ./comment { Comment, RevisionNumber }
 import ./ids { CommentId }
-import ./protocol { Edit, Post, Reply }
+import ./protocol { Delete, Edit, Post, Reply }
 import ./state { State }
 
 pub data Activity { id: CommentId, news: Comment }
@@ -22,6 +22,11 @@ pub fn reply(id: Str, parent: Str, second: u8 = 0, body: Str = "hi") -> Activity
 
 pub fn revise(id: Str, revision: RevisionNumber, body: Str) -> Activity {
   request = Edit { id: id_of(id), revision, body }
+  Activity { id: request.id, news: request.news() }
+}
+
+pub fn delete(id: Str) -> Activity {
+  request = Delete { id: id_of(id), place: none }
   Activity { id: request.id, news: request.news() }
 }
 

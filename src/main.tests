@@ -173,3 +173,38 @@ test "an edit waits for its original, and only the home site's latest is shown" 
     expect read_thread("blog/1")[1].ends_with(`"body":"Second","revision":2}`)
   })
 }
+
+test "a comment that's deleted before it arrives is only ever a placeholder" {
+  with_server(() => {
+    for request in [
+      about("delete", "ann/1"),
+      reply_to("blog/1", "ann/1"),
+      revise("ann/1", 1, "x"),
+    ] {
+      _ = send("ann", request)
+    }
+
+    expect send("blog", post("blog/1")) == changed
+    expect read_thread("blog/1").size == 2
+
+    expect send("bob", reply_to("ann/1", "bob/1")) == changed
+    expect is_error(send("ann", about("delete", "bob/1")), "forbidden")
+    [_, _, placeholder, answer] = read_thread("blog/1") else panic("the thread is wrong")
+    expect placeholder
+      == `{"type":"placeholder","id":"ann/1","parent":"blog/1","depth":1,"published":"2027-01-01T00:00:00.000Z"}`
+    expect answer.starts_with(`{"type":"comment","id":"bob/1","parent":"ann/1","depth":2,`)
+  })
+}
+
+test "a deletion that gives its place frees the answers, with no original" {
+  with_server(() => {
+    expect send("blog", post("blog/1")) == changed
+    _ = send("bob", reply_to("ann/1", "bob/1"))
+    _ = send("ann", about("delete", "ann/1"))
+    expect read_thread("blog/1").size == 2
+
+    deletion = `{"type":"delete","id":"ann/1","place":{"parent":"blog/1","published":"2027-01-01T00:00:00Z"}}`
+    expect send("ann", deletion) == changed
+    expect read_thread("blog/1").size == 4
+  })
+}

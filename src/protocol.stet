@@ -16,26 +16,30 @@ pub Greeting is Json { tag = :member("type") }
 pub data Hello { token: Text }
 
 // Each line after that.
-pub type Request = post(Post) | reply(Reply) | edit(Edit) | thread(About)
+pub type Request = post(Post) | reply(Reply) | edit(Edit) | delete(Delete) | thread(About)
 pub Request is Json { tag = :member("type") }
 
 pub data Post { id: CommentId, published: Moment, author: Author, body: Body }
 pub data Reply { id: CommentId, parent: CommentId, published: Moment, author: Author, body: Body }
 pub data Edit { id: CommentId, revision: RevisionNumber, body: Body }
+pub data Delete { id: CommentId, place: FormerPlace? }
+pub data FormerPlace { published: Moment, parent: CommentId? }
 pub data About { id: CommentId }
 
 pub fn Post.news(self) -> Comment {
   place = Place { published: @published, parent: none }
-  Comment { original: Original { place, author: @author, body: @body } }
+  :live(Original { place, author: @author, body: @body }, none)
 }
 
 pub fn Reply.news(self) -> Comment {
   place = Place { published: @published, parent: @parent }
-  Comment { original: Original { place, author: @author, body: @body } }
+  :live(Original { place, author: @author, body: @body }, none)
 }
 
-pub fn Edit.news(self) -> Comment {
-  Comment { revision: Revision { number: @revision, body: @body } }
+pub fn Edit.news(self) -> Comment { :live(none, Revision { number: @revision, body: @body }) }
+
+pub fn Delete.news(self) -> Comment {
+  :deleted(@place.map(place => Place { published: place.published, parent: place.parent }))
 }
 
 pub type Response =
@@ -43,6 +47,7 @@ pub type Response =
   | accepted(Accepted)
   | thread(ThreadHead)
   | comment(ShownComment)
+  | placeholder(Placeholder)
   | error(Refusal)
 
 pub Response is Json { tag = :member("type") }
@@ -60,6 +65,8 @@ pub data ShownComment {
   body: Body,
   revision: RevisionNumber?,
 }
+
+pub data Placeholder { id: CommentId, parent: CommentId?, depth: Int, published: Moment }
 
 pub data Refusal { code: Code, message: Text }
 
@@ -85,6 +92,8 @@ pub fn Response.line(self) -> Text { "{json.encode(self)}\n" }
 
 pub fn Response.for_entry(id: CommentId, depth: Int, comment: Comment) -> Response {
   Place { published, parent } = comment.place() else panic("a comment in a thread has a place")
-  Content { author, body, revision } = comment.content() else panic("it has its original")
+  Content { author, body, revision } =
+    comment.content() else return :placeholder(Placeholder { id, parent, depth, published })
+
   :comment(ShownComment { id, parent, depth, published, author, body, revision })
 }

@@ -25,7 +25,14 @@ pub const database = saved_state.Database<State>.new()
 pub fn State.new() -> State { State {} }
 
 pub State is saved_state.Stored {
-  fn rules(_before: State, _after: State, edit _tx: saved_state.Tx) {}
+  // This runs after every change, and nothing is saved if a rule is broken.
+  fn rules(before: State, after: State, edit tx: saved_state.Tx) {
+    stays_deleted = after.comments.all_changes(
+      before.comments,
+      (_, was, now) => was is not some(:deleted(_)) or now is some(:deleted(_)),
+    )
+    tx.guard_rule("a deleted comment stays deleted", stays_deleted)
+  }
 }
 
 // Adds what an activity says about a comment, and returns whether any of it was new.
@@ -54,3 +61,5 @@ pub fn State.answers_to(self, id: CommentId) -> List<CommentId> {
     .sorted()
     .map(((_, answer)) => answer)
 }
+
+pub fn State.is_deleted(self, id: CommentId) -> Bool { @comments.get(id) is some(:deleted(_)) }

@@ -58,6 +58,7 @@ fn respond(edit connection: listener.Connection, caller: Caller, request: Reques
     :post(post) => save(caller, post.id, post.news())
     :reply(reply) => save(caller, reply.id, reply.news())
     :edit(change) => save(caller, change.id, change.news())
+    :delete(deletion) => save(caller, deletion.id, deletion.news())
     :thread(about) => return send_thread(edit connection, about.id)
   }
 

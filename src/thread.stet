@@ -6,11 +6,14 @@ import ./state { State }
 // One line of a thread. The post has depth 0.
 pub data Entry { id: CommentId, depth: Int }
 
-// Lists a thread from the top down, with each comment followed by its answers. Returns none if
-// there's no such post.
+// Lists a thread from the top down, with each comment followed by its answers. A deleted comment is
+// listed only if it has a visible answer somewhere below it. Returns none if there's no such post.
 pub fn outline(state: State, post: CommentId) -> List<Entry>? {
   if not state.is_post(post) { return none }
+  without_unanswered_deletions(state, whole_tree(state, post))
+}
 
+fn whole_tree(state: State, post: CommentId) -> List<Entry> {
   // A thread may be too deep to recurse over. This ends even if replies form a loop, because each
   // has just one parent, so a loop can't be reached from a post.
   var entries = List<Entry>(), to_visit: List<Entry> = [Entry { id: post, depth: 0 }]
@@ -23,4 +26,17 @@ pub fn outline(state: State, post: CommentId) -> List<Entry>? {
   }
 
   entries
+}
+
+// Going from the bottom up, a deleted comment has a visible answer just when the entry that was
+// last kept is deeper than it.
+fn without_unanswered_deletions(state: State, tree: [Entry]) -> List<Entry> {
+  var kept = List<Entry>()
+  for entry in reverse tree {
+    is_answered = kept.last() is some(below) and below.depth > entry.depth
+    if is_answered or not state.is_deleted(entry.id) { kept.push(entry) }
+  }
+
+  kept.reverse()
+  kept
 }

@@ -1,4 +1,4 @@
-import ./examples { Activity, id_of, post, reply, state_after }
+import ./examples { Activity, delete, id_of, post, reply, state_after }
 
 // Draws the thread of blog/1, with a > for each level.
 fn drawn(activities: [Activity]) -> Text {
@@ -42,4 +42,29 @@ test "a second original can't put a comment under its own answer" {
   ]
   expect drawn(activities) == "blog/1"
   expect drawn(activities.reversed()) == "blog/1"
+}
+
+test "a deleted comment is listed only while it has a visible answer below it" {
+  var activities: List<Activity> = [
+    post("blog/1"),
+    reply("ann/1", "blog/1"),
+    reply("ann/2", "ann/1"),
+    reply("ann/3", "ann/2"),
+    reply("ann/4", "ann/1"),
+    reply("bob/1", "blog/1"),
+    reply("bob/2", "bob/1"),
+  ]
+  for (id, expected) in [
+    ("ann/1", "blog/1 >ann/1 >>ann/2 >>>ann/3 >>ann/4 >bob/1 >>bob/2"),
+    ("ann/4", "blog/1 >ann/1 >>ann/2 >>>ann/3 >bob/1 >>bob/2"),
+    ("ann/2", "blog/1 >ann/1 >>ann/2 >>>ann/3 >bob/1 >>bob/2"),
+    ("ann/3", "blog/1 >bob/1 >>bob/2"),
+    ("blog/1", "blog/1 >bob/1 >>bob/2"),
+    ("bob/2", "blog/1 >bob/1"),
+    ("bob/1", ""),
+  ] {
+    activities.push(delete(id))
+    expect drawn(activities) == expected
+    expect drawn(activities.reversed()) == expected
+  }
 }
