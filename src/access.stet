@@ -14,6 +14,11 @@ pub type Role = theme | site
 // Only signing in makes one of these.
 pub type Caller { pub readonly name: Text, pub readonly role: Role }
 
+// Returns none for a theme.
+pub fn Caller.site(self) -> Site? {
+  if @role is :site { Site.of(@name) } else { none }
+}
+
 // The callers whom the blog's owner has given a token.
 pub type Callers { tokens: config.Tokens, sites: Set<Text> }
 

@@ -35,6 +35,9 @@ pub fn Comment.place(self) -> Place? {
   }
 }
 
+// Returns none for a post too.
+pub fn Comment.parent(self) -> CommentId? { @place()?.parent }
+
 // Returns none if there's nothing to show.
 pub fn Comment.content(self) -> Content? {
   :live(some(original), revision) = self else return none

@@ -63,8 +63,8 @@ fn is_error(reply: Str, code: Str) -> Bool {
   reply.starts_with(`{"type":"error","code":"` + code + `",`)
 }
 
-const changed = `{"type":"accepted","changed":true}`
-const unchanged = `{"type":"accepted","changed":false}`
+const changed = `{"type":"accepted","changed":true,"wants":[]}`
+const unchanged = `{"type":"accepted","changed":false,"wants":[]}`
 
 test "a confirmed post survives a power failure, so repeating it changes nothing" {
   with_server(() => {
@@ -206,5 +206,20 @@ test "a deletion that gives its place frees the answers, with no original" {
     deletion = `{"type":"delete","id":"ann/1","place":{"parent":"blog/1","published":"2027-01-01T00:00:00Z"}}`
     expect send("ann", deletion) == changed
     expect read_thread("blog/1").size == 4
+  })
+}
+
+test "a caller is told which piece is missing, and so is its home site, until it arrives" {
+  with_server(() => {
+    wanted = `"wants":[{"id":"ann/1","need":"original"}]`
+    nothing = `{"type":"wants","wants":[],"more":false}`
+    expect send("bob", reply_to("ann/1", "bob/1"))
+      == `{"type":"accepted","changed":true,` + wanted + "}"
+    expect send("ann", `{"type":"wants"}`) == `{"type":"wants",` + wanted + `,"more":false}`
+    expect send("bob", `{"type":"wants"}`) == nothing
+    expect is_error(send("theme", `{"type":"wants"}`), "forbidden")
+
+    expect send("ann", post("ann/1")) == changed
+    expect send("ann", `{"type":"wants"}`) == nothing
   })
 }

@@ -2,12 +2,15 @@
 import json { Json }
 import ./comment { Author, Body, Comment, Content, Original, Place, Revision, RevisionNumber }
 import ./ids { CommentId }
+import ./state { Need }
 
 // This leaves room for the largest body, even if each of its bytes is written as a \u escape.
 pub const max_line_size = 256 << 10
 
 // A client that hasn't signed in gets to use very little memory.
 pub const max_greeting_size = 1 << 10
+
+pub const wants_per_page = 500
 
 // The first line of a connection.
 pub type Greeting = hello(Hello)
@@ -16,7 +19,14 @@ pub Greeting is Json { tag = :member("type") }
 pub data Hello { token: Text }
 
 // Each line after that.
-pub type Request = post(Post) | reply(Reply) | edit(Edit) | delete(Delete) | thread(About)
+pub type Request =
+  | post(Post)
+  | reply(Reply)
+  | edit(Edit)
+  | delete(Delete)
+  | wants(WantsQuery)
+  | thread(About)
+
 pub Request is Json { tag = :member("type") }
 
 pub data Post { id: CommentId, published: Moment, author: Author, body: Body }
@@ -24,6 +34,7 @@ pub data Reply { id: CommentId, parent: CommentId, published: Moment, author: Au
 pub data Edit { id: CommentId, revision: RevisionNumber, body: Body }
 pub data Delete { id: CommentId, place: FormerPlace? }
 pub data FormerPlace { published: Moment, parent: CommentId? }
+pub data WantsQuery { after: CommentId? }
 pub data About { id: CommentId }
 
 pub fn Post.news(self) -> Comment {
@@ -45,6 +56,7 @@ pub fn Delete.news(self) -> Comment {
 pub type Response =
   | welcome(Welcome)
   | accepted(Accepted)
+  | wants(WantsPage)
   | thread(ThreadHead)
   | comment(ShownComment)
   | placeholder(Placeholder)
@@ -53,7 +65,9 @@ pub type Response =
 pub Response is Json { tag = :member("type") }
 
 pub data Welcome { name: Text }
-pub data Accepted { changed: Bool }
+pub data Accepted { changed: Bool, wants: List<Want> }
+pub data WantsPage { wants: List<Want>, more: Bool }
+pub data Want { id: CommentId, need: Text }
 pub data ThreadHead { entries: Int }  // That many lines follow.
 
 pub data ShownComment {
@@ -86,6 +100,10 @@ pub fn parse<T: Json + Owned>(line: [u8]) -> T {
     code: Code = if e.cause is :not_json { :not_json } else { :invalid }
     fail Refusal { code, message: e.public_message() }
   }
+}
+
+pub fn wants_of(wanted: [(CommentId, Need)]) -> List<Want> {
+  wanted.map(((id, need)) => Want { id, need: need.name })
 }
 
 pub fn Response.line(self) -> Text { "{json.encode(self)}\n" }

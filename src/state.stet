@@ -3,19 +3,31 @@ import server/saved_state
 import server/store
 import ./access { MayWrite }
 import ./comment { Comment, merge }
-import ./ids { CommentId }
+import ./ids { CommentId, Site }
 
 pub data CommentIndexes { parent: store.Index<CommentId> }
 
 pub CommentIndexes is store.Indexes<CommentId, Comment> {
   fn add_keys(edit self, _id: CommentId, comment: Comment) {
-    if comment.place()?.parent is some(parent) { @parent.add(parent) }
+    if comment.parent() is some(parent) { @parent.add(parent) }
   }
+}
+
+// What the server is waiting for about a comment. If it's deleted, its place is enough.
+pub type Need = original | place
+
+pub data WantedIndexes { site: store.Index<Site> }
+
+pub WantedIndexes is store.Indexes<CommentId, Need> {
+  fn add_keys(edit self, id: CommentId, _need: Need) { @site.add(id.site) }
 }
 
 pub type State {
   pub readonly comments: store.Table<CommentId, Comment, store.InMemory, CommentIndexes> =
     store.Table(),
+
+  // This follows from `comments`, and is kept so that a site's wants can be listed without a scan.
+  pub readonly wanted: store.Table<CommentId, Need, store.InMemory, WantedIndexes> = store.Table(),
 }
 
 pub State is store.Tables
@@ -43,7 +55,43 @@ pub fn State.receive(edit self, permission: MayWrite, news: Comment) -> Bool {
   if known == merged { return false }
 
   @comments.put(id, merged)
+  @update_wanted(id)
+  if merged.parent() is some(parent) { @update_wanted(parent) }
+  if known?.parent() is some(former_parent) { @update_wanted(former_parent) }
   true
+}
+
+fn State.update_wanted(edit self, id: CommentId) {
+  need = @need_for(id) else return @wanted.remove(id)
+  if @wanted.get(id) != need { @wanted.put(id, need) }
+}
+
+// A missing piece is wanted if an answer or an edit is waiting for it.
+fn State.need_for(self, id: CommentId) -> Need? {
+  is_answered = @comments.count_by(it => it.parent, id) > 0
+  match @comments.get(id) {
+    none if is_answered => :original
+    some(:live(none, _)) => :original
+    some(:deleted(none)) if is_answered => :place
+    else => none
+  }
+}
+
+// ## Reading
+
+// Returns what's wanted of a comment and of its parent.
+pub fn State.wanted_near(self, id: CommentId) -> List<(CommentId, Need)> {
+  @wanted.get_all(if @comments.get(id)?.parent() is some(parent) { [id, parent] } else { [id] })
+}
+
+// Returns what's wanted from a site, in the order of the ids.
+pub fn State.wanted_from(
+  self,
+  site: Site,
+  after: CommentId?,
+  limit: Int,
+) -> List<(CommentId, Need)> {
+  @wanted.all_with_key(it => it.site, site).after(after).limit(limit).to_list()
 }
 
 pub fn State.is_post(self, id: CommentId) -> Bool {

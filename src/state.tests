@@ -1,4 +1,4 @@
-import ./examples { delete, id_of, post, state_after }
+import ./examples { Activity, delete, id_of, post, reply, revise, state_after }
 
 // Returns whether the rules allow this edit, starting from a State in which ann/1 is deleted.
 fn is_allowed(make_edit: fn(edit State)) -> Bool {
@@ -14,4 +14,31 @@ test "no change may bring a deleted comment back, or forget that it was deleted"
   expect is_allowed(state => state.comments.put(original.id, :deleted(original.news.place())))
   expect not is_allowed(state => state.comments.put(original.id, original.news))
   expect not is_allowed(state => state.comments.remove(id_of("ann/1")))
+}
+
+fn listed(wanted: [(CommentId, Need)]) -> Text {
+  wanted.map(((id, need)) => "{need.name} {id}").join(", ")
+}
+
+fn wanted_after(activities: [Activity]) -> Text {
+  listed(state_after(activities).wanted.all().to_list())
+}
+
+test "a piece is wanted just while an answer or an edit is waiting for it" {
+  answer = reply("bob/1", "ann/1", second: 5)
+  expect wanted_after([answer]) == "original ann/1"
+  expect wanted_after([answer, reply("ann/1", "blog/1")]) == "original blog/1"
+  expect wanted_after([answer, delete("ann/1")]) == "place ann/1"
+  expect wanted_after([answer, delete("ann/1"), post("ann/1")]) == ""
+  expect wanted_after([answer, reply("bob/1", "ann/2", second: 4)]) == "original ann/2"
+  expect wanted_after([revise("ann/1", 1, "x")]) == "original ann/1"
+  expect wanted_after([revise("ann/1", 1, "x"), delete("ann/1")]) == ""
+}
+
+test "a site's wants come in pages, and have no other site's" {
+  state = state_after(["al/1", "ann/1", "ann/2", "ann/3", "anna/1"].map(id => revise(id, 1, "x")))
+  expect listed(state.wanted_from("ann", none, 2)) == "original ann/1, original ann/2"
+  expect listed(state.wanted_from("ann", id_of("ann/2"), 2)) == "original ann/3"
+  expect listed(state.wanted_from("ann", id_of("al/0"), 1)) == "original ann/1"
+  expect listed(state.wanted_from("ann", id_of("anna/0"), 1)) == ""
 }

@@ -8,7 +8,7 @@ import server/rules
 import ./access { Caller, Callers, SignInError }
 import ./comment { Comment }
 import ./ids { CommentId }
-import ./protocol { Accepted, Greeting, Refusal, Request, Response, ThreadHead, Welcome }
+import ./protocol { Accepted, Greeting, Refusal, Request, Response, ThreadHead, WantsPage, Welcome }
 import ./state { database }
 import ./thread
 
@@ -59,6 +59,7 @@ fn respond(edit connection: listener.Connection, caller: Caller, request: Reques
     :reply(reply) => save(caller, reply.id, reply.news())
     :edit(change) => save(caller, change.id, change.news())
     :delete(deletion) => save(caller, deletion.id, deletion.news())
+    :wants(query) => list_wants(caller, query.after)
     :thread(about) => return send_thread(edit connection, about.id)
   }
 
@@ -78,7 +79,15 @@ fn save(caller: Caller, id: CommentId, news: Comment) -> Response {
     fail Refusal { code: :try_later, message: "the activity may not have been saved" }
   }
 
-  :accepted(Accepted { changed })
+  :accepted(Accepted { changed, wants: protocol.wants_of(database.state().wanted_near(id)) })
+}
+
+fn list_wants(caller: Caller, after: CommentId?) -> Response {
+  site = caller.site()
+    else fail Refusal { code: :forbidden, message: "only a site has pieces to send" }
+  found = database.state().wanted_from(site, after, protocol.wants_per_page + 1)
+  page = found.first_items(protocol.wants_per_page)
+  :wants(WantsPage { wants: protocol.wants_of(page), more: found.size > page.size })
 }
 
 // The whole thread comes from one snapshot, whatever arrives while it's being sent.
