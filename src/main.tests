@@ -223,3 +223,18 @@ test "a caller is told which piece is missing, and so is its home site, until it
     expect send("ann", `{"type":"wants"}`) == nothing
   })
 }
+
+test "a status names the missing ancestor, or else the post" {
+  with_server(() => {
+    _ = send("bob", reply_to("ann/1", "bob/1"))
+    _ = send("ann", reply_to("blog/1", "ann/1"))
+    expect send("bob", about("status", "bob/1")) == `{"type":"parked","missing":"blog/1"}`
+    expect send("bob", about("status", "bob/2")) == `{"type":"parked","missing":"bob/2"}`
+
+    expect send("blog", post("blog/1")) == changed
+    expect send("theme", about("status", "bob/1")) == `{"type":"placed","post":"blog/1","depth":2}`
+
+    expect send("bob", reply_to("bob/2", "bob/2")) == changed
+    expect send("bob", about("status", "bob/2")) == `{"type":"looped"}`
+  })
+}

@@ -3,6 +3,7 @@ import json { Json }
 import ./comment { Author, Body, Comment, Content, Original, Place, Revision, RevisionNumber }
 import ./ids { CommentId }
 import ./state { Need }
+import ./thread { Standing }
 
 // This leaves room for the largest body, even if each of its bytes is written as a \u escape.
 pub const max_line_size = 256 << 10
@@ -25,6 +26,7 @@ pub type Request =
   | edit(Edit)
   | delete(Delete)
   | wants(WantsQuery)
+  | status(About)
   | thread(About)
 
 pub Request is Json { tag = :member("type") }
@@ -57,6 +59,9 @@ pub type Response =
   | welcome(Welcome)
   | accepted(Accepted)
   | wants(WantsPage)
+  | placed(Placed)
+  | parked(Parked)
+  | looped
   | thread(ThreadHead)
   | comment(ShownComment)
   | placeholder(Placeholder)
@@ -68,6 +73,8 @@ pub data Welcome { name: Text }
 pub data Accepted { changed: Bool, wants: List<Want> }
 pub data WantsPage { wants: List<Want>, more: Bool }
 pub data Want { id: CommentId, need: Text }
+pub data Placed { post: CommentId, depth: Int }
+pub data Parked { missing: CommentId }
 pub data ThreadHead { entries: Int }  // That many lines follow.
 
 pub data ShownComment {
@@ -107,6 +114,14 @@ pub fn wants_of(wanted: [(CommentId, Need)]) -> List<Want> {
 }
 
 pub fn Response.line(self) -> Text { "{json.encode(self)}\n" }
+
+pub fn Response.for_standing(standing: Standing) -> Response {
+  match standing {
+    :placed(post, depth) => :placed(Placed { post, depth })
+    :parked(missing) => :parked(Parked { missing })
+    :looped => :looped
+  }
+}
 
 pub fn Response.for_entry(id: CommentId, depth: Int, comment: Comment) -> Response {
   Place { published, parent } = comment.place() else panic("a comment in a thread has a place")

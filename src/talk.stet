@@ -60,6 +60,7 @@ fn respond(edit connection: listener.Connection, caller: Caller, request: Reques
     :edit(change) => save(caller, change.id, change.news())
     :delete(deletion) => save(caller, deletion.id, deletion.news())
     :wants(query) => list_wants(caller, query.after)
+    :status(about) => find_status(about.id)
     :thread(about) => return send_thread(edit connection, about.id)
   }
 
@@ -88,6 +89,11 @@ fn list_wants(caller: Caller, after: CommentId?) -> Response {
   found = database.state().wanted_from(site, after, protocol.wants_per_page + 1)
   page = found.first_items(protocol.wants_per_page)
   :wants(WantsPage { wants: protocol.wants_of(page), more: found.size > page.size })
+}
+
+fn find_status(id: CommentId) -> Response {
+  state = database.state()
+  Response.for_standing(cores.compute(() => thread.standing(state, id)) else fail busy)
 }
 
 // The whole thread comes from one snapshot, whatever arrives while it's being sent.

@@ -40,3 +40,24 @@ fn without_unanswered_deletions(state: State, tree: [Entry]) -> List<Entry> {
   kept.reverse()
   kept
 }
+
+// Where a comment's chain of parents leads. The missing comment may be the one that was asked
+// about.
+pub type Standing = placed(post: CommentId, depth: Int) | parked(missing: CommentId) | looped
+
+pub fn standing(state: State, id: CommentId) -> Standing {
+  // This is Brent's way to find a loop with no list of what was seen. The landmark is moved at
+  // doubling distances, so the climb comes back to it once it's in a loop.
+  var current = id, depth = 0, landmark = id, next_move = 1
+  loop {
+    place = state.comments.get(current)?.place() else return :parked(current)
+    current = place.parent else return :placed(current, depth)
+    if current == landmark { return :looped }
+
+    depth += 1
+    if depth == next_move {
+      landmark = current
+      next_move *= 2
+    }
+  }
+}

@@ -68,3 +68,11 @@ test "a deleted comment is listed only while it has a visible answer below it" {
     expect drawn(activities.reversed()) == expected
   }
 }
+
+test "a loop is found, whatever its length and however far above a comment it is" {
+  (tail, length) = (each(0..9), each(1..10))
+  last = tail + length - 1
+  chain =
+    List.filled_by(last + 1, i => reply("ann/{i}", "ann/{if i == last { tail } else { i + 1 }}"))
+  expect standing(state_after(chain), id_of("ann/0")) == :looped
+}
