@@ -1,0 +1,158 @@
+// Compares the server's core with a slow model. The model is written from the rules in words, looks
+// at all of the activities at once, and calls nothing of the code's.
+import random
+import ./examples { Activity, delete, deliver, id_of, post, reply, revise }
+import ./protocol { Delete, FormerPlace, Response }
+import ./state { State }
+import ./thread
+
+// There are few of everything, so that random activities often clash, tie and form loops.
+const names: List<Text> = ["ann/1", "ann/2", "blog/1", "bob/1", "bob/2", "bob/3"]
+
+// A parent of "" stands for a post.
+data Spot { second: u8, parent: Text }
+
+type Sent =
+  | original(id: Text, spot: Spot, body: Text)
+  | revision(id: Text, number: Int, body: Text)
+  | deletion(id: Text, spot: Spot?)
+
+fn draw(edit rng: random.Rng) -> Sent {
+  at = rng.below(names.size)
+
+  // Most parents come earlier in `names`, or there would seldom be a tree of any size.
+  parent_at = if rng.below(6) == 0 { rng.below(names.size) } else { rng.below(at + 1) }
+  parent = if parent_at == at and rng.below(4) > 0 { "" } else { names[parent_at] }
+  (id, spot, body) = (names[at], Spot { second: u8(rng.below(3)), parent }, "text {rng.below(3)}")
+  match rng.below(10) {
+    0 => :deletion(id, none)
+    1 => :deletion(id, spot)
+    2 | 3 => :revision(id, 1 + rng.below(2), body)
+    else => :original(id, spot, body)
+  }
+}
+
+// ## The model
+
+type Model { sent: List<Sent> }
+
+fn Model.spot(self, name: Str) -> Spot? {
+  spots = @sent.filter_map(sent => match sent {
+    :original(id, spot, _) | :deletion(id, some(spot)) if id == name => some(spot)
+    else => none
+  })
+
+  spots.min_by(spot => (spot.second, spot.parent[..]))
+}
+
+fn Model.is_deleted(self, name: Str) -> Bool {
+  @sent.any(sent => sent is :deletion(id, _) and id == name)
+}
+
+fn Model.body(self, name: Str) -> Text {
+  var originals = List<Text>(), edits = List<(Int, Text)>()
+  for sent in @sent {
+    if sent is :original(id, spot, body) and id == name and @spot(name) == spot {
+      originals.push(body)
+    }
+
+    if sent is :revision(id, number, body) and id == name { edits.push((number, body)) }
+  }
+
+  (number, body) = edits.sorted().last() else (0, originals.sorted()[0])
+  "{number} {body}"
+}
+
+fn Model.answers(self, name: Str) -> List<Text> {
+  names
+    .filter(other => @spot(other)?.parent == name)
+    .sorted_by(other => @spot(other)?.second else 0)
+}
+
+fn Model.lines(self, name: Str, parent: Str, depth: Int) -> List<Text> {
+  below = @answers(name).flat_map(answer => @lines(answer, name, depth + 1))
+  if @is_deleted(name) and below.is_empty() { return [] }
+
+  own: List<Text> = [
+    "{name} {parent} {depth} {if @is_deleted(name) { "gone" } else { @body(name) }}",
+  ]
+  own + below
+}
+
+fn Model.thread(self, name: Str) -> List<Text>? {
+  if @spot(name)?.parent == "" { @lines(name, "", 0) } else { none }
+}
+
+fn Model.need(self, name: Str) -> Text? {
+  is_edited = @sent.any(sent => sent is :revision(id, _, _) and id == name)
+  is_answered = not @answers(name).is_empty()
+  if @spot(name) is not none { return none }
+  if @is_deleted(name) {
+    return if is_answered { "place" } else { none }
+  }
+
+  if is_answered or is_edited { "original" } else { none }
+}
+
+fn Model.standing(self, name: Str) -> thread.Standing {
+  var current: Text = name
+  for depth in 0..names.size {
+    spot = @spot(current) else return :parked(id_of(current))
+    if spot.parent == "" { return :placed(id_of(current), depth) }
+    current = spot.parent
+  }
+
+  :looped
+}
+
+// ## The real code
+
+fn activity_for(sent: Sent) -> Activity {
+  match sent {
+    :original(id, spot, body) if spot.parent == "" => post(id, spot.second, body)
+    :original(id, spot, body) => reply(id, spot.parent, spot.second, body)
+    :revision(id, number, body) => revise(id, number, body)
+    :deletion(id, none) => delete(id)
+    :deletion(id, some(spot)) => {
+      parent = if spot.parent == "" { none } else { some(id_of(spot.parent)) }
+      place = FormerPlace { published: Moment.from_seconds(spot.second), parent }
+      Activity { id: id_of(id), news: Delete { id: id_of(id), place }.news() }
+    }
+  }
+}
+
+fn real_thread(state: State, name: Str) -> List<Text>? {
+  (try thread.outline(state, id_of(name))).map(entry => {
+    comment = state.comments.get(entry.id) else panic("it isn't stored")
+    (id, parent, depth, text) = match Response.for_entry(entry.id, entry.depth, comment) {
+      :comment(it) => (it.id, it.parent, it.depth, "{it.revision else 0} {it.body}")
+      :placeholder(it) => (it.id, it.parent, it.depth, "gone")
+      else => panic("that isn't an entry")
+    }
+
+    "{id} {parent?.text() else ""} {depth} {text}"
+  })
+}
+
+fn expect_to_agree(state: State, model: Model) {
+  for name in names {
+    expect real_thread(state, name) == model.thread(name)
+    expect state.wanted.get(id_of(name))?.name == model.need(name)
+    expect thread.standing(state, id_of(name)) == model.standing(name)
+  }
+}
+
+test "threads, wants and statuses agree with the model, in any order and with repeats" (seed: u32) {
+  var rng = random.new(seed), state = State.new(), model = Model { sent: [] }
+  for _ in 0..1 + rng.below(16) {
+    sent = draw(edit rng)
+    _ = deliver(edit state, activity_for(sent))
+    model.sent.push(sent)
+    expect_to_agree(state, model)
+  }
+
+  var again = model.sent + model.sent, other_state = State.new()
+  rng.shuffle(edit again)
+  for sent in again { _ = deliver(edit other_state, activity_for(sent)) }
+  expect_to_agree(other_state, model)
+}
