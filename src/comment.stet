@@ -45,6 +45,12 @@ pub fn Comment.content(self) -> Content? {
   Content { author: original.author, body, revision: revision?.number }
 }
 
+// The bytes of text that it holds.
+pub fn Comment.text_size(self) -> Size {
+  :live(original, revision) = self else return 0
+  (original?.author.size else 0) + (original?.body.size else 0) + (revision?.body.size else 0)
+}
+
 pub fn merge(a: Comment, b: Comment) -> Comment {
   match (a, b) {
     (:live(a_original, a_revision), :live(b_original, b_revision)) =>

@@ -30,8 +30,8 @@ pub fn delete(id: Str) -> Activity {
   Activity { id: request.id, news: request.news() }
 }
 
-pub fn deliver(edit state: State, activity: Activity) -> Bool {
-  state.receive(access.as_home_of(activity.id), activity.news)
+pub fn deliver(edit state: State, activity: Activity, quota: Size = 1 << 30) -> Bool {
+  state.receive(access.as_home_of(activity.id), activity.news, quota)
 }
 
 pub fn state_after(activities: [Activity]) -> State {

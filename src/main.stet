@@ -1,4 +1,4 @@
-// threads --listen HOST:PORT --tokens FILE [--data DIR]
+// threads --listen HOST:PORT --tokens FILE [--data DIR] [--site-quota MIB]
 //
 // A blog's federation peer, which assembles comment threads from what other sites send it.
 // README.md describes the protocol.
@@ -12,19 +12,22 @@ import ./access { Callers }
 import ./state { database }
 import ./talk
 
+type Mebibytes = Int where 1 <= it <= 1 << 30
+
 data Options is cli.Cli {
-  listen: net.Address,  // where clients connect
-  tokens: cli.File,     // who may call, with a line of NAME ROLE TOKEN for each
-  data: cli.File?,      // the folder that holds the comments (data by default)
+  listen: net.Address,          // where clients connect
+  tokens: cli.File,             // who may call, with a line of NAME ROLE TOKEN for each
+  data: cli.File?,              // the folder that holds the comments (data by default)
+  site_quota: Mebibytes = 256,  // how many MiB each site may store
 }
 
-fn run_listener(address: net.Address, callers: Callers) {
+fn run_listener(address: net.Address, settings: talk.Settings) {
   has_listened = listener.serve(
     address.host,
     address.port,
     talk.options,
     port => Console.line("listening on {address.line_with_port(port)}"),
-    connection => talk.handle_connection(edit connection, callers),
+    connection => talk.handle_connection(edit connection, settings),
     talk.send_goodbye,
   )
   if not has_listened { tasks.quit(1) }
@@ -34,8 +37,9 @@ fn main() {
   system.private_file_modes()  // so that this machine's other users can't read what it saves
   options = cli.read<Options>("threads")
   callers = Callers.load(options.tokens.path())
+  settings = talk.Settings { callers, site_quota: options.site_quota << 20 }
   data: Path = options.data?.path() else "data"
   with saved_state.Store = database.open_in(data) {
-    database.upkeep().run(() => run_listener(options.listen, callers))
+    database.upkeep().run(() => run_listener(options.listen, settings))
   }
 }

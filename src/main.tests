@@ -16,7 +16,7 @@ const tokens = """
 fn with_server(scenario: fn()) {
   scenarios.run(
     main,
-    settings: ["--listen", "127.0.0.1:8090", "--tokens", "tokens"],
+    settings: ["--listen", "127.0.0.1:8090", "--tokens", "tokens", "--site-quota", "1"],
     files: [("tokens", tokens)],
     () => {
       for name in ["blog", "ann", "bob", "theme"] { sign_in(name, name) }
@@ -236,5 +236,16 @@ test "a status names the missing ancestor, or else the post" {
 
     expect send("bob", reply_to("bob/2", "bob/2")) == changed
     expect send("bob", about("status", "bob/2")) == `{"type":"looped"}`
+  })
+}
+
+test "a site is told when its quota is used up" {
+  with_server(() => {
+    body = "x".repeat(32_768)
+    for i in 0..30 { expect send("ann", post("ann/{i}", body)) == changed }
+    expect is_error(send("ann", post("ann/30", body)), "over_quota")
+
+    expect send("ann", about("delete", "ann/0")) == changed
+    expect send("ann", post("ann/30", body)) == changed
   })
 }

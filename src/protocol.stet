@@ -98,6 +98,7 @@ pub table Code | closes: Bool {
   unauthorized | true
   invalid      | false
   forbidden    | false
+  over_quota   | false
   no_such_post | false
   try_later    | false
 }

@@ -5,10 +5,17 @@ import ./access { MayWrite }
 import ./comment { Comment, merge }
 import ./ids { CommentId, Site }
 
-pub data CommentIndexes { parent: store.Index<CommentId> }
+// What a comment counts for against its site's quota, besides its text. It stands for its ids, its
+// index keys and the piece that it may make the server want.
+const comment_overhead = 2 << 10
+
+fn charge_for(comment: Comment) -> Size { comment_overhead + comment.text_size() }
+
+pub data CommentIndexes { parent: store.Index<CommentId>, charges: store.Index<Site> }
 
 pub CommentIndexes is store.Indexes<CommentId, Comment> {
-  fn add_keys(edit self, _id: CommentId, comment: Comment) {
+  fn add_keys(edit self, id: CommentId, comment: Comment) {
+    @charges.add_amount(id.site, charge_for(comment))
     if comment.parent() is some(parent) { @parent.add(parent) }
   }
 }
@@ -47,12 +54,22 @@ pub State is saved_state.Stored {
   }
 }
 
-// Adds what an activity says about a comment, and returns whether any of it was new.
-pub fn State.receive(edit self, permission: MayWrite, news: Comment) -> Bool {
+// ## Receiving
+
+pub data OverQuota {}
+
+// Adds what an activity says about a comment, and returns whether any of it was new. The quota is
+// in bytes, and only refuses an activity that would use more of it.
+pub fn State.receive(edit self, permission: MayWrite, news: Comment, quota: Size) -> Bool {
   id = permission.id
   known = @comments.get(id)
   merged = if known is some(comment) { merge(comment, news) } else { news }
   if known == merged { return false }
+
+  growth = charge_for(merged) - (known.map(comment => charge_for(comment)) else 0)
+  if growth > 0 and @comments.sum_by(it => it.charges, id.site) + growth > quota {
+    fail OverQuota {}
+  }
 
   @comments.put(id, merged)
   @update_wanted(id)

@@ -1,4 +1,4 @@
-import ./examples { Activity, delete, id_of, post, reply, revise, state_after }
+import ./examples { Activity, delete, deliver, id_of, post, reply, revise, state_after }
 
 // Returns whether the rules allow this edit, starting from a State in which ann/1 is deleted.
 fn is_allowed(make_edit: fn(edit State)) -> Bool {
@@ -41,4 +41,19 @@ test "a site's wants come in pages, and have no other site's" {
   expect listed(state.wanted_from("ann", id_of("ann/2"), 2)) == "original ann/3"
   expect listed(state.wanted_from("ann", id_of("al/0"), 1)) == "original ann/1"
   expect listed(state.wanted_from("ann", id_of("anna/0"), 1)) == ""
+}
+
+test "a site that has used its quota can still repeat and delete, and doesn't hold up another" {
+  var state = state_after([post("ann/1", body: "x".repeat(3_000))])
+  quota = 2 * 2_048 + 3_003 + 5
+  expect deliver(edit state, post("ann/2", body: "hi!"), quota) fails OverQuota {}
+  expect deliver(edit state, post("ann/2", body: "hi"), quota)
+  expect deliver(edit state, revise("ann/2", 1, "x"), quota) fails OverQuota {}
+  expect deliver(edit state, post("bob/1"), quota)
+
+  // This holds even if the owner has lowered the quota since.
+  expect not deliver(edit state, post("ann/2", body: "hi"), 0)
+  expect deliver(edit state, delete("ann/1"), 0)
+
+  expect deliver(edit state, post("ann/3"), quota)
 }

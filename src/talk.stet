@@ -9,7 +9,7 @@ import ./access { Caller, Callers, SignInError }
 import ./comment { Comment }
 import ./ids { CommentId }
 import ./protocol { Accepted, Greeting, Refusal, Request, Response, ThreadHead, WantsPage, Welcome }
-import ./state { database }
+import ./state { database, OverQuota }
 import ./thread
 
 pub const options: listener.Options = listener.Options {
@@ -18,17 +18,19 @@ pub const options: listener.Options = listener.Options {
   shutdown_timeout: 4s,
 }
 
+pub data Settings { callers: Callers, site_quota: Size }
+
 const busy = Refusal { code: :try_later, message: "the server is busy" }
 
-pub fn handle_connection(edit connection: listener.Connection, callers: Callers) {
-  caller = greet(edit connection, callers) catch Refusal(refusal) {
+pub fn handle_connection(edit connection: listener.Connection, settings: Settings) {
+  caller = greet(edit connection, settings.callers) catch Refusal(refusal) {
     return connection.send(Response.error(refusal).line())
   }
 
   loop {
     connection.mark_idle()  // A shutdown doesn't wait for a connection that is between requests.
     line = connection.read_line(protocol.max_line_size)
-    respond(edit connection, caller, protocol.parse<Request>(line)) catch Refusal(refusal) {
+    respond(edit connection, caller, settings.site_quota, line) catch Refusal(refusal) {
       connection.send(Response.error(refusal).line())
       if refusal.code.closes { return }
     }
@@ -53,12 +55,12 @@ fn greet(edit connection: listener.Connection, callers: Callers) -> Caller {
   caller
 }
 
-fn respond(edit connection: listener.Connection, caller: Caller, request: Request) {
-  response = match request {
-    :post(post) => save(caller, post.id, post.news())
-    :reply(reply) => save(caller, reply.id, reply.news())
-    :edit(change) => save(caller, change.id, change.news())
-    :delete(deletion) => save(caller, deletion.id, deletion.news())
+fn respond(edit connection: listener.Connection, caller: Caller, quota: Size, line: [u8]) {
+  response = match protocol.parse<Request>(line) {
+    :post(post) => save(caller, post.id, post.news(), quota)
+    :reply(reply) => save(caller, reply.id, reply.news(), quota)
+    :edit(change) => save(caller, change.id, change.news(), quota)
+    :delete(deletion) => save(caller, deletion.id, deletion.news(), quota)
     :wants(query) => list_wants(caller, query.after)
     :status(about) => find_status(about.id)
     :thread(about) => return send_thread(edit connection, about.id)
@@ -67,17 +69,23 @@ fn respond(edit connection: listener.Connection, caller: Caller, request: Reques
   connection.send(response.line())
 }
 
-fn save(caller: Caller, id: CommentId, news: Comment) -> Response {
+fn save(caller: Caller, id: CommentId, news: Comment, quota: Size) -> Response {
   permission = caller.may_write(id)
     else fail Refusal { code: :forbidden, message: "only a comment's home site can change it" }
 
-  changed = database.change(
-    rules.no_caller(),
-    (state, _) => state.receive(permission, news),
-  ) catch error.Error(e) {
-    // It may have been saved all the same, but an activity is always safe to repeat.
-    Log.line("can't save an activity: {e}")
-    fail Refusal { code: :try_later, message: "the activity may not have been saved" }
+  changed = database.change(rules.no_caller(), (state, tx) => {
+    // A comment can be taken down even when the server has no room for new ones.
+    if news is :deleted(_) and state.comments.has(id) { tx.allow_when_full() }
+    state.receive(permission, news, quota)
+  }) catch e {
+    match e {
+      OverQuota(_) => fail Refusal { code: :over_quota, message: "your site's quota is used up" }
+      error.Error(failure) => {
+        // It may have been saved all the same, but an activity is always safe to repeat.
+        Log.line("can't save an activity: {failure}")
+        fail Refusal { code: :try_later, message: "the activity may not have been saved" }
+      }
+    }
   }
 
   :accepted(Accepted { changed, wants: protocol.wants_of(database.state().wanted_near(id)) })
