@@ -1,6 +1,6 @@
 // These tests run the real main on a simulated network, disk and clock.
 import server/scenarios {
-  checkpoint, close, power_loss, run_command, send_sigterm, start, write_bytes,
+  checkpoint, close, power_loss, run_command, send_sigterm, start, wait, write_bytes,
 }
 
 with scenarios
@@ -247,5 +247,47 @@ test "a site is told when its quota is used up" {
 
     expect send("ann", about("delete", "ann/0")) == changed
     expect send("ann", post("ann/30", body)) == changed
+  })
+}
+
+// Makes the thread of blog/1 larger than the network's buffers.
+fn post_large_thread() {
+  expect send("blog", post("blog/1")) == changed
+  for i in 0..8 {
+    expect send("ann", reply_to("blog/1", "ann/{i}", "x".repeat(32_768))) == changed
+  }
+}
+
+// Asks for that thread on a new connection, and doesn't read it.
+fn ask_and_stall(connection: Str, name: Str) {
+  sign_in(connection, name)
+  expect write_bytes(connection, "{about("thread", "blog/1")}\n", 0s).bytes().is_empty()
+  wait(1s)
+}
+
+test "a slow reader gets the thread as it was when they asked" {
+  with_server(() => {
+    post_large_thread()
+    ask_and_stall("slow", "theme")
+    expect send("ann", about("delete", "ann/7")) == changed
+    expect send("bob", reply_to("ann/6", "bob/1")) == changed
+    received = write_bytes("slow", "", 10s).bytes().utf8_lossy()
+    lines = received.lines()
+    expect lines.size == 10 and lines[0] == `{"type":"thread","entries":9}`
+    expect lines[9].starts_with(`{"type":"comment","id":"ann/7",`)
+  })
+}
+
+test "a caller who stops reading threads holds up only themselves, and only for a while" {
+  with_server(() => {
+    post_large_thread()
+    for i in 0..4 { ask_and_stall("stalled-{i}", "bob") }
+
+    expect read_thread("blog/1").size == 10
+    refusal = write_bytes("bob", "{about("thread", "blog/1")}\n", 20s)
+    expect is_error(refusal.bytes().utf8_lossy(), "try_later")
+
+    wait(2m)
+    expect send("bob", about("thread", "blog/1")).lines().size == 10
   })
 }

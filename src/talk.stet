@@ -3,8 +3,10 @@
 import cores
 import error
 import net
+import tasks
 import server/listener
 import server/rules
+import server/slots
 import ./access { Caller, Callers, SignInError }
 import ./comment { Comment }
 import ./ids { CommentId }
@@ -17,6 +19,12 @@ pub const options: listener.Options = listener.Options {
   request_read_timeout: 30s,
   shutdown_timeout: 4s,
 }
+
+// Sending a thread holds its outline and a snapshot in memory, so slow readers have to be limited.
+const max_threads_per_caller = 4
+const max_threads_in_all = 32
+const max_wait_for_turn = 10s
+const max_time_to_send_thread = 2m
 
 pub data Settings { callers: Callers, site_quota: Size }
 
@@ -63,7 +71,7 @@ fn respond(edit connection: listener.Connection, caller: Caller, quota: Size, li
     :delete(deletion) => save(caller, deletion.id, deletion.news(), quota)
     :wants(query) => list_wants(caller, query.after)
     :status(about) => find_status(about.id)
-    :thread(about) => return send_thread(edit connection, about.id)
+    :thread(about) => return send_thread_in_turn(edit connection, caller, about.id)
   }
 
   connection.send(response.line())
@@ -102,6 +110,19 @@ fn list_wants(caller: Caller, after: CommentId?) -> Response {
 fn find_status(id: CommentId) -> Response {
   state = database.state()
   Response.for_standing(cores.compute(() => thread.standing(state, id)) else fail busy)
+}
+
+fn send_thread_in_turn(edit connection: listener.Connection, caller: Caller, post: CommentId) {
+  connection.flush()
+  in_turn("threads for {caller.name}", max_threads_per_caller, () => {
+    in_turn("threads", max_threads_in_all, () => {
+      tasks.limit_waits(max_time_to_send_thread, () => send_thread(edit connection, post))
+    })
+  })
+}
+
+fn in_turn(line: Str, max_at_once: Int, work: fn() fails Refusal | listener.EndReason) {
+  slots.run_when_free(line, () => max_at_once, max_wait_for_turn, work) else fail busy
 }
 
 // The whole thread comes from one snapshot, whatever arrives while it's being sent.
