@@ -1,6 +1,8 @@
 // These tests run the real main on a simulated network, disk and clock.
+import tasks
 import server/scenarios {
-  checkpoint, close, power_loss, run_command, send_sigterm, start, wait, write_bytes,
+  checkpoint, close, power_loss, run_command, send_sigterm, set_disk_fault, start, wait,
+  write_bytes,
 }
 
 with scenarios
@@ -289,5 +291,71 @@ test "a caller who stops reading threads holds up only themselves, and only for 
 
     wait(2m)
     expect send("bob", about("thread", "blog/1")).lines().size == 10
+  })
+}
+
+// `simulate` runs this many times, and with `only: []` just the order of the server's tasks
+// changes.
+test "when an original, an edit, a deletion and an answer race, the thread is always the same" {
+  with_server(() => {
+    for connection in ["ann-2", "ann-3"] { sign_in(connection, "ann") }
+    requests: List<(Text, Text)> = [
+      ("blog", post("blog/1")),
+      ("ann", reply_to("blog/1", "ann/1")),
+      ("ann-2", revise("ann/1", 1, "Edited")),
+      ("ann-3", about("delete", "ann/1")),
+      ("bob", reply_to("ann/1", "bob/1")),
+    ]
+    replies = simulate(only: [], () => tasks.map(requests, ((from, line)) => send(from, line)))
+    expect replies.all(reply => reply.starts_with(`{"type":"accepted",`))
+
+    expect read_thread("blog/1").map(line => line.cut_text(`,"depth"`).0) == [
+      `{"type":"thread","entries":3}`,
+      `{"type":"comment","id":"blog/1"`,
+      `{"type":"placeholder","id":"ann/1","parent":"blog/1"`,
+      `{"type":"comment","id":"bob/1","parent":"ann/1"`,
+    ]
+    expect send("ann", `{"type":"wants"}`) == `{"type":"wants","wants":[],"more":false}`
+  })
+}
+
+// Each run has a different fault: a crash, a power loss, a full disk or a failed sync.
+test "whatever fails, a confirmed deletion is kept, and an unconfirmed one can be repeated" {
+  with_server(() => {
+    expect send("blog", post("blog/1")) == changed
+    reply = simulate(() => send("blog", about("delete", "blog/1")))
+
+    sign_in("after", "blog")
+    if reply != changed {
+      expect [changed, unchanged].has(send("after", about("delete", "blog/1")))
+    }
+
+    power_loss()
+    start([])
+    sign_in("last", "blog")
+    expect send("last", post("blog/1")) == unchanged
+    expect send("last", about("thread", "blog/1")) == `{"type":"thread","entries":0}`
+  })
+}
+
+test "whatever fails, a parked reply and the want for its parent are saved together" {
+  with_server(() => {
+    reply = simulate(() => send("bob", reply_to("ann/1", "bob/1")))
+
+    sign_in("after", "ann")
+    is_saved = send("after", about("status", "bob/1")) == `{"type":"parked","missing":"ann/1"}`
+    expect is_saved == send("after", `{"type":"wants"}`).contains("ann/1")
+    expect is_saved or not reply.starts_with(`{"type":"accepted",`)
+  })
+}
+
+test "an activity that can't be saved isn't confirmed or shown" {
+  with_server(() => {
+    set_disk_fault(:full)
+    expect is_error(send("blog", post("blog/1")), "try_later")
+    expect is_error(send("theme", about("thread", "blog/1")), "no_such_post")
+
+    set_disk_fault(:ok)
+    expect send("blog", post("blog/1")) == changed
   })
 }
