@@ -1,4 +1,5 @@
 // threads --listen HOST:PORT --tokens FILE [--data DIR] [--site-quota MIB]
+//   [--cert FILE --key FILE]
 //
 // A blog's federation peer, which assembles comment threads from what other sites send it.
 // README.md describes the protocol.
@@ -6,6 +7,8 @@ import cli
 import net
 import system
 import tasks
+import tls
+import server/config
 import server/listener
 import server/saved_state
 import ./access { Callers }
@@ -19,6 +22,16 @@ data Options is cli.Cli {
   tokens: cli.File,             // who may call, with a line of NAME ROLE TOKEN for each
   data: cli.File?,              // the folder that holds the comments (data by default)
   site_quota: Mebibytes = 256,  // how many MiB each site may store
+  cert: cli.File?,              // a certificate chain in PEM, to speak TLS
+  key: cli.File?,               // that certificate's private key
+}
+
+fn load_identity(options: Options) -> tls.Identity? {
+  match (options.cert, options.key) {
+    (some(cert), some(key)) => config.load_identity(cert.path(), key.path())
+    (none, none) => none
+    else => fail config.exit_error(2, "--cert and --key must be given together")
+  }
 }
 
 fn run_listener(address: net.Address, settings: talk.Settings) {
@@ -37,7 +50,12 @@ fn main() {
   system.private_file_modes()  // so that this machine's other users can't read what it saves
   options = cli.read<Options>("threads")
   callers = Callers.load(options.tokens.path())
-  settings = talk.Settings { callers, site_quota: options.site_quota << 20 }
+  settings = talk.Settings {
+    callers,
+    site_quota: options.site_quota << 20,
+    identity: load_identity(options),
+  }
+
   data: Path = options.data?.path() else "data"
   with saved_state.Store = database.open_in(data) {
     database.upkeep().run(() => run_listener(options.listen, settings))

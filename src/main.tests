@@ -359,3 +359,10 @@ test "an activity that can't be saved isn't confirmed or shown" {
     expect send("blog", post("blog/1")) == changed
   })
 }
+
+test "the server doesn't fall back to plain text if it's given half of its TLS options" {
+  option = each("--cert", "--key")
+  scenarios.run(main, autostart: false, files: [("tokens", tokens)], () => {
+    expect run_command("--listen 127.0.0.1:8090 --tokens tokens {option} a.pem").exit_code == 2
+  })
+}

@@ -4,6 +4,7 @@ import cores
 import error
 import net
 import tasks
+import tls { Tls }
 import server/listener
 import server/rules
 import server/slots
@@ -26,11 +27,15 @@ const max_threads_in_all = 32
 const max_wait_for_turn = 10s
 const max_time_to_send_thread = 2m
 
-pub data Settings { callers: Callers, site_quota: Size }
+pub data Settings { callers: Callers, site_quota: Size, identity: tls.Identity? }
 
 const busy = Refusal { code: :try_later, message: "the server is busy" }
 
 pub fn handle_connection(edit connection: listener.Connection, settings: Settings) {
+  if settings.identity is some(identity) {
+    connection.start_tls(socket => Tls.accept(socket, identity, [], none) is :secured)
+  }
+
   caller = greet(edit connection, settings.callers) catch Refusal(refusal) {
     return connection.send(Response.error(refusal).line())
   }
