@@ -50,17 +50,31 @@ pub State is saved_state.Stored {
       before.comments,
       (_, was, now) => was is not some(:deleted(_)) or now is some(:deleted(_)),
     )
-    tx.guard_rule("a deleted comment stays deleted", stays_deleted)
+    kept_stays_deleted = tx.keeps_rule("a deleted comment stays deleted", stays_deleted)
+    proved require kept_stays_deleted
   }
 }
 
 // ## Receiving
+
+spec fn State.known(self, id: CommentId) -> Comment { @comments.row(id) else :live(none, none) }
 
 pub data OverQuota {}
 
 // Adds what an activity says about a comment, and returns whether any of it was new. The quota is
 // in bytes, and only refuses an activity that would use more of it.
 pub fn State.receive(edit self, permission: MayWrite, news: Comment, quota: Size) -> Bool {
+  // The activity is merged into its own comment, and no other is touched.
+  claim if succeeds {
+    @known(permission.id) == merge((old self).known(permission.id), news)
+  }
+
+  claim @comments.differs_only_at(old @comments, permission.id)
+  claim if fails { identical(self, old self) }
+
+  // A quota never stops a stored comment from being deleted.
+  claim if news is :deleted(_) and (old @comments).row(permission.id) is not none { succeeds }
+
   id = permission.id
   known = @comments.get(id)
   merged = if known is some(comment) { merge(comment, news) } else { news }
