@@ -129,16 +129,29 @@ pub fn State.is_post(self, id: CommentId) -> Bool {
   @comments.get(id) is some(comment) and comment.place() is some(place) and place.parent is none
 }
 
+pub spec fn State.parent_of(self, id: CommentId) -> CommentId? { @comments.row(id)?.parent() }
+
 // Returns the direct answers to a comment, oldest first. Ties are in the order of their ids.
 pub fn State.answers_to(self, id: CommentId) -> List<CommentId> {
-  @comments
-    .all_with_key(it => it.parent, id)
-    .map(row => {
-      place = row.value().place() else panic("a comment that has a parent has a place")
-      (place.published, row.key())
-    })
-    .sorted()
-    .map(((_, answer)) => answer)
+  claim every other: CommentId { result.has(other) == (@parent_of(other) == id) }
+
+  answers = @comments.all_with_key(it => it.parent, id).keys()
+  prove every other: CommentId { answers.has(other) == (@parent_of(other) == id) }
+  dated = answers.map(answer => (@published(answer), answer))
+  prove every other in answers {
+    any pair in dated { pair.1 == other }
+  }
+
+  in_order = dated.sorted()
+  prove every other in answers {
+    any pair in in_order { pair.1 == other }
+  }
+
+  in_order.map(((_, answer)) => answer)
+}
+
+fn State.published(self, answer: CommentId) -> Moment {
+  @comments.get(answer)?.place()?.published else panic("a comment that has a parent has a place")
 }
 
 pub fn State.is_deleted(self, id: CommentId) -> Bool { @comments.get(id) is some(:deleted(_)) }

@@ -1,5 +1,6 @@
 // Works out a post's thread. No tree is stored, so a reply whose parent is missing is parked just
 // by being out of reach of any post, and joins its thread as soon as the gap is filled.
+import ./ancestry { is_under }
 import ./ids { CommentId }
 import ./state { State }
 
@@ -9,20 +10,120 @@ pub data Entry { id: CommentId, depth: Int }
 // Lists a thread from the top down, with each comment followed by its answers. A deleted comment is
 // listed only if it has a visible answer somewhere below it. Returns none if there's no such post.
 pub fn outline(state: State, post: CommentId) -> List<Entry>? {
+  claim (result is not none) == state.is_post(post)
+
+  // **Threads.** Everything that's listed is under the post, at its true depth.
+  claim if result is some(entries) {
+    every entry in entries { is_under(state, post, entry.id, entry.depth) }
+  }
+
+  // Everything that's under the post is listed, unless it's deleted.
+  claim if result is some(entries) {
+    every entry: Entry {
+      if is_under(state, post, entry.id, entry.depth) and not state.is_deleted(entry.id) {
+        entries.has(entry)
+      }
+    }
+  }
+
+  claim if result is some(entries) { has_no_bare_placeholder(state, entries) }
+
   if not state.is_post(post) { return none }
   without_unanswered_deletions(state, whole_tree(state, post))
 }
 
+// Each deleted comment is followed by a deeper one.
+spec fn has_no_bare_placeholder(state: State, entries: [Entry]) -> Bool {
+  every i in 0..entries.size {
+    if state.is_deleted(entries[i].id) {
+      i + 1 < entries.size and entries[i + 1].depth > entries[i].depth
+    }
+  }
+}
+
+spec fn has_answers_of(state: State, entry: Entry, done: [Entry], to_do: [Entry]) -> Bool {
+  every id: CommentId {
+    if state.parent_of(id) == entry.id {
+      (any e in done { e.id == id and e.depth == entry.depth + 1 })
+        or (any e in to_do { e.id == id and e.depth == entry.depth + 1 })
+    }
+  }
+}
+
+proof fn keeps_answers(
+  state: State,
+  entry: Entry,
+  done: [Entry],
+  to_do: [Entry],
+  new_done: [Entry],
+  new_to_do: [Entry],
+) {
+  require has_answers_of(state, entry, done, to_do)
+  require every e in done { new_done.has(e) }
+  require every e in to_do { new_done.has(e) or new_to_do.has(e) }
+  claim has_answers_of(state, entry, new_done, new_to_do)
+}
+
+proof fn has_all_descendants(
+  state: State,
+  post: CommentId,
+  tree: [Entry],
+  id: CommentId,
+  depth: Int,
+) {
+  require any e in tree { e.id == post and e.depth == 0 }
+  require every entry in tree { has_answers_of(state, entry, tree, []) }
+  claim if is_under(state, post, id, depth) {
+    any e in tree { e.id == id and e.depth == depth }
+  }
+
+  if depth > 0 and state.parent_of(id) is some(parent) {
+    has_all_descendants(state, post, tree, parent, depth - 1)
+  }
+}
+
 fn whole_tree(state: State, post: CommentId) -> List<Entry> {
+  proved require state.parent_of(post) is none
+  claim every entry: Entry {
+    result.has(entry) == is_under(state, post, entry.id, entry.depth)
+  }
+
   // A thread may be too deep to recurse over. This ends even if replies form a loop, because each
   // has just one parent, so a loop can't be reached from a post.
   var entries = List<Entry>(), to_visit: List<Entry> = [Entry { id: post, depth: 0 }]
   while to_visit.pop() is some(entry) {
-    for id in reverse state.answers_to(entry.id) {
+    invariant every e in entries { is_under(state, post, e.id, e.depth) }
+    invariant every e in to_visit { is_under(state, post, e.id, e.depth) }
+    invariant entries.has(Entry { id: post, depth: 0 })
+      or to_visit.has(Entry { id: post, depth: 0 })
+    invariant every e in entries { has_answers_of(state, e, entries, to_visit) }
+
+    spec waiting = to_visit
+    spec done = entries
+    spec visited = entry
+    answers = state.answers_to(entry.id)
+    for at, id in reverse answers {
+      invariant every e in to_visit { is_under(state, post, e.id, e.depth) }
+      invariant every e in waiting { to_visit.has(e) }
+      invariant every i in at..answers.size {
+        any e in to_visit { e.id == answers[i] and e.depth == entry.depth + 1 }
+      }
+
       to_visit.push(Entry { id, depth: entry.depth + 1 })
     }
 
     entries.push(entry)
+    prove has_answers_of(state, visited, entries, to_visit)
+    prove every e in done { has_answers_of(state, e, done, waiting + [visited]) }
+    prove every e in done { has_answers_of(state, e, entries, to_visit) } by {
+      keeps_answers(state, e, done, waiting + [visited], entries, to_visit)
+    }
+  }
+
+  prove every e: Entry {
+    if is_under(state, post, e.id, e.depth) { entries.has(e) }
+  } by {
+    has_all_descendants(state, post, entries, e.id, e.depth)
   }
 
   entries
@@ -31,6 +132,10 @@ fn whole_tree(state: State, post: CommentId) -> List<Entry> {
 // Going from the bottom up, a deleted comment has a visible answer just when the entry that was
 // last kept is deeper than it.
 fn without_unanswered_deletions(state: State, tree: [Entry]) -> List<Entry> {
+  claim every entry in result { tree.has(entry) }
+  claim every entry in tree { state.is_deleted(entry.id) or result.has(entry) }
+  claim has_no_bare_placeholder(state, result)
+
   var kept = List<Entry>()
   for entry in reverse tree {
     is_answered = kept.last() is some(below) and below.depth > entry.depth
