@@ -21,6 +21,8 @@ pub proof fn order_and_repeats_are_ignored(first: [Comment], second: [Comment]) 
   includes_each(second)
   is_least(first, known_after(second))
   is_least(second, known_after(first))
+
+  // Each result now includes the other, so both equal their merge.
   is_commutative(known_after(first), known_after(second))
 }
 
@@ -29,8 +31,6 @@ pub proof fn deletion_is_final(activities: [Comment], deletion: Comment) {
 
   // **Deletions.** Whatever came before or after a deletion, there's no author or body to show.
   claim known_after(activities) is :deleted(_) and known_after(activities).content() is none
-
-  includes_each(activities)
 }
 
 spec fn includes(whole: Comment, part: Comment) -> Bool { merge(whole, part) == whole }
@@ -49,7 +49,6 @@ proof fn still_includes(whole: Comment, part: Comment, news: Comment) {
 
   is_idempotent(news)
   is_commutative(news, part)
-  is_associative(whole, news, part)
   is_associative(whole, part, news)
 }
 

@@ -41,6 +41,7 @@ spec fn has_no_bare_placeholder(state: State, entries: [Entry]) -> Bool {
   }
 }
 
+// Each direct answer to the entry has been reached, and is one level deeper.
 spec fn has_answers_of(state: State, entry: Entry, done: [Entry], to_do: [Entry]) -> Bool {
   every id: CommentId {
     if state.parent_of(id) == entry.id {
@@ -92,7 +93,6 @@ fn whole_tree(state: State, post: CommentId) -> List<Entry> {
   // has just one parent, so a loop can't be reached from a post.
   var entries = List<Entry>(), to_visit: List<Entry> = [Entry { id: post, depth: 0 }]
   while to_visit.pop() is some(entry) {
-    invariant every e in entries { is_under(state, post, e.id, e.depth) }
     invariant every e in to_visit { is_under(state, post, e.id, e.depth) }
     invariant entries.has(Entry { id: post, depth: 0 })
       or to_visit.has(Entry { id: post, depth: 0 })
@@ -103,7 +103,6 @@ fn whole_tree(state: State, post: CommentId) -> List<Entry> {
     spec visited = entry
     answers = state.answers_to(entry.id)
     for at, id in reverse answers {
-      invariant every e in to_visit { is_under(state, post, e.id, e.depth) }
       invariant every e in waiting { to_visit.has(e) }
       invariant every i in at..answers.size {
         any e in to_visit { e.id == answers[i] and e.depth == entry.depth + 1 }
@@ -114,7 +113,6 @@ fn whole_tree(state: State, post: CommentId) -> List<Entry> {
 
     entries.push(entry)
     prove has_answers_of(state, visited, entries, to_visit)
-    prove every e in done { has_answers_of(state, e, done, waiting + [visited]) }
     prove every e in done { has_answers_of(state, e, entries, to_visit) } by {
       keeps_answers(state, e, done, waiting + [visited], entries, to_visit)
     }
