@@ -10,8 +10,16 @@ pub type Author = Text where 1 <= it.size <= 256
 pub type Body = Text where it.size <= max_body_size
 pub type RevisionNumber = Int where it >= 1
 
+// A time zone's offset can push a time outside these years, where RFC 3339 can't write it in UTC.
+// One such comment could then stop a theme from reading the whole thread.
+pub type Published = Moment
+  where start_of_year_0 <= it < start_of_year_10000, "must be in the years 0 to 9999, in UTC"
+
+const start_of_year_0 = Moment.from_seconds(-62_167_219_200)
+const start_of_year_10000 = Moment.from_seconds(253_402_300_800)
+
 // Where a comment belongs in its thread. A post has no parent.
-pub data Place { published: Moment, parent: CommentId? }
+pub data Place { published: Published, parent: CommentId? }
 
 // A comment as it was first written.
 pub data Original { place: Place, author: Author, body: Body }

@@ -366,3 +366,19 @@ test "the server doesn't fall back to plain text if it's given half of its TLS o
     expect run_command("--listen 127.0.0.1:8090 --tokens tokens {option} a.pem").exit_code == 2
   })
 }
+
+test "a time is accepted just if it can be given to a theme in RFC 3339" {
+  with_server(() => {
+    at = "2027-01-01T00:00:00Z"
+    for time in ["0000-01-01T00:00:00+00:01", "9999-12-31T23:59:00-00:01"] {
+      expect is_error(send("blog", post("blog/1").replace(at, time)), "invalid")
+      deletion = `{"type":"delete","id":"blog/1","place":{"published":"` + time + `"}}`
+      expect is_error(send("blog", deletion), "invalid")
+    }
+
+    for time in ["9999-12-31T23:59:59.999999Z", "0000-01-01T00:00:00.000Z"] {
+      expect send("blog", post("blog/1").replace(at, time)) == changed
+      expect read_thread("blog/1")[1].contains(`"published":"` + time)
+    }
+  })
+}

@@ -1,6 +1,8 @@
 // The messages on the wire, each of which is one line of JSON. README.md describes them.
 import json { Json }
-import ./comment { Author, Body, Comment, Content, Original, Place, Revision, RevisionNumber }
+import ./comment {
+  Author, Body, Comment, Content, Original, Place, Published, Revision, RevisionNumber,
+}
 import ./ids { CommentId }
 import ./state { Need }
 import ./thread { Standing }
@@ -31,11 +33,19 @@ pub type Request =
 
 pub Request is Json { tag = :member("type") }
 
-pub data Post { id: CommentId, published: Moment, author: Author, body: Body }
-pub data Reply { id: CommentId, parent: CommentId, published: Moment, author: Author, body: Body }
+pub data Post { id: CommentId, published: Published, author: Author, body: Body }
+
+pub data Reply {
+  id: CommentId,
+  parent: CommentId,
+  published: Published,
+  author: Author,
+  body: Body,
+}
+
 pub data Edit { id: CommentId, revision: RevisionNumber, body: Body }
 pub data Delete { id: CommentId, place: FormerPlace? }
-pub data FormerPlace { published: Moment, parent: CommentId? }
+pub data FormerPlace { published: Published, parent: CommentId? }
 pub data WantsQuery { after: CommentId? }
 pub data About { id: CommentId }
 
@@ -81,13 +91,13 @@ pub data ShownComment {
   id: CommentId,
   parent: CommentId?,
   depth: Int,
-  published: Moment,
+  published: Published,
   author: Author,
   body: Body,
   revision: RevisionNumber?,
 }
 
-pub data Placeholder { id: CommentId, parent: CommentId?, depth: Int, published: Moment }
+pub data Placeholder { id: CommentId, parent: CommentId?, depth: Int, published: Published }
 
 pub data Refusal { code: Code, message: Text }
 
