@@ -382,3 +382,14 @@ test "a time is accepted just if it can be given to a theme in RFC 3339" {
     }
   })
 }
+
+test "whatever fails, a repeat isn't confirmed before the activity that it repeats is saved" {
+  with_server(() => {
+    sign_in("blog-2", "blog")
+    replies = simulate(() => tasks.map(["blog", "blog-2"], from => send(from, post("blog/1"))))
+
+    sign_in("after", "blog")
+    is_saved = send("after", about("status", "blog/1")).starts_with(`{"type":"placed",`)
+    expect is_saved or not (replies.has(changed) or replies.has(unchanged))
+  })
+}
