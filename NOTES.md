@@ -4,13 +4,26 @@
 SPEC.md is a short brief, so these were decided without the owner.
 - **Which protocol?** It names none, so this is one of our own: a line of JSON for each request, over TCP. It doesn't speak ActivityPub, which needs HTTP.
 - **How does a site prove who it is?** By a token that the blog's owner gave it. So federation is by invitation, and one site can't relay another's comments.
-- **What if a home site sends two different originals under one id?** "First wins" would depend on the order of arrival, so the earlier `published` wins, and then the lower parent, author and body. A site can therefore move its own comment, with the answers to it, by sending an earlier original.
+- **What if a home site sends two different originals under one id?** "First wins" would depend on the order of arrival, so the earlier `published` wins, and then the lower parent (a post's is lowest), author and body. A site can therefore move its own comment, with the answers to it, by sending an earlier original, or a deletion with an earlier `place`.
 - **May the blog's owner remove another site's comment?** No, since only its home site can delete it. Taking a site's token away stops new activities, and leaves its comments.
 
 ## Rules that must always hold
 1. Only my comment's home site can write, edit or delete it.
 2. Once I delete my comment, it stays deleted, even if its original or an edit arrives afterward.
-3. The same activities give the same thread, in any order and however often each is repeated.
+3. The same accepted activities give the same thread, in any order and however often each is repeated.
 4. No comment is shown as its own ancestor.
 5. My reply is shown once all of its ancestors have arrived, even if they were deleted. A removed comment leaves a placeholder just when it has visible answers.
 6. An activity that the server confirmed is never lost, even in a crash.
+
+## Other rules
+- Of two edits with the same revision, the one whose body sorts last is shown.
+- `published` is the home site's word. It may be in the future or before its parent's, but must be in the years 0 to 9999 in UTC. It's kept to the microsecond.
+- Replies that form a loop are accepted, since refusing the last one would depend on the order. Neither they nor their answers are shown.
+- A deleted post with no visible answers has a thread of 0 entries.
+- The `status` of an id that hasn't arrived is `parked`, with that id as `missing`.
+- Parked replies, wants and the record of a deletion never expire. A parent stays wanted even if the replies to it are deleted.
+- A comment counts for 2 KiB of its site's quota, plus its author, its original body and its latest edit. Deleting it frees all but the 2 KiB. A deletion of a comment that isn't stored needs 2 KiB of room.
+- A deleted comment's text may stay in the store's files for up to a day.
+- Every caller who has a token may read any thread or status. The tokens file is read only at startup.
+- A caller is sent up to 4 threads at once, and all callers 32. A request gets `try_later` if it waits 10 seconds for either kind of turn. A thread has to be read within 2 minutes, and may be cut off if memory runs short, so count its lines against `entries`.
+- A connection is closed after 5 idle minutes, or if a line takes over 30 seconds to arrive.
