@@ -96,7 +96,8 @@ Proved, taking the store's word for what its tables do:
 
 Only tested:
 - The order within a thread, that no entry is listed twice, that every deleted comment with a visible answer gets its placeholder, and the wants and statuses. These are compared with a slow model, on shuffled and repeated activities.
-- Reading and writing the JSON, TLS, the size of the quota and the limits on slow readers.
+- The helpers that say what a comment's parent is, and whether it's a post or deleted, which the claims above share with the code.
+- Reading and writing the JSON, TLS, the size of the quota, and that a stalled reader holds up no other caller.
 - That confirmed activities survive crashes, power cuts and a failing disk, and that racing callers get the same thread. These are simulated.
 - Threads that are 40,000 deep and 40,000 wide, on the built server.
 
