@@ -9,14 +9,20 @@ pub data Activity { id: CommentId, news: Comment }
 
 pub fn id_of(text: Str) -> CommentId { CommentId.read(text) else panic("a bad id in a test") }
 
-pub fn post(id: Str, second: u8 = 0, body: Str = "hi") -> Activity {
-  request = Post { id: id_of(id), published: Moment.from_seconds(second), author: "Pat", body }
+pub fn post(id: Str, second: u8 = 0, body: Str = "hi", author: Str = "Pat") -> Activity {
+  request = Post { id: id_of(id), published: Moment.from_seconds(second), author, body }
   Activity { id: request.id, news: request.news() }
 }
 
-pub fn reply(id: Str, parent: Str, second: u8 = 0, body: Str = "hi") -> Activity {
+pub fn reply(
+  id: Str,
+  parent: Str,
+  second: u8 = 0,
+  body: Str = "hi",
+  author: Str = "Pat",
+) -> Activity {
   published = Moment.from_seconds(second)
-  request = Reply { id: id_of(id), parent: id_of(parent), published, author: "Pat", body }
+  request = Reply { id: id_of(id), parent: id_of(parent), published, author, body }
   Activity { id: request.id, news: request.news() }
 }
 

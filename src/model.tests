@@ -1,7 +1,7 @@
 // Compares the server's core with a slow model. The model is written from the rules in words, looks
 // at all of the activities at once, and calls nothing of the code's.
 import random
-import ./examples { Activity, delete, deliver, id_of, post, reply, revise }
+import ./examples { Activity, delete, deliver, id_of, post, reply, revise, state_after }
 import ./protocol { Delete, FormerPlace, Response }
 import ./state { State }
 import ./thread
@@ -13,7 +13,7 @@ const names: List<Text> = ["ann/1", "ann/2", "blog/1", "bob/1", "bob/2", "bob/3"
 data Spot { second: u8, parent: Text }
 
 type Sent =
-  | original(id: Text, spot: Spot, body: Text)
+  | original(id: Text, spot: Spot, author: Text, body: Text)
   | revision(id: Text, number: Int, body: Text)
   | deletion(id: Text, spot: Spot?)
 
@@ -28,7 +28,7 @@ fn draw(edit rng: random.Rng) -> Sent {
     0 => :deletion(id, none)
     1 => :deletion(id, spot)
     2 | 3 => :revision(id, 1 + rng.below(2), body)
-    else => :original(id, spot, body)
+    else => :original(id, spot, "author {rng.below(2)}", body)
   }
 }
 
@@ -38,7 +38,7 @@ type Model { sent: List<Sent> }
 
 fn Model.spot(self, name: Str) -> Spot? {
   spots = @sent.filter_map(sent => match sent {
-    :original(id, spot, _) | :deletion(id, some(spot)) if id == name => some(spot)
+    :original(id, spot, _, _) | :deletion(id, some(spot)) if id == name => some(spot)
     else => none
   })
 
@@ -49,18 +49,31 @@ fn Model.is_deleted(self, name: Str) -> Bool {
   @sent.any(sent => sent is :deletion(id, _) and id == name)
 }
 
-fn Model.body(self, name: Str) -> Text {
-  var originals = List<Text>(), edits = List<(Int, Text)>()
-  for sent in @sent {
-    if sent is :original(id, spot, body) and id == name and @spot(name) == spot {
-      originals.push(body)
-    }
+// The author and body of the original that wins.
+fn Model.original(self, name: Str) -> (Text, Text)? {
+  originals = @sent.filter_map(sent => match sent {
+    :original(id, spot, author, body) if id == name and @spot(name) == spot => some((author, body))
+    else => none
+  })
 
-    if sent is :revision(id, number, body) and id == name { edits.push((number, body)) }
-  }
+  originals.sorted().first()
+}
 
-  (number, body) = edits.sorted().last() else (0, originals.sorted()[0])
-  "{number} {body}"
+// The number and body of the edit that wins.
+fn Model.latest_edit(self, name: Str) -> (Int, Text)? {
+  edits = @sent.filter_map(sent => match sent {
+    :revision(id, number, body) if id == name => some((number, body))
+    else => none
+  })
+
+  edits.sorted().last()
+}
+
+fn Model.text(self, name: Str) -> Text {
+  if @is_deleted(name) { return "gone" }
+  (author, first_body) = @original(name) else panic("only a comment that has arrived is shown")
+  (number, body) = @latest_edit(name) else (0, first_body)
+  "{author} {number} {body}"
 }
 
 fn Model.answers(self, name: Str) -> List<Text> {
@@ -73,9 +86,7 @@ fn Model.lines(self, name: Str, parent: Str, depth: Int) -> List<Text> {
   below = @answers(name).flat_map(answer => @lines(answer, name, depth + 1))
   if @is_deleted(name) and below.is_empty() { return [] }
 
-  own: List<Text> = [
-    "{name} {parent} {depth} {if @is_deleted(name) { "gone" } else { @body(name) }}",
-  ]
+  own: List<Text> = ["{name} {parent} {depth} {@spot(name)?.second else 0} {@text(name)}"]
   own + below
 }
 
@@ -109,8 +120,8 @@ fn Model.standing(self, name: Str) -> thread.Standing {
 
 fn activity_for(sent: Sent) -> Activity {
   match sent {
-    :original(id, spot, body) if spot.parent == "" => post(id, spot.second, body)
-    :original(id, spot, body) => reply(id, spot.parent, spot.second, body)
+    :original(id, spot, author, body) if spot.parent == "" => post(id, spot.second, body, author)
+    :original(id, spot, author, body) => reply(id, spot.parent, spot.second, body, author)
     :revision(id, number, body) => revise(id, number, body)
     :deletion(id, none) => delete(id)
     :deletion(id, some(spot)) => {
@@ -124,13 +135,14 @@ fn activity_for(sent: Sent) -> Activity {
 fn real_thread(state: State, name: Str) -> List<Text>? {
   (try thread.outline(state, id_of(name))).map(entry => {
     comment = state.comments.get(entry.id) else panic("it isn't stored")
-    (id, parent, depth, text) = match Response.for_entry(entry.id, entry.depth, comment) {
-      :comment(it) => (it.id, it.parent, it.depth, "{it.revision else 0} {it.body}")
-      :placeholder(it) => (it.id, it.parent, it.depth, "gone")
+    (id, parent, depth, at, text) = match Response.for_entry(entry.id, entry.depth, comment) {
+      :comment(it) =>
+        (it.id, it.parent, it.depth, it.published, "{it.author} {it.revision else 0} {it.body}")
+      :placeholder(it) => (it.id, it.parent, it.depth, it.published, "gone")
       else => panic("that isn't an entry")
     }
 
-    "{id} {parent?.text() else ""} {depth} {text}"
+    "{id} {parent?.text() else ""} {depth} {at.seconds()} {text}"
   })
 }
 
@@ -155,4 +167,15 @@ test "threads, wants and statuses agree with the model, in any order and with re
   rng.shuffle(edit again)
   for sent in again { _ = deliver(edit other_state, activity_for(sent)) }
   expect_to_agree(other_state, model)
+}
+
+// Random originals seldom tie on their place, which is when the author decides.
+test "any two originals under one id give the model's thread" {
+  var model = Model { sent: [:original("blog/1", Spot { second: 0, parent: "" }, "Bea", "hi")] }
+  for _ in 0..2 {
+    spot = Spot { second: each(u8(0), 1), parent: each("", "blog/1") }
+    model.sent.push(:original("ann/1", spot, each("Al", "Zoe"), each("a", "z")))
+  }
+
+  expect_to_agree(state_after(model.sent.map(sent => activity_for(sent))), model)
 }
