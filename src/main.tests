@@ -15,11 +15,11 @@ const tokens = """
   """
 
 // Starts the server, and signs each caller in on a connection that has their name.
-fn with_server(scenario: fn()) {
+fn with_server(more_tokens: Str = "", scenario: fn()) {
   scenarios.run(
     main,
     settings: ["--listen", "127.0.0.1:8090", "--tokens", "tokens", "--site-quota", "1"],
-    files: [("tokens", tokens)],
+    files: [("tokens", "{tokens}\n{more_tokens}")],
     () => {
       for name in ["blog", "ann", "bob", "theme"] { sign_in(name, name) }
       scenario()
@@ -291,6 +291,58 @@ test "a caller who stops reading threads holds up only themselves, and only for 
 
     wait(2m)
     expect send("bob", about("thread", "blog/1")).lines().size == 10
+  })
+}
+
+test "32 threads are sent at once, and the next waits 10 seconds for a turn" {
+  readers = List.filled_by(8, i => "reader{i} 0 secret-token-of-reader{i}\n").join("")
+  with_server(readers, () => {
+    post_large_thread()
+    for i in 0..31 { ask_and_stall("stalled-{i}", "reader{i / 4}") }
+    expect read_thread("blog/1").size == 10
+
+    ask_and_stall("stalled-31", "reader7")
+    expect write_bytes("theme", "{about("thread", "blog/1")}\n", 9s).bytes().is_empty()
+    expect is_error(write_bytes("theme", "", 2s).bytes().utf8_lossy(), "try_later")
+    expect send("bob", post("bob/1")) == changed
+
+    close("stalled-0")
+    expect read_thread("blog/1").size == 10
+  })
+}
+
+// Reads the thread of blog/1 at 1,000 bytes a second for this long, so that the listener never
+// takes the reader for a silent one, and then reads the rest at once. Returns what arrived.
+fn read_slowly(time: Duration) -> Text {
+  :ok(socket) = Net.connect("127.0.0.1", 8090) else panic("the server isn't listening")
+  expect Net.write(socket, "{hello("secret-token-of-theme")}\n{about("thread", "blog/1")}\n")
+    is :sent
+  var received = List<u8>()
+  for _ in 0..time.seconds() {
+    wait(1s)
+    _ = Net.read_some(socket, edit received, 1_000)
+  }
+
+  while tasks.limit_waits(1s, () => Net.read(socket, edit received, 1 << 20)) is :ok(_) {}
+  received.utf8_lossy()
+}
+
+test "a thread that's read slowly is cut off after 2 minutes, and not before" {
+  with_server(() => {
+    post_large_thread()
+    whole = `{"type":"welcome","name":"theme"}` + "\n{read_thread("blog/1").join("\n")}\n"
+    expect read_slowly(118s) == whole
+
+    part = read_slowly(122s)
+    expect whole.starts_with(part) and part.size == 120 * 1_000
+  })
+}
+
+test "a connection is closed after 5 idle minutes, or 30 seconds into a line" {
+  with_server(() => {
+    (sent, limit) = each(("", 5m), (`{"type":`, 30s))
+    expect not write_bytes("theme", sent, limit - 2s).is_closed()
+    expect write_bytes("theme", "", 4s).is_closed()
   })
 }
 
