@@ -25,5 +25,6 @@ SPEC.md is a short brief, so these were decided without the owner.
 - A comment counts for 2 KiB of its site's quota, plus its author, its original body and its latest edit. Deleting it frees all but the 2 KiB. A deletion of a comment that isn't stored needs 2 KiB of room.
 - A deleted comment's text may stay in the store's files for up to a day.
 - Every caller who has a token may read any thread or status. The tokens file is read only at startup.
+- A public address may try 30 wrong tokens, and then one every 2 seconds. Until then it gets `try_later`, unless the token that it sends has 16 bytes or more.
 - A caller is sent up to 4 threads at once, and all callers 32. A request gets `try_later` if it waits 10 seconds for either kind of turn. A thread has to be read within 2 minutes, and may be cut off if memory runs short, so count its lines against `entries`.
 - A connection is closed after 5 idle minutes, or if a line takes over 30 seconds to arrive.
