@@ -500,6 +500,20 @@ test "an activity that can't be saved isn't confirmed or shown" {
   })
 }
 
+// test/full.py fills the memory, where a deletion does get through.
+test "a deletion that a full disk can't save isn't confirmed, and works once there's room" {
+  with_server(() => {
+    expect send("blog", post("blog/1")) == changed
+    set_disk_fault(:full)
+    expect is_error(send("blog", about("delete", "blog/1")), "try_later")
+    expect read_thread("blog/1").size == 2
+
+    set_disk_fault(:ok)
+    expect send("blog", about("delete", "blog/1")) == changed
+    expect read_thread("blog/1") == [`{"type":"thread","entries":0}`]
+  })
+}
+
 test "the server doesn't fall back to plain text if it's given half of its TLS options" {
   option = each("--cert", "--key")
   scenarios.run(main, autostart: false, files: [("tokens", tokens)], () => {
