@@ -3,7 +3,7 @@
 import random
 import ./examples { Activity, delete, deliver, id_of, post, reply, revise, state_after }
 import ./protocol { Delete, FormerPlace, Response }
-import ./state { State }
+import ./state { OverQuota, State }
 import ./thread
 
 // There are few of everything, so that random activities often clash, tie and form loops.
@@ -17,18 +17,25 @@ type Sent =
   | revision(id: Text, number: Int, body: Text)
   | deletion(id: Text, spot: Spot?)
 
+fn Sent.id(self) -> Text {
+  match self {
+    :original(id, _, _, _) | :revision(id, _, _) | :deletion(id, _) => id
+  }
+}
+
 fn draw(edit rng: random.Rng) -> Sent {
   at = rng.below(names.size)
 
   // Most parents come earlier in `names`, or there would seldom be a tree of any size.
   parent_at = if rng.below(6) == 0 { rng.below(names.size) } else { rng.below(at + 1) }
   parent = if parent_at == at and rng.below(4) > 0 { "" } else { names[parent_at] }
-  (id, spot, body) = (names[at], Spot { second: u8(rng.below(3)), parent }, "text {rng.below(3)}")
+  (id, spot) = (names[at], Spot { second: u8(rng.below(3)), parent })
+  body = ["a long text", "short", "text"][rng.below(3)]
   match rng.below(10) {
     0 => :deletion(id, none)
     1 => :deletion(id, spot)
     2 | 3 => :revision(id, 1 + rng.below(2), body)
-    else => :original(id, spot, "author {rng.below(2)}", body)
+    else => :original(id, spot, ["Al", "Zoe"][rng.below(2)], body)
   }
 }
 
@@ -116,6 +123,22 @@ fn Model.standing(self, name: Str) -> thread.Standing {
   :looped
 }
 
+// How much of its quota a site has used.
+fn Model.used_by(self, site: Str) -> Int {
+  names.filter(name => name.starts_with("{site}/")).sum(name => {
+    if not @sent.any(sent => sent.id() == name) { return 0 }
+    if @is_deleted(name) { return 2_048 }
+    (author, body) = @original(name) else ("", "")
+    2_048 + author.size + body.size + (@latest_edit(name)?.1.size else 0)
+  })
+}
+
+// All that the activities say about a comment.
+fn Model.facts(self, name: Str) -> (Bool, Spot?, (Text, Text)?, (Int, Text)?) {
+  if @is_deleted(name) { return (true, @spot(name), none, none) }
+  (false, @spot(name), @original(name), @latest_edit(name))
+}
+
 // ## The real code
 
 fn activity_for(sent: Sent) -> Activity {
@@ -167,6 +190,26 @@ test "threads, wants and statuses agree with the model, in any order and with re
   rng.shuffle(edit again)
   for sent in again { _ = deliver(edit other_state, activity_for(sent)) }
   expect_to_agree(other_state, model)
+}
+
+test "the model agrees on what fits in a quota, to the byte, and on what's a change" (seed: u32) {
+  var rng = random.new(seed), state = State.new(), model = Model { sent: [] }
+  for _ in 0..24 {
+    sent = draw(edit rng)
+    (id, site) = (sent.id(), id_of(sent.id()).site)
+    next = Model { sent: model.sent + [sent] }
+    needs_room = next.used_by(site) > model.used_by(site)
+    if needs_room {
+      expect deliver(edit state, activity_for(sent), next.used_by(site) - 1) fails OverQuota {}
+    }
+
+    changed =
+      deliver(edit state, activity_for(sent), if needs_room { next.used_by(site) } else { 0 })
+    expect changed == (next.facts(id) != model.facts(id))
+    model = next
+  }
+
+  expect_to_agree(state, model)
 }
 
 // Random originals seldom tie on their place, which is when the author decides.

@@ -59,21 +59,43 @@ pub State is saved_state.Stored {
 
 spec fn State.known(self, id: CommentId) -> Comment { @comments.row(id) else :live(none, none) }
 
+// What a row counts for, as NOTES.md puts it. It's kept apart from `charge_for`, which it checks.
+spec fn due_for(row: Comment?) -> Int {
+  match row {
+    none => 0
+    some(:deleted(_)) => 2_048
+    some(:live(original, revision)) => {
+      written = if original is some(it) { it.author.size + it.body.size } else { 0 }
+      2_048 + written + if revision is some(it) { it.body.size } else { 0 }
+    }
+  }
+}
+
+// How much of its quota a site has used. The store keeps this total.
+fn State.used_by(self, site: Site) -> Size { @comments.sum_by(it => it.charges, site) }
+
 pub data OverQuota {}
 
 // Adds what an activity says about a comment, and returns whether any of it was new. The quota is
 // in bytes, and only refuses an activity that would use more of it.
 pub fn State.receive(edit self, permission: MayWrite, news: Comment, quota: Size) -> Bool {
   // The activity is merged into its own comment, and no other is touched.
-  claim if succeeds {
-    @known(permission.id) == merge((old self).known(permission.id), news)
-  }
-
+  spec was = (old @comments).row(permission.id)
+  spec with_news = merge((old self).known(permission.id), news)
+  claim if succeeds { @comments.row(permission.id) == with_news }
   claim @comments.differs_only_at(old @comments, permission.id)
   claim if fails { identical(self, old self) }
 
-  // A quota never stops a stored comment from being deleted.
-  claim if news is :deleted(_) and (old @comments).row(permission.id) is not none { succeeds }
+  // **Changed.** It returns true just if the stored comment is now different.
+  claim if succeeds { result == (@comments.row(permission.id) != was) }
+  claim if succeeds and not result { identical(self, old self) }
+
+  // **Quota.** An activity is refused just if it needs more room than its site has left.
+  spec needed = due_for(with_news) - due_for(was)
+  claim fails == (needed > max(quota - (old self).used_by(permission.id.site), 0))
+
+  // A quota never stops a stored comment from being deleted, or an activity from being repeated.
+  claim if (news is :deleted(_) and was is not none) or was == with_news { succeeds }
 
   id = permission.id
   known = @comments.get(id)
@@ -81,9 +103,7 @@ pub fn State.receive(edit self, permission: MayWrite, news: Comment, quota: Size
   if known == merged { return false }
 
   growth = charge_for(merged) - (known.map(comment => charge_for(comment)) else 0)
-  if growth > 0 and @comments.sum_by(it => it.charges, id.site) + growth > quota {
-    fail OverQuota {}
-  }
+  if growth > 0 and @used_by(id.site) + growth > quota { fail OverQuota {} }
 
   @comments.put(id, merged)
   @update_wanted(id)
