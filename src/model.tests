@@ -174,6 +174,13 @@ fn expect_to_agree(state: State, model: Model) {
     expect real_thread(state, name) == model.thread(name)
     expect state.wanted.get(id_of(name))?.name == model.need(name)
     expect thread.standing(state, id_of(name)) == model.standing(name)
+
+    site = id_of(name).site
+    later = names.filter(id => id_of(id).site == site and id > name and model.need(id) is not none)
+    for limit in 1..=2 {
+      page = state.wanted_from(site, id_of(name), limit)
+      expect page.map(((id, _)) => id.text()) == later.first_items(limit)
+    }
   }
 }
 

@@ -52,8 +52,35 @@ pub State is saved_state.Stored {
     )
     kept_stays_deleted = tx.keeps_rule("a deleted comment stays deleted", stays_deleted)
     proved require kept_stays_deleted
+
+    // **Wants.** Every change leaves the wants as just the missing pieces. This never runs.
+    if not tx.skips_proof {
+      proved require if before.wants_what_is_missing() { after.wants_what_is_missing() }
+    }
   }
 }
+
+// ## What's missing
+
+spec fn State.is_answered(self, id: CommentId) -> Bool {
+  any other: CommentId { @parent_of(other) == id }
+}
+
+// A comment is missing if its place isn't known, and an answer or an edit is waiting for it.
+pub spec fn State.missing(self, id: CommentId) -> Need? {
+  match @comments.row(id) {
+    some(:live(some(_), _)) | some(:deleted(some(_))) => none
+    some(:live(none, _)) => :original
+    some(:deleted(none)) => if @is_answered(id) { :place } else { none }
+    none => if @is_answered(id) { :original } else { none }
+  }
+}
+
+pub spec fn State.wants_what_is_missing(self) -> Bool {
+  every id: CommentId { @wanted.row(id) == @missing(id) }
+}
+
+pub proof fn new_state_wants_nothing() { claim State.new().wants_what_is_missing() }
 
 // ## Receiving
 
@@ -97,6 +124,8 @@ pub fn State.receive(edit self, permission: MayWrite, news: Comment, quota: Size
   // A quota never stops a stored comment from being deleted, or an activity from being repeated.
   claim if (news is :deleted(_) and was is not none) or was == with_news { succeeds }
 
+  claim if (old self).wants_what_is_missing() { @wants_what_is_missing() }
+
   id = permission.id
   known = @comments.get(id)
   merged = if known is some(comment) { merge(comment, news) } else { news }
@@ -113,12 +142,21 @@ pub fn State.receive(edit self, permission: MayWrite, news: Comment, quota: Size
 }
 
 fn State.update_wanted(edit self, id: CommentId) {
+  claim @wanted.row(id) == (old self).missing(id)
+  claim every other: CommentId {
+    other == id or @wanted.row(other) == (old @wanted).row(other)
+  }
+
+  claim identical(@comments, old @comments)
+
   need = @need_for(id) else return @wanted.remove(id)
   if @wanted.get(id) != need { @wanted.put(id, need) }
 }
 
 // A missing piece is wanted if an answer or an edit is waiting for it.
 fn State.need_for(self, id: CommentId) -> Need? {
+  claim result == @missing(id)
+
   is_answered = @comments.count_by(it => it.parent, id) > 0
   match @comments.get(id) {
     none if is_answered => :original
@@ -132,6 +170,11 @@ fn State.need_for(self, id: CommentId) -> Need? {
 
 // Returns what's wanted of a comment and of its parent.
 pub fn State.wanted_near(self, id: CommentId) -> List<(CommentId, Need)> {
+  claim every want: (CommentId, Need) {
+    result.has(want)
+      == (@wanted.row(want.0) == want.1 and (want.0 == id or want.0 == @parent_of(id)))
+  }
+
   @wanted.get_all(if @comments.get(id)?.parent() is some(parent) { [id, parent] } else { [id] })
 }
 
@@ -142,7 +185,22 @@ pub fn State.wanted_from(
   after: CommentId?,
   limit: Int,
 ) -> List<(CommentId, Need)> {
-  @wanted.all_with_key(it => it.site, site).after(after).limit(limit).to_list()
+  claim every (id, need) in result { @wanted.row(id) == need and id.site == site }
+  claim every j in 0..result.size {
+    every i in 0..j { result[i].0 < result[j].0 }
+  }
+
+  // The first page skips no want. The prover can't see where the store puts a cursor, so that the
+  // later pages skip none is only tested.
+  claim every id: CommentId {
+    if after is none and id.site == site and @wanted.row(id) is some(need) {
+      result.has((id, need)) or (result.size >= limit and every want in result { want.0 < id })
+    }
+  }
+
+  of_site = @wanted.all_with_key(it => it.site, site)
+  rest = if after is some(last) { of_site.after(last) } else { of_site }
+  rest.limit(limit).to_list()
 }
 
 pub fn State.is_post(self, id: CommentId) -> Bool {
