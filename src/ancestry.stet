@@ -20,6 +20,57 @@ pub spec fn ancestor(state: State, id: CommentId, steps: Int) -> CommentId? {
   ancestor(state, parent, steps - 1)
 }
 
+// A count that has no limit, as an Int does.
+pub spec data Steps { count: Int }
+
+// Whether `top` is the comment itself or one of its ancestors.
+pub spec fn leads_to(state: State, id: CommentId, top: CommentId) -> Bool {
+  any steps: Steps { steps.count >= 0 and ancestor(state, id, steps.count) == top }
+}
+
+// Whether the chain of parents above a comment goes on forever.
+pub spec fn has_no_top(state: State, id: CommentId) -> Bool {
+  every steps: Steps { ancestor(state, id, steps.count) is not none }
+}
+
+pub proof fn ancestors_add_up(state: State, id: CommentId, first: Int, then: Int) {
+  require first >= 0 and then >= 0
+  claim ancestor(state, id, first + then)
+    == if ancestor(state, id, first) is some(middle) { ancestor(state, middle, then) } else { none }
+
+  if first > 0 and state.parent_of(id) is some(parent) {
+    ancestors_add_up(state, parent, first - 1, then)
+  }
+}
+
+pub proof fn reaches_top(state: State, id: CommentId, steps: Int, top: CommentId) {
+  require steps >= 0 and ancestor(state, id, steps) == top and state.parent_of(top) is none
+  claim is_under(state, top, id, steps) and leads_to(state, id, top)
+
+  spec witness = Steps { count: steps }
+  prove ancestor(state, id, witness.count) == top
+  if steps > 0 and state.parent_of(id) is some(parent) {
+    reaches_top(state, parent, steps - 1, top)
+  }
+}
+
+// A chain that reaches the same comment twice goes round for any number of steps.
+pub proof fn goes_round(state: State, id: CommentId, first: Int, again: Int, steps: Int) {
+  require 0 <= first < again
+  require ancestor(state, id, again) is not none
+  require ancestor(state, id, first) == ancestor(state, id, again)
+  claim ancestor(state, id, steps) is not none
+  decreases steps
+
+  if steps > again {
+    ancestors_add_up(state, id, again, steps - again)
+    ancestors_add_up(state, id, first, steps - again)
+    goes_round(state, id, first, again, first + steps - again)
+  } else if steps > 0 {
+    ancestors_add_up(state, id, steps, again - steps)
+  }
+}
+
 pub proof fn is_not_own_ancestor(
   state: State,
   post: CommentId,

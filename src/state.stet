@@ -2,7 +2,7 @@
 import server/saved_state
 import server/store
 import ./access { MayWrite }
-import ./comment { Comment, merge }
+import ./comment { Comment, Place, merge }
 import ./ids { CommentId, Site }
 
 // What a comment counts for against its site's quota, besides its text. It stands for its ids, its
@@ -206,6 +206,8 @@ pub fn State.wanted_from(
 pub fn State.is_post(self, id: CommentId) -> Bool {
   @comments.get(id) is some(comment) and comment.place() is some(place) and place.parent is none
 }
+
+pub spec fn State.place_of(self, id: CommentId) -> Place? { @comments.row(id)?.place() }
 
 pub spec fn State.parent_of(self, id: CommentId) -> CommentId? { @comments.row(id)?.parent() }
 

@@ -1,6 +1,6 @@
 // Works out a post's thread. No tree is stored, so a reply whose parent is missing is parked just
 // by being out of reach of any post, and joins its thread as soon as the gap is filled.
-import ./ancestry { is_under }
+import ./ancestry { Steps, ancestor, has_no_top, is_under, leads_to }
 import ./ids { CommentId }
 import ./state { State }
 
@@ -148,18 +148,43 @@ fn without_unanswered_deletions(state: State, tree: [Entry]) -> List<Entry> {
 // about.
 pub type Standing = placed(post: CommentId, depth: Int) | parked(missing: CommentId) | looped
 
+// A chain of parents ends at a post, ends at a gap or never ends, so only one standing is right.
+pub spec fn is_standing(state: State, id: CommentId, standing: Standing) -> Bool {
+  match standing {
+    :placed(post, depth) => state.place_of(post) is not none and is_under(state, post, id, depth)
+    :parked(missing) => state.place_of(missing) is none and leads_to(state, id, missing)
+    :looped => has_no_top(state, id)
+  }
+}
+
 pub fn standing(state: State, id: CommentId) -> Standing {
+  // **Statuses.** It names the comment's true post and depth, or the gap above it, or a real loop.
+  claim is_standing(state, id, result)
+
   // This is Brent's way to find a loop with no list of what was seen. The landmark is moved at
   // doubling distances, so the climb comes back to it once it's in a loop.
   var current = id, depth = 0, landmark = id, next_move = 1
+  spec var landmark_depth = 0
   loop {
+    invariant ancestor(state, id, depth) == current
+    invariant 0 <= landmark_depth <= depth and ancestor(state, id, landmark_depth) == landmark
+
+    proof ancestry.ancestors_add_up(state, id, depth, 1)
+    proof if state.parent_of(current) is none { ancestry.reaches_top(state, id, depth, current) }
     place = state.comments.get(current)?.place() else return :parked(current)
     current = place.parent else return :placed(current, depth)
-    if current == landmark { return :looped }
+    if current == landmark {
+      prove every steps: Steps { ancestor(state, id, steps.count) is not none } by {
+        ancestry.goes_round(state, id, landmark_depth, depth + 1, steps.count)
+      }
+
+      return :looped
+    }
 
     depth += 1
     if depth == next_move {
       landmark = current
+      spec landmark_depth = depth
       next_move *= 2
     }
   }
