@@ -211,9 +211,19 @@ pub spec fn State.place_of(self, id: CommentId) -> Place? { @comments.row(id)?.p
 
 pub spec fn State.parent_of(self, id: CommentId) -> CommentId? { @comments.row(id)?.parent() }
 
-// Returns the direct answers to a comment, oldest first. Ties are in the order of their ids.
+// Ties are in the order of their ids.
+pub spec fn State.is_older(self, a: CommentId, b: CommentId) -> Bool {
+  @place_of(a) is some(x)
+    and @place_of(b) is some(y)
+    and (x.published < y.published or (x.published == y.published and a < b))
+}
+
+// Returns the direct answers to a comment, oldest first.
 pub fn State.answers_to(self, id: CommentId) -> List<CommentId> {
   claim every other: CommentId { result.has(other) == (@parent_of(other) == id) }
+  claim every j in 0..result.size {
+    every i in 0..j { @is_older(result[i], result[j]) }
+  }
 
   answers = @comments.all_with_key(it => it.parent, id).keys()
   prove every other: CommentId { answers.has(other) == (@parent_of(other) == id) }

@@ -2,6 +2,7 @@
 // by being out of reach of any post, and joins its thread as soon as the gap is filled.
 import ./ancestry { Steps, ancestor, has_no_top, is_under, leads_to }
 import ./ids { CommentId }
+import ./order { above, comes_before, is_in_order }
 import ./state { State }
 
 // One line of a thread. The post has depth 0.
@@ -25,6 +26,9 @@ pub fn outline(state: State, post: CommentId) -> List<Entry>? {
       }
     }
   }
+
+  // **Order.** Each comment is followed by its answers, oldest first, and then by the rest.
+  claim if result is some(entries) { is_in_order(state, entries) }
 
   claim if result is some(entries) { has_no_bare_placeholder(state, entries) }
 
@@ -83,11 +87,58 @@ proof fn has_all_descendants(
   }
 }
 
+// The entries are in order from the last to the first, and none is deeper than the one after it.
+spec fn is_stacked(state: State, stack: [Entry]) -> Bool {
+  every j in 0..stack.size {
+    every i in 0..j {
+      comes_before(state, stack[j], stack[i]) and stack[i].depth <= stack[j].depth
+    }
+  }
+}
+
+proof fn stays_in_order(
+  state: State,
+  done: [Entry],
+  visited: Entry,
+  waiting: [Entry],
+  stack: [Entry],
+) {
+  require is_stacked(state, waiting)
+  require every e in done { comes_before(state, e, visited) }
+  require every e in done {
+    every later in waiting { comes_before(state, e, later) }
+  }
+
+  require every later in waiting {
+    comes_before(state, visited, later) and later.depth <= visited.depth
+  }
+
+  require waiting.size <= stack.size and every i in 0..waiting.size { stack[i] == waiting[i] }
+  require every i in waiting.size..stack.size { above(state, stack[i]) == visited }
+  require every j in waiting.size..stack.size {
+    every i in waiting.size..j { state.is_older(stack[j].id, stack[i].id) }
+  }
+
+  claim is_stacked(state, stack)
+  claim every later in stack { comes_before(state, visited, later) }
+  claim every e in done {
+    every later in stack { comes_before(state, e, later) }
+  }
+
+  prove every e in done {
+    every i in waiting.size..stack.size { comes_before(state, e, stack[i]) }
+  } by {
+    order.precedes_answer(state, e, visited, stack[i])
+  }
+}
+
 fn whole_tree(state: State, post: CommentId) -> List<Entry> {
   proved require state.parent_of(post) is none
   claim every entry: Entry {
     result.has(entry) == is_under(state, post, entry.id, entry.depth)
   }
+
+  claim is_in_order(state, result)
 
   // A thread may be too deep to recurse over. This ends even if replies form a loop, because each
   // has just one parent, so a loop can't be reached from a post.
@@ -97,12 +148,23 @@ fn whole_tree(state: State, post: CommentId) -> List<Entry> {
     invariant entries.has(Entry { id: post, depth: 0 })
       or to_visit.has(Entry { id: post, depth: 0 })
     invariant every e in entries { has_answers_of(state, e, entries, to_visit) }
+    invariant is_in_order(state, entries) and is_stacked(state, to_visit)
+    invariant every e in entries {
+      every later in to_visit { comes_before(state, e, later) }
+    }
 
     spec waiting = to_visit
     spec done = entries
     spec visited = entry
     answers = state.answers_to(entry.id)
     for at, id in reverse answers {
+      invariant to_visit.size == waiting.size + answers.size - at
+      invariant every i in 0..waiting.size { to_visit[i] == waiting[i] }
+      invariant every i in waiting.size..to_visit.size {
+        to_visit[i].id == answers[answers.size - 1 - (i - waiting.size)]
+          and to_visit[i].depth == entry.depth + 1
+      }
+
       invariant every e in waiting { to_visit.has(e) }
       invariant every i in at..answers.size {
         any e in to_visit { e.id == answers[i] and e.depth == entry.depth + 1 }
@@ -111,6 +173,8 @@ fn whole_tree(state: State, post: CommentId) -> List<Entry> {
       to_visit.push(Entry { id, depth: entry.depth + 1 })
     }
 
+    prove every i in waiting.size..to_visit.size { above(state, to_visit[i]) == visited }
+    proof stays_in_order(state, done, visited, waiting, to_visit)
     entries.push(entry)
     prove has_answers_of(state, visited, entries, to_visit)
     prove every e in done { has_answers_of(state, e, entries, to_visit) } by {
@@ -130,12 +194,22 @@ fn whole_tree(state: State, post: CommentId) -> List<Entry> {
 // Going from the bottom up, a deleted comment has a visible answer just when the entry that was
 // last kept is deeper than it.
 fn without_unanswered_deletions(state: State, tree: [Entry]) -> List<Entry> {
+  proved require is_in_order(state, tree)
   claim every entry in result { tree.has(entry) }
   claim every entry in tree { state.is_deleted(entry.id) or result.has(entry) }
   claim has_no_bare_placeholder(state, result)
+  claim is_in_order(state, result)
 
   var kept = List<Entry>()
-  for entry in reverse tree {
+  for at, entry in reverse tree {
+    invariant every e in kept {
+      every i in 0..at { comes_before(state, tree[i], e) }
+    }
+
+    invariant every j in 0..kept.size {
+      every i in 0..j { comes_before(state, kept[j], kept[i]) }
+    }
+
     is_answered = kept.last() is some(below) and below.depth > entry.depth
     if is_answered or not state.is_deleted(entry.id) { kept.push(entry) }
   }
