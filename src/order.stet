@@ -63,3 +63,13 @@ pub proof fn precedes_answer(state: State, earlier: Entry, parent: Entry, answer
     precedes_answer(state, over, parent, answer)
   }
 }
+
+// All that comes between a comment and one of its answers is deeper than that comment.
+pub proof fn is_deeper_between(state: State, parent: Entry, between: Entry, answer: Entry) {
+  require above(state, answer) == parent
+  claim if comes_before(state, parent, between) and comes_before(state, between, answer) {
+    between.depth > parent.depth
+  }
+
+  is_one_way(state, parent, between)
+}

@@ -3,6 +3,7 @@
 import ./ancestry { Steps, ancestor, has_no_top, is_under, leads_to }
 import ./ids { CommentId }
 import ./order { above, comes_before, is_in_order }
+import ./placeholders { is_shown, is_whole }
 import ./state { State }
 
 // One line of a thread. The post has depth 0.
@@ -24,6 +25,14 @@ pub fn outline(state: State, post: CommentId) -> List<Entry>? {
       if is_under(state, post, entry.id, entry.depth) and not state.is_deleted(entry.id) {
         entries.has(entry)
       }
+    }
+  }
+
+  // **Placeholders.** A deleted comment is listed just if one below it isn't deleted.
+  claim if result is some(entries) {
+    every entry: Entry {
+      entries.has(entry)
+        == (is_under(state, post, entry.id, entry.depth) and is_shown(state, entry))
     }
   }
 
@@ -194,14 +203,22 @@ fn whole_tree(state: State, post: CommentId) -> List<Entry> {
 // Going from the bottom up, a deleted comment has a visible answer just when the entry that was
 // last kept is deeper than it.
 fn without_unanswered_deletions(state: State, tree: [Entry]) -> List<Entry> {
-  proved require is_in_order(state, tree)
-  claim every entry in result { tree.has(entry) }
+  proved require is_whole(state, tree) and is_in_order(state, tree)
+  claim every entry: Entry {
+    result.has(entry) == (tree.has(entry) and is_shown(state, entry))
+  }
+
   claim every entry in tree { state.is_deleted(entry.id) or result.has(entry) }
   claim has_no_bare_placeholder(state, result)
   claim is_in_order(state, result)
 
   var kept = List<Entry>()
   for at, entry in reverse tree {
+    invariant every e in kept { tree.has(e) and is_shown(state, e) }
+    invariant every i in at..tree.size {
+      if is_shown(state, tree[i]) { kept.has(tree[i]) }
+    }
+
     invariant every e in kept {
       every i in 0..at { comes_before(state, tree[i], e) }
     }
@@ -210,6 +227,7 @@ fn without_unanswered_deletions(state: State, tree: [Entry]) -> List<Entry> {
       every i in 0..j { comes_before(state, kept[j], kept[i]) }
     }
 
+    proof placeholders.last_kept_decides(state, tree, at, kept)
     is_answered = kept.last() is some(below) and below.depth > entry.depth
     if is_answered or not state.is_deleted(entry.id) { kept.push(entry) }
   }
