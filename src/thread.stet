@@ -2,6 +2,7 @@
 // by being out of reach of any post, and joins its thread as soon as the gap is filled.
 import ./ancestry { Steps, ancestor, has_no_top, is_under, leads_to }
 import ./ids { CommentId }
+import ./layout { has_no_repeats, has_oldest_answers_first, is_nested }
 import ./order { above, comes_before, is_in_order }
 import ./placeholders { is_shown, is_whole }
 import ./state { State }
@@ -28,21 +29,26 @@ pub fn outline(state: State, post: CommentId) -> List<Entry>? {
     }
   }
 
-  // **Placeholders.** A deleted comment is listed just if one below it isn't deleted.
-  claim if result is some(entries) {
-    every entry: Entry {
-      entries.has(entry)
-        == (is_under(state, post, entry.id, entry.depth) and is_shown(state, entry))
-    }
-  }
-
-  // **Order.** Each comment is followed by its answers, oldest first, and then by the rest.
-  claim if result is some(entries) { is_in_order(state, entries) }
-
+  // **Placeholders and order.** It has just the lines that `is_thread` calls for, in that order.
+  claim if result is some(entries) { is_thread(state, post, entries) }
   claim if result is some(entries) { has_no_bare_placeholder(state, entries) }
 
+  // **Layout.** No comment is listed twice, ahead of its parent, beneath a comment that it doesn't
+  // answer, or ahead of an older answer to the same one.
+  claim if result is some(entries) { has_no_repeats(entries) and is_nested(state, post, entries) }
+  claim if result is some(entries) { has_oldest_answers_first(state, entries) }
+
   if not state.is_post(post) { return none }
-  without_unanswered_deletions(state, whole_tree(state, post))
+  lines = without_unanswered_deletions(state, whole_tree(state, post))
+  proof layout.is_drawn_right(state, post, lines)
+  lines
+}
+
+// A thread has each comment under its post that isn't deleted, or has one below it that isn't.
+pub spec fn is_thread(state: State, post: CommentId, entries: [Entry]) -> Bool {
+  is_in_order(state, entries) and every entry: Entry {
+    entries.has(entry) == (is_under(state, post, entry.id, entry.depth) and is_shown(state, entry))
+  }
 }
 
 // Each deleted comment is followed by a deeper one.
