@@ -1,4 +1,5 @@
-import ./examples { Activity, delete, post, reply, revise }
+import ./examples { delete, post, reply, revise }
+import ./history { Activity }
 
 // Merges two activities, and fails the test if their order matters.
 fn merged(a: Activity, b: Activity) -> Comment {

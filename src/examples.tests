@@ -1,11 +1,10 @@
 // Short ways to write activities, for the tests that need no server.
 import ./access
-import ./comment { Comment, RevisionNumber }
+import ./comment { RevisionNumber }
+import ./history { Activity }
 import ./ids { CommentId }
 import ./protocol { Delete, Edit, Post, Reply }
 import ./state { State }
-
-pub data Activity { id: CommentId, news: Comment }
 
 pub fn id_of(text: Str) -> CommentId { CommentId.read(text) else panic("a bad id in a test") }
 

@@ -1,7 +1,8 @@
 // Compares the server's core with a slow model. The model is written from the rules in words, looks
 // at all of the activities at once, and calls nothing of the code's.
 import random
-import ./examples { Activity, delete, deliver, id_of, post, reply, revise, state_after }
+import ./examples { delete, deliver, id_of, post, reply, revise, state_after }
+import ./history { Activity }
 import ./protocol { Delete, FormerPlace, Response }
 import ./state { OverQuota, State }
 import ./thread

@@ -3,6 +3,7 @@ import server/saved_state
 import server/store
 import ./access { MayWrite }
 import ./comment { Comment, Place, merge }
+import ./history { Activity, is_built_from }
 import ./ids { CommentId, Site }
 
 // What a comment counts for against its site's quota, besides its text. It stands for its ids, its
@@ -84,7 +85,7 @@ pub proof fn new_state_wants_nothing() { claim State.new().wants_what_is_missing
 
 // ## Receiving
 
-spec fn State.known(self, id: CommentId) -> Comment { @comments.row(id) else :live(none, none) }
+pub spec fn State.known(self, id: CommentId) -> Comment { @comments.row(id) else :live(none, none) }
 
 // What a row counts for, as NOTES.md puts it. It's kept apart from `charge_for`, which it checks.
 spec fn due_for(row: Comment?) -> Int {
@@ -125,6 +126,14 @@ pub fn State.receive(edit self, permission: MayWrite, news: Comment, quota: Size
   claim if (news is :deleted(_) and was is not none) or was == with_news { succeeds }
 
   claim if (old self).wants_what_is_missing() { @wants_what_is_missing() }
+
+  // **History.** What's stored is always just what the accepted activities add up to.
+  spec activity = Activity { id: permission.id, news }
+  claim every earlier: List<Activity> {
+    if succeeds and is_built_from(old self, earlier) { is_built_from(self, earlier + [activity]) }
+  } by {
+    history.grows(old self, self, earlier, activity)
+  }
 
   id = permission.id
   known = @comments.get(id)

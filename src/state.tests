@@ -1,4 +1,4 @@
-import ./examples { Activity, delete, deliver, id_of, post, reply, revise, state_after }
+import ./examples { delete, deliver, id_of, post, reply, revise, state_after }
 
 // Returns whether the rules allow this edit, starting from a State in which ann/1 is deleted.
 fn is_allowed(make_edit: fn(edit State)) -> Bool {

@@ -1,4 +1,5 @@
-import ./examples { Activity, delete, id_of, post, reply, state_after }
+import ./examples { delete, id_of, post, reply, state_after }
+import ./history { Activity }
 
 // Draws the thread of blog/1, with a > for each level.
 fn drawn(activities: [Activity]) -> Text {
