@@ -1,0 +1,211 @@
+// Proves that two servers which accepted the same activities give the same answers. The claims on
+// the outline and on a standing leave room for just one answer, and read nothing but the stored
+// comments. Nothing here runs.
+import ./ancestry { Steps, ancestor, is_under }
+import ./history { Activity, has_same_activities, has_same_comments, is_built_from }
+import ./ids { CommentId }
+import ./order { above, comes_before, is_in_order }
+import ./placeholders { is_shown, is_within }
+import ./state { State }
+import ./thread { Entry, Standing, is_standing, is_thread }
+
+pub proof fn same_activities_give_the_same_answers(
+  a: State,
+  first: [Activity],
+  b: State,
+  second: [Activity],
+  id: CommentId,
+) {
+  require is_built_from(a, first) and is_built_from(b, second)
+  require has_same_activities(first, second)
+
+  // **Any order.** A thread has the same lines in the same order, and each has the same comment.
+  claim thread.outline(a, id) == thread.outline(b, id) and has_same_comments(a, b)
+
+  // Statuses and wants are the same too.
+  claim thread.standing(a, id) == thread.standing(b, id)
+  claim if a.wants_what_is_missing() and b.wants_what_is_missing() {
+    a.wanted.row(id) == b.wanted.row(id)
+  }
+
+  history.same_activities_store_the_same(a, first, b, second)
+  if thread.outline(a, id) is some(lines) and thread.outline(b, id) is some(other_lines) {
+    same_thread(a, b, id, lines)
+    has_one_thread(b, id, lines, other_lines)
+  }
+
+  same_standing(a, b, id, thread.standing(a, id))
+  has_one_standing(b, id, thread.standing(a, id), thread.standing(b, id))
+  prove every other: CommentId { a.parent_of(other) == b.parent_of(other) }
+}
+
+// ## Only one answer is right
+
+proof fn has_one_thread(state: State, post: CommentId, one: [Entry], other: [Entry]) {
+  require is_thread(state, post, one) and is_thread(state, post, other)
+  claim one == other
+
+  is_strictly_sorted(state, one)
+  is_strictly_sorted(state, other)
+  prove every entry in one { other.has(entry) }
+  prove every entry in other { one.has(entry) }
+  same_members_sorted(one, other, (x, y) => comes_before(state, x, y))
+}
+
+proof fn is_strictly_sorted(state: State, entries: [Entry]) {
+  require is_in_order(state, entries)
+  claim entries.strictly_sorted((x, y) => comes_before(state, x, y))
+
+  prove every j in 0..entries.size {
+    every i in 0..j { not comes_before(state, entries[j], entries[i]) }
+  } by {
+    order.is_one_way(state, entries[i], entries[j])
+  }
+}
+
+proof fn has_one_standing(state: State, id: CommentId, one: Standing, other: Standing) {
+  require is_standing(state, id, one) and is_standing(state, id, other)
+  claim one == other
+
+  if one is :placed(post, depth) { ends_at_post(state, post, id, depth, other) }
+  if other is :placed(post, depth) { ends_at_post(state, post, id, depth, one) }
+  if one is :parked(missing) {
+    prove every steps: Steps {
+      if steps.count >= 0 and ancestor(state, id, steps.count) == missing { one == other }
+    } by {
+      ends_at(state, id, steps.count, missing)
+    }
+  }
+
+  if other is :parked(missing) {
+    prove every steps: Steps {
+      if steps.count >= 0 and ancestor(state, id, steps.count) == missing { one == other }
+    } by {
+      ends_at(state, id, steps.count, missing)
+    }
+  }
+}
+
+proof fn ends_at_post(
+  state: State,
+  post: CommentId,
+  id: CommentId,
+  depth: Int,
+  standing: Standing,
+) {
+  require is_under(state, post, id, depth) and state.place_of(post) is not none
+  require is_standing(state, id, standing)
+  claim standing is :placed(found, found_depth) and found == post and found_depth == depth
+
+  climbs_to_post(state, post, id, depth)
+  ends_at(state, id, depth, post)
+  if standing is :placed(found, found_depth) {
+    climbs_to_post(state, found, id, found_depth)
+    steps = Steps { count: found_depth }
+    prove ancestor(state, id, steps.count) == found
+  }
+}
+
+proof fn climbs_to_post(state: State, post: CommentId, id: CommentId, depth: Int) {
+  require is_under(state, post, id, depth)
+  claim ancestor(state, id, depth) == post and state.parent_of(post) is none
+}
+
+// A chain of parents has at most one end.
+proof fn ends_at(state: State, id: CommentId, count: Int, top: CommentId) {
+  require count >= 0 and ancestor(state, id, count) == top and state.parent_of(top) is none
+  claim not ancestry.has_no_top(state, id)
+  claim every steps: Steps {
+    if steps.count >= 0 and ancestor(state, id, steps.count) is some(end) {
+      (state.parent_of(end) is none) == (steps.count == count)
+    }
+  }
+
+  beyond = Steps { count: count + 1 }
+  ancestry.ancestors_add_up(state, id, count, 1)
+  prove ancestor(state, id, beyond.count) is none
+  prove every steps: Steps {
+    if steps.count >= 0 and ancestor(state, id, steps.count) is some(end) {
+      (state.parent_of(end) is none) == (steps.count == count)
+    }
+  } by {
+    ancestry.ancestors_add_up(state, id, min(count, steps.count), (count - steps.count).abs())
+  }
+}
+
+// ## The right answer depends only on the stored comments
+
+proof fn same_thread(a: State, b: State, post: CommentId, lines: [Entry]) {
+  require has_same_comments(a, b) and is_thread(a, post, lines)
+  claim is_thread(b, post, lines)
+
+  prove every j in 0..lines.size {
+    every i in 0..j { comes_before(b, lines[i], lines[j]) }
+  } by {
+    same_order(a, b, lines[i], lines[j])
+  }
+
+  prove every entry: Entry {
+    lines.has(entry) == (is_under(b, post, entry.id, entry.depth) and is_shown(b, entry))
+  } by {
+    same_depth(a, b, post, entry.id, entry.depth)
+    same_shown(a, b, entry)
+    same_shown(b, a, entry)
+  }
+}
+
+proof fn same_standing(a: State, b: State, id: CommentId, standing: Standing) {
+  require has_same_comments(a, b) and is_standing(a, id, standing)
+  claim is_standing(b, id, standing)
+
+  if standing is :placed(post, depth) { same_depth(a, b, post, id, depth) }
+  prove every steps: Steps { ancestor(a, id, steps.count) == ancestor(b, id, steps.count) } by {
+    same_ancestor(a, b, id, steps.count)
+  }
+}
+
+proof fn same_shown(a: State, b: State, top: Entry) {
+  require has_same_comments(a, b)
+  claim if is_shown(a, top) { is_shown(b, top) }
+
+  prove every entry: Entry { is_within(a, entry, top) == is_within(b, entry, top) } by {
+    same_within(a, b, entry, top)
+  }
+}
+
+proof fn same_order(a: State, b: State, x: Entry, y: Entry) {
+  require has_same_comments(a, b)
+  claim comes_before(a, x, y) == comes_before(b, x, y)
+  decreases max(x.depth, 0) + max(y.depth, 0)
+
+  prove above(a, x) == above(b, x) and above(a, y) == above(b, y)
+  prove a.is_older(x.id, y.id) == b.is_older(x.id, y.id)
+
+  if above(a, y) is some(over_y) { same_order(a, b, x, over_y) }
+  if above(a, x) is some(over_x) {
+    same_order(a, b, over_x, y)
+    if above(a, y) is some(over_y) { same_order(a, b, over_x, over_y) }
+  }
+}
+
+proof fn same_within(a: State, b: State, entry: Entry, top: Entry) {
+  require has_same_comments(a, b)
+  claim is_within(a, entry, top) == is_within(b, entry, top)
+  decreases max(entry.depth, 0)
+
+  if above(a, entry) is some(parent) { same_within(a, b, parent, top) }
+}
+
+proof fn same_depth(a: State, b: State, post: CommentId, id: CommentId, depth: Int) {
+  require has_same_comments(a, b)
+  claim is_under(a, post, id, depth) == is_under(b, post, id, depth)
+
+  if depth > 0 and a.parent_of(id) is some(parent) { same_depth(a, b, post, parent, depth - 1) }
+}
+
+proof fn same_ancestor(a: State, b: State, id: CommentId, steps: Int) {
+  require has_same_comments(a, b)
+  claim ancestor(a, id, steps) == ancestor(b, id, steps)
+
+  if steps > 0 and a.parent_of(id) is some(parent) { same_ancestor(a, b, parent, steps - 1) }
+}
