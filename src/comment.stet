@@ -60,10 +60,33 @@ pub fn Comment.text_size(self) -> Size {
 }
 
 pub fn merge(a: Comment, b: Comment) -> Comment {
+  // A comment is deleted only by a deletion, and always by one.
+  claim (result is :deleted(_)) == (a is :deleted(_) or b is :deleted(_))
+
+  // **Versions.** The place is one that was sent, and no earlier one was.
+  claim result.place() == a.place() or result.place() == b.place()
+  claim is_no_later(result.place(), a.place()) and is_no_later(result.place(), b.place())
+
+  // An original or an edit is kept whole, and the edit is one with the highest number.
+  claim if (a, b, result)
+      is (:live(a_first, a_edit), :live(b_first, b_edit), :live(first, latest)) {
+    (first == a_first or first == b_first)
+      and (latest == a_edit or latest == b_edit)
+      and (latest?.number else 0) == max(a_edit?.number else 0, b_edit?.number else 0)
+  }
+
   match (a, b) {
     (:live(a_original, a_revision), :live(b_original, b_revision)) =>
       :live(earlier_original(a_original, b_original), later_revision(a_revision, b_revision))
     else => :deleted(earlier_place(a.place(), b.place()))
+  }
+}
+
+spec fn is_no_later(kept: Place?, sent: Place?) -> Bool {
+  if sent is some(other) {
+    kept is some(place) and place.published <= other.published
+  } else {
+    true
   }
 }
 

@@ -135,6 +135,21 @@ pub fn Response.for_standing(standing: Standing) -> Response {
 }
 
 pub fn Response.for_entry(id: CommentId, depth: Int, comment: Comment) -> Response {
+  // **Lines.** A deleted comment's line has its place, and has no field for an author or a body.
+  claim if comment is :deleted(some(place)) {
+    result
+      == :placeholder(Placeholder { id, parent: place.parent, depth, published: place.published })
+  }
+
+  // Any other has the original's place and author, and the body of its edit if there is one.
+  claim if comment is :live(some(original), latest) {
+    result is :comment(line)
+      and (line.id, line.depth, line.author) == (id, depth, original.author)
+      and Place { published: line.published, parent: line.parent } == original.place
+      and line.revision == latest?.number
+      and line.body == (latest?.body else original.body)
+  }
+
   Place { published, parent } = comment.place() else panic("a comment in a thread has a place")
   Content { author, body, revision } =
     comment.content() else return :placeholder(Placeholder { id, parent, depth, published })

@@ -213,12 +213,21 @@ pub fn State.wanted_from(
 }
 
 pub fn State.is_post(self, id: CommentId) -> Bool {
+  claim result == (@place_of(id) is not none and @parent_of(id) is none)
+
   @comments.get(id) is some(comment) and comment.place() is some(place) and place.parent is none
 }
 
-pub spec fn State.place_of(self, id: CommentId) -> Place? { @comments.row(id)?.place() }
+// The claims read a row for themselves, so that they'd catch a slip in `Comment.place`.
+pub spec fn State.place_of(self, id: CommentId) -> Place? {
+  match @comments.row(id) {
+    some(:live(some(original), _)) => original.place
+    some(:deleted(place)) => place
+    else => none
+  }
+}
 
-pub spec fn State.parent_of(self, id: CommentId) -> CommentId? { @comments.row(id)?.parent() }
+pub spec fn State.parent_of(self, id: CommentId) -> CommentId? { @place_of(id)?.parent }
 
 // Ties are in the order of their ids.
 pub spec fn State.is_older(self, a: CommentId, b: CommentId) -> Bool {
@@ -241,7 +250,23 @@ pub fn State.answers_to(self, id: CommentId) -> List<CommentId> {
     any pair in dated { pair.1 == other }
   }
 
+  prove every pair in dated {
+    @place_of(pair.1) is some(place) and place.published == pair.0
+  }
+
   in_order = dated.sorted()
+  prove every pair in in_order {
+    @place_of(pair.1) is some(place) and place.published == pair.0
+  }
+
+  prove every j in 0..in_order.size {
+    every i in 0..j { in_order[i].1 != in_order[j].1 }
+  }
+
+  prove every j in 0..in_order.size {
+    every i in 0..j { @is_older(in_order[i].1, in_order[j].1) }
+  }
+
   prove every other in answers {
     any pair in in_order { pair.1 == other }
   }
@@ -250,7 +275,13 @@ pub fn State.answers_to(self, id: CommentId) -> List<CommentId> {
 }
 
 fn State.published(self, answer: CommentId) -> Moment {
+  claim if @place_of(answer) is some(place) { result == place.published }
+
   @comments.get(answer)?.place()?.published else panic("a comment that has a parent has a place")
 }
 
-pub fn State.is_deleted(self, id: CommentId) -> Bool { @comments.get(id) is some(:deleted(_)) }
+pub fn State.is_deleted(self, id: CommentId) -> Bool {
+  claim result == (@comments.row(id) is some(:deleted(_)))
+
+  @comments.get(id) is some(:deleted(_))
+}
