@@ -15,6 +15,9 @@ import ./access { Callers }
 import ./state { database }
 import ./talk
 
+// Nothing else changes the stored data, so no later request can skip the check of its home site.
+claim never uses saved_state.Database.change except [talk.save]
+
 type Mebibytes = Int where 1 <= it <= 1 << 30
 
 data Options is cli.Cli {

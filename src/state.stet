@@ -54,8 +54,16 @@ pub State is saved_state.Stored {
     kept_stays_deleted = tx.keeps_rule("a deleted comment stays deleted", stays_deleted)
     proved require kept_stays_deleted
 
-    // **Wants.** Every change leaves the wants as just the missing pieces. This never runs.
+    // These are only proved, and never run.
     if not tx.skips_proof {
+      // **Nothing is lost.** No change removes a comment, or undoes what an activity said about it.
+      proved require every id: CommentId {
+        if before.comments.row(id) is some(was) {
+          after.comments.row(id) is some(now) and merge(was, now) == now
+        }
+      }
+
+      // **Wants.** Every change leaves the wants as just the missing pieces.
       proved require if before.wants_what_is_missing() { after.wants_what_is_missing() }
     }
   }

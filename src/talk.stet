@@ -7,6 +7,7 @@ import tasks
 import tls { Tls }
 import server/listener
 import server/rules
+import server/saved_state
 import server/slots
 import ./access { Caller, Callers, SignInError }
 import ./comment { Comment }
@@ -83,6 +84,15 @@ fn respond(edit connection: listener.Connection, caller: Caller, quota: Size, li
 }
 
 fn save(caller: Caller, id: CommentId, news: Comment, quota: Size) -> Response {
+  // **Home sites.** A change is made only for the comment's home site, and accepted only once the
+  // store has confirmed it.
+  claim if not (caller.role is :site and caller.name == id.site) {
+    saved_state.Database.change never called
+  }
+
+  claim if succeeds { saved_state.Database.change returned _ }
+  claim if caller.role is :site and caller.name == id.site { saved_state.Database.change called }
+
   permission = caller.may_write(id)
     else fail Refusal { code: :forbidden, message: "only a comment's home site can change it" }
 
