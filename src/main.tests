@@ -16,7 +16,7 @@ const tokens = """
   """
 
 // Starts the server, and signs each caller in on a connection that has their name.
-fn with_server(more_tokens: Str = "", scenario: fn()) {
+pub fn with_server(more_tokens: Str = "", scenario: fn()) {
   scenarios.run(
     main,
     settings: ["--listen", "127.0.0.1:8090", "--tokens", "tokens", "--site-quota", "1"],
@@ -28,7 +28,7 @@ fn with_server(more_tokens: Str = "", scenario: fn()) {
   )
 }
 
-fn sign_in(connection: Str, name: Str) {
+pub fn sign_in(connection: Str, name: Str) {
   expect send(connection, hello("secret-token-of-{name}")) == """
     \{"type":"welcome","name":"{name}"}
     """
@@ -38,7 +38,7 @@ fn hello(token: Str) -> Text { `{"type":"hello","token":"` + token + `"}` }
 
 // Sends a request on the named connection, which stays open. Returns the reply, which is empty if
 // there wasn't one.
-fn send(connection: Str, request: Str) -> Text {
+pub fn send(connection: Str, request: Str) -> Text {
   write_bytes(connection, "{request}\n", 10s).bytes().utf8_lossy().trim_end()
 }
 
@@ -58,11 +58,11 @@ fn revise(id: Str, revision: Int, body: Str) -> Text {
     """
 }
 
-fn about(kind: Str, id: Str) -> Text { `{"type":"` + kind + `","id":"` + id + `"}` }
+pub fn about(kind: Str, id: Str) -> Text { `{"type":"` + kind + `","id":"` + id + `"}` }
 
 fn read_thread(id: Str) -> List<Text> { send("theme", about("thread", id)).lines().map(it => it) }
 
-fn is_error(reply: Str, code: Str) -> Bool {
+pub fn is_error(reply: Str, code: Str) -> Bool {
   reply.starts_with(`{"type":"error","code":"` + code + `",`)
 }
 

@@ -1,9 +1,12 @@
-// Compares the server's core with a slow model. The model is written from the rules in words, looks
-// at all of the activities at once, and calls nothing of the code's.
+// Compares the server's core, and then the whole server, with a slow model. The model is written
+// from the rules in words, looks at all of the activities at once, and calls nothing of the code's.
+import json
 import random
+import server/scenarios { close, power_loss, start }
 import ./examples { delete, deliver, id_of, post, reply, revise, state_after }
 import ./history { Activity }
-import ./protocol { Delete, FormerPlace, Response }
+import ./main { about, is_error, send, sign_in, with_server }
+import ./protocol { Delete, FormerPlace, Response, Want }
 import ./state { OverQuota, State }
 import ./thread
 
@@ -156,17 +159,22 @@ fn activity_for(sent: Sent) -> Activity {
   }
 }
 
+// Writes a line of a thread as the model does.
+fn described(line: Response) -> Text {
+  (id, parent, depth, at, text) = match line {
+    :comment(it) =>
+      (it.id, it.parent, it.depth, it.published, "{it.author} {it.revision else 0} {it.body}")
+    :placeholder(it) => (it.id, it.parent, it.depth, it.published, "gone")
+    else => panic("that isn't an entry")
+  }
+
+  "{id} {parent?.text() else ""} {depth} {at.seconds()} {text}"
+}
+
 fn real_thread(state: State, name: Str) -> List<Text>? {
   (try thread.outline(state, id_of(name))).map(entry => {
     comment = state.comments.get(entry.id) else panic("it isn't stored")
-    (id, parent, depth, at, text) = match Response.for_entry(entry.id, entry.depth, comment) {
-      :comment(it) =>
-        (it.id, it.parent, it.depth, it.published, "{it.author} {it.revision else 0} {it.body}")
-      :placeholder(it) => (it.id, it.parent, it.depth, it.published, "gone")
-      else => panic("that isn't an entry")
-    }
-
-    "{id} {parent?.text() else ""} {depth} {at.seconds()} {text}"
+    described(Response.for_entry(entry.id, entry.depth, comment))
   })
 }
 
@@ -229,4 +237,90 @@ test "any two originals under one id give the model's thread" {
   }
 
   expect_to_agree(state_after(model.sent.map(sent => activity_for(sent))), model)
+}
+
+// ## The whole server
+// The proofs stop at the answers that the core works out. This covers the code on either side.
+
+const sites: List<Text> = ["ann", "blog", "bob"]
+
+fn fields_for(spot: Spot) -> Text {
+  parent = if spot.parent == "" { "" } else { `,"parent":"` + spot.parent + `"` }
+  `"published":"1970-01-01T00:00:0` + "{spot.second}" + `Z"` + parent
+}
+
+fn request_for(sent: Sent) -> Text {
+  fields = match sent {
+    :original(_, spot, author, body) => {
+      kind = if spot.parent == "" { "post" } else { "reply" }
+      """
+        "type":"{kind}",{fields_for(spot)},"author":"{author}","body":"{body}"
+        """
+    }
+    :revision(_, number, body) => """
+      "type":"edit","revision":{number},"body":"{body}"
+      """
+    :deletion(_, none) => `"type":"delete"`
+    :deletion(_, some(spot)) => `"type":"delete","place":{` + fields_for(spot) + "}"
+  }
+
+  `{"id":"` + sent.id() + `",` + fields + "}"
+}
+
+fn ask(site: Str, request: Str) -> List<Response> {
+  send(site, request).lines().map(line => json.decode_strict<Response>(line))
+}
+
+fn Model.wants(self, ids: [Text]) -> List<Want> {
+  ids.filter_map(id => @need(id).map(need => Want { id: id_of(id), need }))
+}
+
+fn expect_server_to_agree(model: Model) {
+  for name in names {
+    expect ask("ann", about("status", name)) == [Response.for_standing(model.standing(name))]
+
+    answer = ask("ann", about("thread", name))
+    if model.thread(name) is some(lines) {
+      expect answer[0] is :thread(head) and head.entries == lines.size
+      expect answer[1..].map(line => described(line)) == lines
+    } else {
+      expect answer is [:error(refusal)] and refusal.code is :no_such_post
+    }
+  }
+
+  for site in sites {
+    expect ask(site, `{"type":"wants"}`) is [:wants(page)]
+      and not page.more
+      and page.wants == model.wants(names.filter(name => id_of(name).site == site))
+  }
+}
+
+test "the server agrees with the model, despite forgeries and a power cut" (seed: u32)
+    with scenarios {
+  with_server(() => {
+    var rng = random.new(seed), model = Model { sent: [] }
+    for _ in 0..1 + rng.below(16) {
+      forged = draw(edit rng)
+      forger = sites.filter(site => site != id_of(forged.id()).site)[rng.below(2)]
+      expect is_error(send(forger, request_for(forged)), "forbidden")
+
+      sent = draw(edit rng)
+      (id, facts) = (sent.id(), model.facts(sent.id()))
+      model.sent.push(sent)
+      near: List<Text> = [id, model.spot(id)?.parent else ""]
+      expect ask(id_of(id).site, request_for(sent)) is [:accepted(reply)]
+        and reply.changed == (model.facts(id) != facts)
+        and reply.wants == model.wants(near.filter(name => name != ""))
+    }
+
+    expect_server_to_agree(model)
+    power_loss()
+    start([])
+    for site in sites {
+      close(site)
+      sign_in(site, site)
+    }
+
+    expect_server_to_agree(model)
+  })
 }
