@@ -49,6 +49,8 @@ proof fn has_one_thread(state: State, post: CommentId, one: [Entry], other: [Ent
   is_strictly_sorted(state, other)
   prove every entry in one { other.has(entry) }
   prove every entry in other { one.has(entry) }
+
+  // A set can be put in a strict order in only one way.
   same_members_sorted(one, other, (x, y) => comes_before(state, x, y))
 }
 
@@ -97,13 +99,8 @@ proof fn ends_at_post(
   require is_standing(state, id, standing)
   claim standing is :placed(found, found_depth) and found == post and found_depth == depth
 
-  climbs_to_post(state, post, id, depth)
   ends_at(state, id, depth, post)
-  if standing is :placed(found, found_depth) {
-    climbs_to_post(state, found, id, found_depth)
-    steps = Steps { count: found_depth }
-    prove ancestor(state, id, steps.count) == found
-  }
+  if standing is :placed(found, found_depth) { climbs_to_post(state, found, id, found_depth) }
 }
 
 proof fn climbs_to_post(state: State, post: CommentId, id: CommentId, depth: Int) {
@@ -121,9 +118,7 @@ proof fn ends_at(state: State, id: CommentId, count: Int, top: CommentId) {
     }
   }
 
-  beyond = Steps { count: count + 1 }
   ancestry.ancestors_add_up(state, id, count, 1)
-  prove ancestor(state, id, beyond.count) is none
   prove every steps: Steps {
     if steps.count >= 0 and ancestor(state, id, steps.count) is some(end) {
       (state.parent_of(end) is none) == (steps.count == count)
@@ -150,7 +145,6 @@ proof fn same_thread(a: State, b: State, post: CommentId, lines: [Entry]) {
   } by {
     same_depth(a, b, post, entry.id, entry.depth)
     same_shown(a, b, entry)
-    same_shown(b, a, entry)
   }
 }
 
@@ -177,9 +171,6 @@ proof fn same_order(a: State, b: State, x: Entry, y: Entry) {
   require has_same_comments(a, b)
   claim comes_before(a, x, y) == comes_before(b, x, y)
   decreases max(x.depth, 0) + max(y.depth, 0)
-
-  prove above(a, x) == above(b, x) and above(a, y) == above(b, y)
-  prove a.is_older(x.id, y.id) == b.is_older(x.id, y.id)
 
   if above(a, y) is some(over_y) { same_order(a, b, x, over_y) }
   if above(a, x) is some(over_x) {

@@ -47,8 +47,6 @@ pub proof fn reaches_top(state: State, id: CommentId, steps: Int, top: CommentId
   require steps >= 0 and ancestor(state, id, steps) == top and state.parent_of(top) is none
   claim is_under(state, top, id, steps) and leads_to(state, id, top)
 
-  spec witness = Steps { count: steps }
-  prove ancestor(state, id, witness.count) == top
   if steps > 0 and state.parent_of(id) is some(parent) {
     reaches_top(state, parent, steps - 1, top)
   }

@@ -47,6 +47,7 @@ proof fn still_includes(whole: Comment, part: Comment, news: Comment) {
   require includes(whole, part) or part == news
   claim includes(merge(whole, news), part)
 
+  // These are the three laws that the top of this file names.
   is_idempotent(news)
   is_commutative(news, part)
   is_associative(whole, part, news)

@@ -35,11 +35,6 @@ pub proof fn grows(was: State, now: State, history: [Activity], activity: Activi
   }
 
   claim is_built_from(now, history + [activity])
-
-  prove every id: CommentId { now.comments.row(id) == row_after(history + [activity], id) } by {
-    prove (history + [activity])[..history.size] == history
-    prove was.comments.row(id) == row_after(history, id)
-  }
 }
 
 pub spec fn has_same_comments(a: State, b: State) -> Bool {
@@ -68,8 +63,6 @@ pub proof fn same_activities_store_the_same(
   prove every id: CommentId { row_after(first, id) == row_after(second, id) } by {
     (one, other) = (news_about(first, id), news_about(second, id))
     convergence.order_and_repeats_are_ignored(one, other)
-    prove one.size == 0 or other.has(one[0])
-    prove other.size == 0 or one.has(other[0])
   }
 }
 

@@ -71,9 +71,6 @@ proof fn compare(state: State, post: CommentId, a: Entry, b: Entry) {
 
   order.is_not_before_itself(state, a)
   ancestry.has_one_depth(state, post, a.id, a.depth, b.depth)
-  if state.parent_of(a.id) is some(parent) {
-    ancestry.has_one_depth(state, post, parent, a.depth - 1, b.depth - 1)
-  }
 }
 
 proof fn finds_parent(state: State, post: CommentId, entries: [Entry], j: Int) {
@@ -81,15 +78,11 @@ proof fn finds_parent(state: State, post: CommentId, entries: [Entry], j: Int) {
   claim entries[j].depth == 0 or any i in 0..j { sits_beneath(state, entries, j, i) }
 
   answer = entries[j]
-  prove entries.has(answer)
   parent = above(state, answer) else return
   placeholders.shows_parent(state, answer, parent)
-  prove entries.has(parent) and comes_before(state, parent, answer)
   order.is_one_way(state, parent, answer)
   i = entries.find(parent) else return
   prove every k in i + 1..j { entries[k].depth > parent.depth } by {
     order.is_deeper_between(state, parent, entries[k], answer)
   }
-
-  prove sits_beneath(state, entries, j, i)
 }

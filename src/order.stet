@@ -39,8 +39,6 @@ pub proof fn is_one_way(state: State, a: Entry, b: Entry) {
   claim not (comes_before(state, a, b) and comes_before(state, b, a))
   decreases max(a.depth, 0) + max(b.depth, 0)
 
-  is_not_before_itself(state, a)
-  is_not_before_itself(state, b)
   if above(state, a) is some(over_a) {
     is_one_way(state, over_a, b)
     if above(state, b) is some(over_b) { is_one_way(state, over_a, over_b) }
@@ -58,7 +56,6 @@ pub proof fn precedes_answer(state: State, earlier: Entry, parent: Entry, answer
 
   decreases max(earlier.depth, 0)
 
-  is_not_before_itself(state, parent)
   if earlier.depth > answer.depth and above(state, earlier) is some(over) {
     precedes_answer(state, over, parent, answer)
   }
@@ -70,6 +67,4 @@ pub proof fn is_deeper_between(state: State, parent: Entry, between: Entry, answ
   claim if comes_before(state, parent, between) and comes_before(state, between, answer) {
     between.depth > parent.depth
   }
-
-  is_one_way(state, parent, between)
 }

@@ -25,12 +25,6 @@ pub spec fn is_whole(state: State, tree: [Entry]) -> Bool {
   }
 }
 
-pub proof fn shows_visible(state: State, entry: Entry) {
-  claim state.is_deleted(entry.id) or is_shown(state, entry)
-
-  prove is_within(state, entry, entry)
-}
-
 pub proof fn shows_parent(state: State, answer: Entry, parent: Entry) {
   require above(state, answer) == parent
   claim if is_shown(state, answer) { is_shown(state, parent) }
@@ -46,8 +40,6 @@ proof fn is_within_parent(state: State, entry: Entry, answer: Entry, parent: Ent
   require above(state, answer) == parent
   claim if is_within(state, entry, answer) { is_within(state, entry, parent) }
   decreases max(entry.depth, 0)
-
-  prove is_within(state, parent, parent)
 
   if above(state, entry) is some(over) { is_within_parent(state, over, answer, parent) }
 }
@@ -87,7 +79,6 @@ pub proof fn last_kept_decides(state: State, tree: [Entry], at: Int, kept: [Entr
       or (kept.last() is some(next) and next.depth > tree[at].depth))
 
   entry = tree[at]
-  shows_visible(state, entry)
   prove every e in tree {
     if comes_before(state, entry, e) and is_shown(state, e) {
       kept.last() is some(next) and (next == e or comes_before(state, next, e))

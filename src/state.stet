@@ -254,9 +254,6 @@ pub fn State.answers_to(self, id: CommentId) -> List<CommentId> {
   answers = @comments.all_with_key(it => it.parent, id).keys()
   prove every other: CommentId { answers.has(other) == (@parent_of(other) == id) }
   dated = answers.map(answer => (@published(answer), answer))
-  prove every other in answers {
-    any pair in dated { pair.1 == other }
-  }
 
   prove every pair in dated {
     @place_of(pair.1) is some(place) and place.published == pair.0
@@ -269,10 +266,6 @@ pub fn State.answers_to(self, id: CommentId) -> List<CommentId> {
 
   prove every j in 0..in_order.size {
     every i in 0..j { in_order[i].1 != in_order[j].1 }
-  }
-
-  prove every j in 0..in_order.size {
-    every i in 0..j { @is_older(in_order[i].1, in_order[j].1) }
   }
 
   prove every other in answers {

@@ -163,7 +163,11 @@ fn whole_tree(state: State, post: CommentId) -> List<Entry> {
     invariant entries.has(Entry { id: post, depth: 0 })
       or to_visit.has(Entry { id: post, depth: 0 })
     invariant every e in entries { has_answers_of(state, e, entries, to_visit) }
+
+    // What's listed is in order, and so is what's left if it's read from the top of the stack.
     invariant is_in_order(state, entries) and is_stacked(state, to_visit)
+
+    // All that's listed comes before all that's left.
     invariant every e in entries {
       every later in to_visit { comes_before(state, e, later) }
     }
@@ -174,21 +178,16 @@ fn whole_tree(state: State, post: CommentId) -> List<Entry> {
     answers = state.answers_to(entry.id)
     for at, id in reverse answers {
       invariant to_visit.size == waiting.size + answers.size - at
-      invariant every i in 0..waiting.size { to_visit[i] == waiting[i] }
       invariant every i in waiting.size..to_visit.size {
         to_visit[i].id == answers[answers.size - 1 - (i - waiting.size)]
           and to_visit[i].depth == entry.depth + 1
       }
 
       invariant every e in waiting { to_visit.has(e) }
-      invariant every i in at..answers.size {
-        any e in to_visit { e.id == answers[i] and e.depth == entry.depth + 1 }
-      }
 
       to_visit.push(Entry { id, depth: entry.depth + 1 })
     }
 
-    prove every i in waiting.size..to_visit.size { above(state, to_visit[i]) == visited }
     proof stays_in_order(state, done, visited, waiting, to_visit)
     entries.push(entry)
     prove has_answers_of(state, visited, entries, to_visit)
@@ -221,16 +220,14 @@ fn without_unanswered_deletions(state: State, tree: [Entry]) -> List<Entry> {
   var kept = List<Entry>()
   for at, entry in reverse tree {
     invariant every e in kept { tree.has(e) and is_shown(state, e) }
+
+    // So far, nothing that should be shown has been left out.
     invariant every i in at..tree.size {
       if is_shown(state, tree[i]) { kept.has(tree[i]) }
     }
 
     invariant every e in kept {
       every i in 0..at { comes_before(state, tree[i], e) }
-    }
-
-    invariant every j in 0..kept.size {
-      every i in 0..j { comes_before(state, kept[j], kept[i]) }
     }
 
     proof placeholders.last_kept_decides(state, tree, at, kept)
