@@ -23,6 +23,7 @@ SPEC.md is a short brief, so these were decided without the owner.
 - The `status` of an id that hasn't arrived is `parked`, with that id as `missing`.
 - Parked replies, wants and the record of a deletion never expire. A parent stays wanted even if the replies to it are deleted.
 - A comment counts for 2 KiB of its site's quota, plus its author, its original body and its latest edit. Deleting it frees all but the 2 KiB. A deletion of a comment that isn't stored needs 2 KiB of room.
+- When the server's memory is full, an activity that adds data gets `try_later`, but a stored comment can still be deleted. When its disk is full, a deletion may get `try_later` too.
 - A deleted comment's text may stay in the store's files for up to a day.
 - Every caller who has a token may read any thread or status. The tokens file is read only at startup.
 - A public address may try 30 wrong tokens, and then one every 2 seconds. Until then it gets `try_later`, unless the token that it sends has 16 bytes or more.

@@ -87,19 +87,29 @@ An id is `site/name`. The site is a host name in lower case, and is the comment'
 
 ## What's proved, and what's tested
 
-Proved, taking the store's word for what its tables do:
-- Permission to change a comment is given to its home site, and to nobody else. An activity needs that permission, and changes no other comment. Checking a caller's token is only tested.
-- The same accepted activities leave a comment the same, in any order and with any repeats. Which version wins is only tested.
-- A deleted comment has no author or body, whatever arrives before or after, and no change to the store brings it back. The quota never stops a stored comment from being deleted.
-- A thread's outline has every comment that's connected to its post and isn't deleted, at its true depth, and none that isn't connected. None of them is its own ancestor.
-- Each placeholder in the outline is followed by a deeper entry.
+The proofs take the store's word for what its tables do. They begin at a request that has been parsed and a caller who has signed in, and end at the answers that the core works out, before those are written as JSON. They cover the calls that finish, and assume that the data folder was written only by this server.
 
-Only tested:
-- The order within a thread, that no entry is listed twice, that every deleted comment with a visible answer gets its placeholder, and the wants and statuses. These are compared with a slow model, on shuffled and repeated activities.
-- The helpers that say what a comment's parent is, and whether it's a post or deleted, which the claims above share with the code.
-- Reading and writing the JSON, TLS, the size of the quota, and that a stalled reader holds up no other caller.
+**Proved**
+- **Home sites.** The store is changed in just one place, and only for the home site of the comment that's named. An activity changes no other comment, and is `accepted` only after the store has confirmed it.
+- **Any order.** Two servers that accepted the same activities, in any order and with any repeats, store the same comments, and work out the same threads, statuses and wants. Near a quota, which activities are accepted can depend on their order.
+- **Deletions.** A deleted comment stays deleted, whatever arrives before or after, and its line is a placeholder with no author or body. Only a deletion deletes it.
+- **Versions.** The earliest `published` and the highest `revision` win, and no change to the store removes a comment or goes back to a version that lost. A line has that original's author, and the edit's body if there is one.
+- **What a thread has.** It has each comment under its post that isn't deleted, a placeholder for each deleted one that has a visible answer somewhere below it, and nothing else. Each is there once, at its true depth, and none is its own ancestor.
+- **A thread's order.** The post is first. Each comment sits beneath its own parent, and is followed by its answers, oldest first and then by id.
+- **Statuses.** A status names the comment's true post and depth, or the gap above it. It's `looped` just if the chain of parents never ends.
+- **Wants.** After every change, the wants are just the missing pieces that an answer or an edit is waiting for. `accepted` lists those of the comment and its parent. A page has only that site's wants, in order, and the first page skips none.
+- **Quotas.** An activity is over its quota just if it needs more room than its site has left, so a repeat or the deletion of a stored comment never is. A refusal changes nothing, and `changed` is true just if the stored comment is now different.
+
+That a deleted comment stays deleted is also checked at run time, on every change.
+
+**Only tested**
+- The code between the connection and the core: reading and writing JSON, handing each request to the core, and sending every line of its answer. The whole server is compared with a slow model, on random activities and forgeries, before and after a power cut.
+- Which of two versions wins a tie, the total that a site has used, that later pages of wants skip none, and `more`.
+- That working out a thread or a status finishes, even if replies form a loop.
+- Checking a caller's token, the limit on wrong ones, and TLS. A refused `hello`, the log and the saved data don't give a token away.
+- The limits on threads that are being sent (4 for a caller, 32 in all, and 2 minutes each), and on idle connections and slow lines.
 - That confirmed activities survive crashes, power cuts and a failing disk, and that racing callers get the same thread. These are simulated.
-- Threads that are 40,000 deep and 40,000 wide, on the built server.
+- On the built server, threads that are 40,000 deep and 40,000 wide, and deleting a comment when the memory is full.
 
 ## The files in src/
 
@@ -107,7 +117,8 @@ Only tested:
 |-|-|
 | comment.stet | What's known of one comment, and how an activity is merged into it |
 | state.stet | The stored comments, the wants and the quota |
-| thread.stet | A post's outline, and where a comment stands |
-| convergence.stet, ancestry.stet | The proofs about order and about loops |
+| thread.stet, walk_lemmas.stet | A post's outline, and where a comment stands |
+| ancestry.stet, placeholders.stet, order.stet, layout.stet | What a right thread is, for the proofs: its comments, its placeholders, its order and its nesting |
+| convergence.stet, history.stet, agreement.stet | The proofs that the order of arrival doesn't matter: to one comment, to the stored state and to the answers |
 | ids.stet, access.stet | Ids, signing in and permission |
 | protocol.stet, talk.stet, main.stet | The messages, one connection, and starting up |
