@@ -426,6 +426,18 @@ test "a thread that's read slowly is cut off after 2 minutes, and not before" {
   })
 }
 
+// Work takes no time in a scene, so the post at the end shows how far the server went.
+test "the server stops working through a caller's statuses or threads once they've hung up" {
+  with_server(() => {
+    reads = "{about(each("status", "thread"), "blog/1")}\n".repeat(10)
+    :ok(socket) = Net.connect("127.0.0.1", 8090) else panic("the server isn't listening")
+    expect Net.write(socket, "{hello("secret-token-of-blog")}\n{reads}{post("blog/1")}\n") is :sent
+    Net.close(socket)
+    wait(1s)
+    expect send("theme", about("status", "blog/1")) == `{"type":"parked","missing":"blog/1"}`
+  })
+}
+
 test "a connection is closed after 5 idle minutes, or 30 seconds into a line" {
   with_server(() => {
     (sent, limit) = each(("", 5m), (`{"type":`, 30s))
