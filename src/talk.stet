@@ -70,6 +70,11 @@ fn greet(edit connection: listener.Connection, callers: Callers) -> Caller {
 }
 
 fn respond(edit connection: listener.Connection, caller: Caller, quota: Size, line: [u8]) {
+  // `send` holds replies back while more requests are waiting. A walk through the comments may be
+  // long, so those replies go out first. That's also how a caller who has hung up is noticed.
+  claim before thread.standing(_, _) { listener.Connection.flush returned _ }
+  claim before thread.outline(_, _) { listener.Connection.flush returned _ }
+
   response = match protocol.parse<Request>(line) {
     :post(post) => save(caller, post.id, post.news(), quota)
     :reply(reply) => save(caller, reply.id, reply.news(), quota)
