@@ -81,7 +81,7 @@ fn respond(edit connection: listener.Connection, caller: Caller, quota: Size, li
     :edit(change) => save(caller, change.id, change.news(), quota)
     :delete(deletion) => save(caller, deletion.id, deletion.news(), quota)
     :wants(query) => list_wants(caller, query.after)
-    :status(about) => find_status(about.id)
+    :status(about) => find_status(edit connection, about.id)
     :thread(about) => return send_thread_in_turn(edit connection, caller, about.id)
   }
 
@@ -127,7 +127,8 @@ fn list_wants(caller: Caller, after: CommentId?) -> Response {
   :wants(WantsPage { wants: protocol.wants_of(page), more: found.size > page.size })
 }
 
-fn find_status(id: CommentId) -> Response {
+fn find_status(edit connection: listener.Connection, id: CommentId) -> Response {
+  connection.flush()
   state = database.state()
   Response.for_standing(cores.compute(() => thread.standing(state, id)) else fail busy)
 }
