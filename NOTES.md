@@ -4,8 +4,14 @@
 SPEC.md is a short brief, so these were decided without the owner.
 - **Which protocol?** It names none, so this is one of our own: a line of JSON for each request, over TCP. It doesn't speak ActivityPub, which needs HTTP.
 - **How does a site prove who it is?** By a token that the blog's owner gave it. So federation is by invitation, and one site can't relay another's comments.
-- **What if a home site sends two different originals under one id?** "First wins" would depend on the order of arrival, so the earlier `published` wins, and then the lower parent (a post's is lowest), author and body. A site can therefore move its own comment, with the answers to it, by sending an earlier original, or a deletion with an earlier `place`.
-- **May the blog's owner remove another site's comment?** No, since only its home site can delete it. Taking a site's token away stops new activities, and leaves its comments.
+- **What if a home site sends two different originals under one id?** "First wins" would depend on the order of arrival, so the earlier `published` wins, and then the lower parent (a post's is lowest), author and body. A site can therefore move its own comment, with the answers to it, by sending an earlier original, or a deletion with an earlier `place`. A deletion whose `place` wrongly leaves out `parent` does that too, and takes other people's answers out of the blog's thread for good. Letting an original's place beat a deletion's would stop that mistake, but not a site that means it.
+- **May the blog's owner remove another site's comment?** No, since only its home site can delete it. Taking a site's token away stops new activities, and leaves its comments. A thread has no pages, so one site's quota of replies can make it 1.5 GB to read, for good.
+- **Should a deletion get past a full quota?** Not if its comment isn't stored, or a site could store any number of them. It gets `over_quota`, and has to be sent again. If the site instead makes room and the original then arrives, the comment is shown, which SPEC.md could be read to forbid. The alternative is some extra room just for deletions.
+- **How does a site say that a wanted id never existed?** It can't. So one site can fill another's `wants` with made-up parents, which stay even if the replies are deleted. A site that answers each with a deletion spends 2 KiB of its own quota on it for good, and the id is still wanted. The alternative is a request that declines a want.
+- **Should an edit erase the first text?** It doesn't, since that text breaks ties between originals. It's never shown again, but stays in the store and its backups until the comment is deleted. An edit also needs room, so a site at its quota can't use one to take words back.
+- **What if a thread doesn't fit in the memory that's left?** The connection is reset, perhaps with no answer at all. Once memory is full, that happens each time to a thread of some thousands of comments (20,000 did, with a limit of 64 MiB). Short of that, one site's stalled read of a huge thread can do it to the theme's. The alternative is to send threads in pages, which would no longer come from one moment.
+- **Should a site's connections and statuses be limited, as its threads are?** They aren't, since sites are invited. One site can keep every core busy with statuses of a deep reply, though other callers are still served. From a private address or through a TCP proxy, it can also hold every connection, and all others then get `try_later`.
+- **How much may a site send before it reads?** Only what the network's buffers hold. A batch of 5,000 replies worked, and one of 20,000 stalled for a minute and was reset. The alternative is to hold megabytes of unread requests for each connection, which only raises the limit.
 
 ## Rules that must always hold
 1. Only my comment's home site can write, edit or delete it.
@@ -26,6 +32,6 @@ SPEC.md is a short brief, so these were decided without the owner.
 - When the server's memory is full, an activity that adds data gets `try_later`, but a stored comment can still be deleted. When its disk is full, a deletion may get `try_later` too.
 - A deleted comment's text may stay in the store's files for up to a day.
 - Every caller who has a token may read any thread or status. The tokens file is read only at startup.
-- A public address may try 30 wrong tokens, and then one every 2 seconds. Until then it gets `try_later`, unless the token that it sends has 16 bytes or more.
+- A public address may try 30 wrong tokens, and then one every 2 seconds. Until then it gets `try_later`, unless the token that it sends has 16 bytes or more. A private address has no such limit, so neither does anyone behind a TCP proxy.
 - A caller is sent up to 4 threads at once, and all callers 32. A request gets `try_later` if it waits 10 seconds for either kind of turn. A thread has to be read within 2 minutes, and may be cut off if memory runs short, so count its lines against `entries`.
-- A connection is closed after 5 idle minutes, or if a line takes over 30 seconds to arrive.
+- A connection is closed after 5 idle minutes, if a line takes over 30 seconds to arrive, or if the caller reads nothing of a waiting answer for a minute. Requests that a caller sent before hanging up may not be carried out.

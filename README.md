@@ -22,6 +22,8 @@ tmp/main --listen 127.0.0.1:7700 --tokens tokens.txt
 | `--site-quota MIB` | How much each site may store. The default is 256, or about 130,000 short comments. |
 | `--cert FILE --key FILE` | Speak TLS. Use it whenever other machines connect, or tokens travel in the clear. |
 
+The server may use all of the machine's memory, unless you set a limit, as in `STET_MEMORY=2G`. Keep the sites' quotas together under half of it. At three quarters, new comments are refused and the largest threads can't be read.
+
 Then, in bash, send a reply before its post, and read the thread:
 
 ```bash
@@ -48,7 +50,7 @@ call example-token-of-the-theme '{"type":"thread","id":"blog.example/tea"}'
 
 ## The protocol
 
-Each message is a line of JSON over TCP, with a `type`. Requests may be pipelined, and are answered in order. The first must be `hello`. A field with a `?` is optional, and an unknown field is refused.
+Each message is a line of JSON over TCP, with a `type`. Requests may be pipelined, and are answered in order. Read the answers as you send, or after every few hundred requests, since the server stops reading while its answers go unread. The first request must be `hello`. A field with a `?` is optional, and an unknown field is refused.
 
 | Request | Fields | Response |
 |-|-|-|
