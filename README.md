@@ -89,7 +89,7 @@ An id is `site/name`. The site is a host name in lower case, and is the comment'
 
 ## What's proved, and what's tested
 
-The proofs take the store's word for what its tables do. They begin at a request that has been parsed and a caller who has signed in, and end at the answers that the core works out, before those are written as JSON. They cover the calls that finish, and assume that the data folder was written only by this server.
+The proofs take the store's word for what its tables do. They begin once a caller has signed in and a request's fields have been copied into an activity, and end at the answers that the core works out, before those are sent. They cover the calls that finish, and assume that the data folder was written only by this server.
 
 **Proved**
 - **Home sites.** The store is changed in just one place, and only for the home site of the comment that's named. An activity changes no other comment, and is `accepted` only after the store has confirmed it.
@@ -105,11 +105,12 @@ The proofs take the store's word for what its tables do. They begin at a request
 That a deleted comment stays deleted is also checked at run time, on every change.
 
 **Only tested**
-- The code between the connection and the core: reading and writing JSON, handing each request to the core, and sending every line of its answer. The whole server is compared with a slow model, on random activities and forgeries, before and after a power cut.
+- The code between the connection and the core: reading and writing JSON, turning each request into the right activity, handing it to the core, and sending all of its answer. The whole server is compared with a slow model, on random activities and forgeries, before and after a power cut.
 - Which of two versions wins a tie, the total that a site has used, that later pages of wants skip none, and `more`.
 - That working out a thread or a status finishes, even if replies form a loop.
 - Checking a caller's token, the limit on wrong ones, and TLS. A refused `hello`, the log and the saved data don't give a token away.
 - The limits on threads that are being sent (4 for a caller, 32 in all, and 2 minutes each), and on idle connections and slow lines.
+- That the server stops working out statuses and threads for a caller who has hung up. It's proved only that the waiting answers are sent first.
 - That confirmed activities survive crashes, power cuts and a failing disk, and that racing callers get the same thread. These are simulated.
 - On the built server, threads that are 40,000 deep and 40,000 wide, and deleting a comment when the memory is full.
 
