@@ -1,10 +1,12 @@
 // These tests run the real main on a simulated network, disk and clock.
+import json
 import net
 import tasks
 import server/scenarios {
   checkpoint, close, count_files_containing, power_loss, run_command, send_sigterm, set_disk_fault,
   start, wait, write_bytes,
 }
+import ./protocol { Response }
 
 with scenarios
 
@@ -296,6 +298,97 @@ test "a deletion that gives its place frees the answers, with no original" {
     deletion = `{"type":"delete","id":"ann/1","place":{"parent":"blog/1","published":"2027-01-01T00:00:00Z"}}`
     expect send("ann", deletion) == changed
     expect read_thread("blog/1").size == 4
+  })
+}
+
+// Gives a post or a reply another time of day, such as "10:05".
+fn sent_at(time: Str, request: Str) -> Text { request.replace("T00:00", "T{time}") }
+
+// A deletion whose place leaves out the parent, as if the comment were a post.
+fn delete_as_post(id: Str, time: Str) -> Text {
+  `{"type":"delete","id":"` + id + `","place":{"published":"2027-01-01T` + time + `:00Z"}}`
+}
+
+// Each entry of a thread as its type, id, depth and time of day.
+fn sketch_thread(id: Str) -> List<Text> {
+  read_thread(id)[1..].map(line => {
+    (kind, entry_id, depth, at) = match json.decode_strict<Response>(line) {
+      :comment(it) => ("comment", it.id, it.depth, it.published)
+      :placeholder(it) => ("placeholder", it.id, it.depth, it.published)
+      else => panic("that isn't an entry")
+    }
+
+    "{kind} {entry_id} {depth} {"{at}"[11..16]}"
+  })
+}
+
+const answer_under_placeholder: List<Text> = [
+  "comment blog/p 0 09:00",
+  "placeholder ann/1 1 10:00",
+  "comment bob/1 2 10:05",
+]
+
+test "a deletion with the wrong place doesn't move a comment that has arrived, or its answers" {
+  with_server(() => {
+    expect send("blog", sent_at("09:00", post("blog/p"))) == changed
+    expect send("ann", sent_at("10:00", reply_to("blog/p", "ann/1"))) == changed
+    expect send("bob", sent_at("10:05", reply_to("ann/1", "bob/1"))) == changed
+
+    expect send("ann", delete_as_post("ann/1", "10:00")) == changed
+    expect sketch_thread("blog/p") == answer_under_placeholder
+    expect is_error(send("theme", about("thread", "ann/1")), "no_such_post")
+
+    expect send("ann", delete_as_post("ann/1", "08:00")) == unchanged
+    expect sketch_thread("blog/p") == answer_under_placeholder
+  })
+}
+
+test "a deletion's place counts only until the original arrives" {
+  with_server(() => {
+    expect send("blog", sent_at("09:00", post("blog/p"))) == changed
+    expect send("ann", delete_as_post("ann/2", "08:00")) == changed
+    expect send("bob", sent_at("11:05", reply_to("ann/2", "bob/2"))) == changed
+    expect send("bob", about("status", "bob/2")) == `{"type":"placed","post":"ann/2","depth":1}`
+
+    original = sent_at("11:00", reply_to("blog/p", "ann/2", "Second thoughts"))
+    expected: List<Text> = [
+      "comment blog/p 0 09:00",
+      "placeholder ann/2 1 11:00",
+      "comment bob/2 2 11:05",
+    ]
+    expect send("ann", original) == changed
+    expect sketch_thread("blog/p") == expected
+    expect count_files_containing("Second thoughts") == 0
+
+    power_loss()
+    start([])
+    for name in ["ann", "theme"] {
+      close(name)
+      sign_in(name, name)
+    }
+
+    expect sketch_thread("blog/p") == expected
+    expect send("ann", original) == unchanged
+  })
+}
+
+// This was saved by a build that didn't record where a deleted comment's place came from. It was
+// sent blog/p, ann/1 and bob/1 as in `answer_under_placeholder`, on 2027-01-05, and then a deletion
+// of ann/1 as a post, which took ann/1 and bob/1 out of the thread.
+const old_data = embed "../test/old-data/"
+
+test "in old data, a deleted comment's place is a deletion's, so its original repairs it" {
+  settings = ["--listen", "127.0.0.1:8090", "--tokens", "tokens"]
+  paths = old_data.map(((name, _)) => "data/{name}")
+  var files: List<(Str, [u8])> = [("tokens", tokens.bytes)]
+  for i, (_, bytes) in old_data { files.push((paths[i], bytes)) }
+  scenarios.run(main, settings: settings, files: files, () => {
+    for name in ["ann", "theme"] { sign_in(name, name) }
+    expect sketch_thread("blog/p") == ["comment blog/p 0 09:00"]
+
+    original = sent_at("10:00", reply_to("blog/p", "ann/1")).replace("01-01", "01-05")
+    expect send("ann", original) == changed
+    expect sketch_thread("blog/p") == answer_under_placeholder
   })
 }
 
