@@ -33,7 +33,7 @@ pub proof fn deletion_is_final(activities: [Comment], deletion: Comment) {
   claim known_after(activities) is :deleted(_) and known_after(activities).content() is none
 }
 
-spec fn includes(whole: Comment, part: Comment) -> Bool { merge(whole, part) == whole }
+pub spec fn includes(whole: Comment, part: Comment) -> Bool { merge(whole, part) == whole }
 
 proof fn is_commutative(a: Comment, b: Comment) { claim merge(a, b) == merge(b, a) }
 
@@ -53,7 +53,7 @@ proof fn still_includes(whole: Comment, part: Comment, news: Comment) {
   is_associative(whole, part, news)
 }
 
-proof fn includes_each(activities: [Comment]) {
+pub proof fn includes_each(activities: [Comment]) {
   claim every news in activities { includes(known_after(activities), news) }
 
   last = activities.last() else return

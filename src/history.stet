@@ -3,6 +3,7 @@
 import ./comment { Comment, merge }
 import ./convergence { known_after }
 import ./ids { CommentId }
+import ./protocol { Delete }
 import ./state { State }
 
 pub data Activity { id: CommentId, news: Comment }
@@ -73,4 +74,28 @@ pub proof fn deleted_comment_stays_deleted(state: State, history: [Activity], de
   claim state.comments.row(deletion.id) is some(:deleted(_))
 
   convergence.deletion_is_final(news_about(history, deletion.id), deletion.news)
+}
+
+// The second server accepted the same activities as the first, and a deletion too, in any order.
+pub proof fn deletion_moves_nothing(
+  a: State,
+  first: [Activity],
+  b: State,
+  second: [Activity],
+  original: Activity,
+  deletion: Delete,
+) {
+  require is_built_from(a, first) and is_built_from(b, second)
+  require has_same_activities(first + [Activity { id: deletion.id, news: deletion.news() }], second)
+  require first.has(original) and original.id == deletion.id and original.news is :live(some(_), _)
+
+  // **Places.** If a comment's original has arrived, deleting it moves neither it nor any other.
+  claim every id: CommentId { a.place_of(id) == b.place_of(id) }
+
+  deleted_last = first + [Activity { id: deletion.id, news: deletion.news() }]
+  prove every id: CommentId { row_after(deleted_last, id) == row_after(second, id) } by {
+    convergence.order_and_repeats_are_ignored(news_about(deleted_last, id), news_about(second, id))
+  }
+
+  convergence.includes_each(news_about(first, deletion.id))
 }

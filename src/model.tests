@@ -47,9 +47,15 @@ fn draw(edit rng: random.Rng) -> Sent {
 
 type Model { sent: List<Sent> }
 
+fn Model.has_original(self, name: Str) -> Bool {
+  @sent.any(sent => sent is :original(id, _, _, _) and id == name)
+}
+
+// A deletion's place counts only while no original has arrived.
 fn Model.spot(self, name: Str) -> Spot? {
   spots = @sent.filter_map(sent => match sent {
-    :original(id, spot, _, _) | :deletion(id, some(spot)) if id == name => some(spot)
+    :original(id, spot, _, _) if id == name => some(spot)
+    :deletion(id, spot) if id == name and not @has_original(name) => spot
     else => none
   })
 
@@ -138,9 +144,9 @@ fn Model.used_by(self, site: Str) -> Int {
 }
 
 // All that the activities say about a comment.
-fn Model.facts(self, name: Str) -> (Bool, Spot?, (Text, Text)?, (Int, Text)?) {
-  if @is_deleted(name) { return (true, @spot(name), none, none) }
-  (false, @spot(name), @original(name), @latest_edit(name))
+fn Model.facts(self, name: Str) -> (Bool, Bool, Spot?, (Text, Text)?, (Int, Text)?) {
+  if @is_deleted(name) { return (true, @has_original(name), @spot(name), none, none) }
+  (false, @has_original(name), @spot(name), @original(name), @latest_edit(name))
 }
 
 // ## The real code
