@@ -4,7 +4,6 @@
 SPEC.md is a short brief, so these were decided without the owner.
 - **Which protocol?** It names none, so this is one of our own: a line of JSON for each request, over TCP. It doesn't speak ActivityPub, which needs HTTP.
 - **How does a site prove who it is?** By a token that the blog's owner gave it. So federation is by invitation, and one site can't relay another's comments.
-- **What if a home site sends two different originals under one id?** "First wins" would depend on the order of arrival, so the earlier `published` wins, and then the lower parent (a post's is lowest), author and body. A site can therefore move its own comment, with the answers to it, by sending an earlier original, or a deletion with an earlier `place`. A deletion whose `place` wrongly leaves out `parent` does that too, and takes other people's answers out of the blog's thread for good. Letting an original's place beat a deletion's would stop that mistake, but not a site that means it.
 - **May the blog's owner remove another site's comment?** No, since only its home site can delete it. Taking a site's token away stops new activities, and leaves its comments. A thread has no pages, so one site's quota of replies can make it 1.5 GB to read, for good.
 - **Should a deletion get past a full quota?** Not if its comment isn't stored, or a site could store any number of them. It gets `over_quota`, and has to be sent again. If the site instead makes room and the original then arrives, the comment is shown, which SPEC.md could be read to forbid. The alternative is some extra room just for deletions.
 - **How does a site say that a wanted id never existed?** It can't. So one site can fill another's `wants` with made-up parents, which stay even if the replies are deleted. A site that answers each with a deletion spends 2 KiB of its own quota on it for good, and the id is still wanted. The alternative is a request that declines a want.
@@ -20,8 +19,12 @@ SPEC.md is a short brief, so these were decided without the owner.
 4. No comment is shown as its own ancestor.
 5. My reply is shown once all of its ancestors have arrived, even if they were deleted. A removed comment leaves a placeholder just when it has visible answers.
 6. An activity that the server confirmed is never lost, even in a crash.
+7. Once my comment's original has arrived, no deletion moves it or the answers to it, in any order of arrival.
 
 ## Other rules
+- Of two originals under one id, the earlier `published` wins, and then the lower parent (a post's is lowest), author and body. So a site can move its own comment, with the answers to it, by sending an earlier original, even after deleting it. Of two deletions' places, the winner is chosen in the same way.
+- The first original to arrive for a deleted comment is `changed`, even if it has the same place as the deletion. Its author and body aren't kept.
+- In data that was saved before originals beat deletions, a deleted comment's place counts as a deletion's until its original is sent again. An earlier build won't start on data that has since had a deleted comment's original.
 - Of two edits with the same revision, the one whose body sorts last is shown.
 - `published` is the home site's word. It may be in the future or before its parent's, but must be in the years 0 to 9999 in UTC. It's kept to the microsecond.
 - Replies that form a loop are accepted, since refusing the last one would depend on the order. Neither they nor their answers are shown.

@@ -68,7 +68,7 @@ An id is `site/name`. The site is a host name in lower case, and is the comment'
 **For a site**
 - `accepted` means that the activity is on disk. It's always safe to send one again, and `changed` is false if it added nothing.
 - Number a comment's edits from 1. The highest `revision` is shown.
-- A deletion is final. Give it the comment's `place`, so that the answers can be shown even if the original never arrives. Leave `parent` out only for a post.
+- A deletion is final. Give it the comment's `place`, so that the answers can be shown even if the original never arrives. Leave `parent` out only for a post. That `place` counts only while no original has arrived, so sending the original repairs a wrong one.
 - A want is an `id` and a `need`: its `original`, or just its `place` if it's deleted. `accepted` lists what's wanted of that comment and its parent, and `status` finds a gap further up. `wants` lists all that's wanted from your site, 500 at a time. While `more` is true, ask again with the last id as `after`.
 
 **For a theme**
@@ -95,7 +95,8 @@ The proofs take the store's word for what its tables do. They begin once a calle
 - **Home sites.** The store is changed in just one place, and only for the home site of the comment that's named. An activity changes no other comment, and is `accepted` only after the store has confirmed it.
 - **Any order.** Two servers that accepted the same activities, in any order and with any repeats, store the same comments, and work out the same threads, statuses and wants. Near a quota, which activities are accepted can depend on their order.
 - **Deletions.** A deleted comment stays deleted, whatever arrives before or after, and its line is a placeholder with no author or body. Only a deletion deletes it.
-- **Versions.** The earliest `published` and the highest `revision` win, and no change to the store removes a comment or goes back to a version that lost. A line has that original's author, and the edit's body if there is one.
+- **Places.** Once a comment's original has arrived, a deletion changes the parent and time of no comment, whether it came before or after.
+- **Versions.** An original's place beats a deletion's. Otherwise the earliest `published` and the highest `revision` win, and no change to the store removes a comment or goes back to a version that lost. A line has that original's author, and the edit's body if there is one.
 - **What a thread has.** It has each comment under its post that isn't deleted, a placeholder for each deleted one that has a visible answer somewhere below it, and nothing else. Each is there once, at its true depth, and none is its own ancestor.
 - **A thread's order.** The post is first. Each comment sits beneath its own parent, and is followed by its answers, oldest first and then by id.
 - **Statuses.** A status names the comment's true post and depth, or the gap above it. It's `looped` just if the chain of parents never ends.
@@ -112,6 +113,7 @@ That a deleted comment stays deleted is also checked at run time, on every chang
 - The limits on threads that are being sent (4 for a caller, 32 in all, and 2 minutes each), and on idle connections and slow lines.
 - That the server stops working out statuses and threads for a caller who has hung up. It's proved only that the waiting answers are sent first.
 - That confirmed activities survive crashes, power cuts and a failing disk, and that racing callers get the same thread. These are simulated.
+- That data from before originals beat deletions still opens, and can be repaired.
 - On the built server, threads that are 40,000 deep and 40,000 wide, and deleting a comment when the memory is full.
 
 ## The files in src/

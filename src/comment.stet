@@ -28,9 +28,15 @@ pub data Original { place: Place, author: Author, body: Body }
 pub data Revision { number: RevisionNumber, body: Body }
 Revision is Ordered
 
+// A deleted comment's place, which is a deletion's until an original arrives. Older data doesn't
+// say whose it is, and is read as a deletion's, so that sending the original again repairs it.
+pub data KeptPlace { published: Published, parent: CommentId?, is_from_original: Bool = false }
+
+pub fn KeptPlace.place(self) -> Place { Place { published: @published, parent: @parent } }
+
 // A live comment's two parts may arrive in either order. A deleted one keeps only its place, which
 // its answers need.
-pub type Comment = live(original: Original?, revision: Revision?) | deleted(place: Place?)
+pub type Comment = live(original: Original?, revision: Revision?) | deleted(place: KeptPlace?)
 
 // What readers see of a comment.
 pub data Content { author: Author, body: Body, revision: RevisionNumber? }
@@ -39,7 +45,18 @@ pub data Content { author: Author, body: Body, revision: RevisionNumber? }
 pub fn Comment.place(self) -> Place? {
   match self {
     :live(original, _) => original?.place
-    :deleted(place) => place
+    :deleted(kept) => kept?.place()
+  }
+}
+
+// What would be left of it after a deletion.
+fn Comment.kept_place(self) -> KeptPlace? {
+  match self {
+    :live(original, _) => {
+      Place { published, parent } = try original?.place
+      KeptPlace { published, parent, is_from_original: true }
+    }
+    :deleted(kept) => kept
   }
 }
 
@@ -63,9 +80,15 @@ pub fn merge(a: Comment, b: Comment) -> Comment {
   // A comment is deleted only by a deletion, and always by one.
   claim (result is :deleted(_)) == (a is :deleted(_) or b is :deleted(_))
 
-  // **Versions.** The place is one that was sent, and no earlier one was.
+  // **Versions.** The place is one that was sent. An original's beats a deletion's, and between two
+  // of a kind, no earlier one was sent.
   claim result.place() == a.place() or result.place() == b.place()
-  claim is_no_later(result.place(), a.place()) and is_no_later(result.place(), b.place())
+  claim has_original(result) == (has_original(a) or has_original(b))
+  claim if has_original(a) == has_original(b) {
+    is_no_later(result.place(), a.place()) and is_no_later(result.place(), b.place())
+  } else {
+    result.place() == if has_original(a) { a.place() } else { b.place() }
+  }
 
   // An original or an edit is kept whole, and the edit is one with the highest number.
   claim if (a, b, result)
@@ -78,8 +101,13 @@ pub fn merge(a: Comment, b: Comment) -> Comment {
   match (a, b) {
     (:live(a_original, a_revision), :live(b_original, b_revision)) =>
       :live(earlier_original(a_original, b_original), later_revision(a_revision, b_revision))
-    else => :deleted(earlier_place(a.place(), b.place()))
+    else => :deleted(better_place(a.kept_place(), b.kept_place()))
   }
+}
+
+// Whether an original has arrived, even if the comment is deleted.
+spec fn has_original(comment: Comment) -> Bool {
+  comment is :live(some(_), _) or (comment is :deleted(some(kept)) and kept.is_from_original)
 }
 
 spec fn is_no_later(kept: Place?, sent: Place?) -> Bool {
@@ -109,12 +137,17 @@ fn earlier_original(a: Original?, b: Original?) -> Original? {
   }
 }
 
-fn earlier_place(a: Place?, b: Place?) -> Place? {
+fn better_place(a: KeptPlace?, b: KeptPlace?) -> KeptPlace? {
   if (a, b) is (some(x), some(y)) {
-    if y.is_before(x) { b } else { a }
+    if y.beats(x) { b } else { a }
   } else {
     a else b
   }
+}
+
+fn KeptPlace.beats(self, other: KeptPlace) -> Bool {
+  if @is_from_original != other.is_from_original { return @is_from_original }
+  @place().is_before(other.place())
 }
 
 fn Place.is_before(self, other: Place) -> Bool {

@@ -31,6 +31,8 @@ test "of two originals, the earlier wins whole, and then the lower parent and bo
 
 test "a deletion keeps the place, and nothing that was written" {
   original = reply("ann/1", "blog/1")
-  expect merged(delete("ann/1"), original) == :deleted(original.news.place())
+  expect merged(delete("ann/1"), original) is :deleted(some(kept))
+    and kept.place() == original.news.place()
+    and kept.is_from_original
   expect merged(delete("ann/1"), revise("ann/1", 9, "back again")) == :deleted(none)
 }

@@ -1,7 +1,7 @@
 // The messages on the wire, each of which is one line of JSON. README.md describes them.
 import json { Json }
 import ./comment {
-  Author, Body, Comment, Content, Original, Place, Published, Revision, RevisionNumber,
+  Author, Body, Comment, Content, KeptPlace, Original, Place, Published, Revision, RevisionNumber,
 }
 import ./ids { CommentId }
 import ./state { Need }
@@ -62,7 +62,7 @@ pub fn Reply.news(self) -> Comment {
 pub fn Edit.news(self) -> Comment { :live(none, Revision { number: @revision, body: @body }) }
 
 pub fn Delete.news(self) -> Comment {
-  :deleted(@place.map(place => Place { published: place.published, parent: place.parent }))
+  :deleted(@place.map(place => KeptPlace { published: place.published, parent: place.parent }))
 }
 
 pub type Response =

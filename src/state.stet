@@ -230,7 +230,7 @@ pub fn State.is_post(self, id: CommentId) -> Bool {
 pub spec fn State.place_of(self, id: CommentId) -> Place? {
   match @comments.row(id) {
     some(:live(some(original), _)) => original.place
-    some(:deleted(place)) => place
+    some(:deleted(some(kept))) => Place { published: kept.published, parent: kept.parent }
     else => none
   }
 }

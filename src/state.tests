@@ -11,7 +11,7 @@ fn is_allowed(make_edit: fn(edit State)) -> Bool {
 
 test "no change may bring a deleted comment back, or forget that it was deleted" {
   original = post("ann/1")
-  expect is_allowed(state => state.comments.put(original.id, :deleted(original.news.place())))
+  expect is_allowed(state => state.comments.put(original.id, merge(:deleted(none), original.news)))
   expect not is_allowed(state => state.comments.put(original.id, original.news))
   expect not is_allowed(state => state.comments.remove(id_of("ann/1")))
 }
