@@ -221,12 +221,15 @@ test "the model agrees on what fits in a quota, to the byte, and on what's a cha
     (id, site) = (sent.id(), id_of(sent.id()).site)
     next = Model { sent: model.sent + [sent] }
     needs_room = next.used_by(site) > model.used_by(site)
+
+    // A deletion may take the total to five quarters of the quota.
+    quarters = if sent is :deletion(_, _) { 5 } else { 4 }
+    least_quota = if needs_room { (4 * next.used_by(site)).ceil_div(quarters) } else { 0 }
     if needs_room {
-      expect deliver(edit state, activity_for(sent), next.used_by(site) - 1) fails OverQuota {}
+      expect deliver(edit state, activity_for(sent), least_quota - 1) fails OverQuota {}
     }
 
-    changed =
-      deliver(edit state, activity_for(sent), if needs_room { next.used_by(site) } else { 0 })
+    changed = deliver(edit state, activity_for(sent), least_quota)
     expect changed == (next.facts(id) != model.facts(id))
     model = next
   }

@@ -126,9 +126,20 @@ pub fn State.receive(edit self, permission: MayWrite, news: Comment, quota: Size
   claim if succeeds { result == (@comments.row(permission.id) != was) }
   claim if succeeds and not result { identical(self, old self) }
 
-  // **Quota.** An activity is refused just if it needs more room than its site has left.
+  // **Quota.** An activity is refused just if it needs more room than its site has left. For a
+  // deletion, that includes a quarter past the quota.
   spec needed = due_for(with_news) - due_for(was)
-  claim fails == (needed > max(quota - (old self).used_by(permission.id.site), 0))
+  spec used = (old self).used_by(permission.id.site)
+  spec extra = if news is :deleted(_) { quota / 4 } else { 0 }
+  claim fails == (needed > max(quota + extra - used, 0))
+
+  // A site that's within its quota can delete anything. No real quota is smaller than this.
+  claim if news is :deleted(_) and used <= quota and quota >= 1 << 20 { succeeds }
+
+  // Only a deletion takes a site past its quota, and never by more than a quarter.
+  claim if succeeds and used + needed > max(used, quota) {
+    news is :deleted(_) and 4 * (used + needed) <= 5 * quota
+  }
 
   // A quota never stops a stored comment from being deleted, or an activity from being repeated.
   claim if (news is :deleted(_) and was is not none) or was == with_news { succeeds }
