@@ -5,7 +5,6 @@ SPEC.md is a short brief, so these were decided without the owner.
 - **Which protocol?** It names none, so this is one of our own: a line of JSON for each request, over TCP. It doesn't speak ActivityPub, which needs HTTP.
 - **How does a site prove who it is?** By a token that the blog's owner gave it. So federation is by invitation, and one site can't relay another's comments.
 - **May the blog's owner remove another site's comment?** No, since only its home site can delete it. Taking a site's token away stops new activities, and leaves its comments. A thread has no pages, so one site's quota of replies can make it 1.5 GB to read, for good.
-- **Should a deletion get past a full quota?** Not if its comment isn't stored, or a site could store any number of them. It gets `over_quota`, and has to be sent again. If the site instead makes room and the original then arrives, the comment is shown, which SPEC.md could be read to forbid. The alternative is some extra room just for deletions.
 - **How does a site say that a wanted id never existed?** It can't. So one site can fill another's `wants` with made-up parents, which stay even if the replies are deleted. A site that answers each with a deletion spends 2 KiB of its own quota on it for good, and the id is still wanted. The alternative is a request that declines a want.
 - **Should an edit erase the first text?** It doesn't, since that text breaks ties between originals. It's never shown again, but stays in the store and its backups until the comment is deleted. An edit also needs room, so a site at its quota can't use one to take words back.
 - **What if a thread doesn't fit in the memory that's left?** The connection is reset, perhaps with no answer at all. Once memory is full, that happens each time to a thread of some thousands of comments (20,000 did, with a limit of 64 MiB). Short of that, one site's stalled read of a huge thread can do it to the theme's. The alternative is to send threads in pages, which would no longer come from one moment.
@@ -20,6 +19,7 @@ SPEC.md is a short brief, so these were decided without the owner.
 5. My reply is shown once all of its ancestors have arrived, even if they were deleted. A removed comment leaves a placeholder just when it has visible answers.
 6. An activity that the server confirmed is never lost, even in a crash.
 7. Once my comment's original has arrived, no deletion moves it or the answers to it, in any order of arrival.
+8. Only a deletion can take my site past its quota, and never by more than a quarter.
 
 ## Other rules
 - Of two originals under one id, the earlier `published` wins, and then the lower parent (a post's is lowest), author and body. So a site can move its own comment, with the answers to it, by sending an earlier original, even after deleting it. Of two deletions' places, the winner is chosen in the same way.
@@ -31,7 +31,7 @@ SPEC.md is a short brief, so these were decided without the owner.
 - A deleted post with no visible answers has a thread of 0 entries.
 - The `status` of an id that hasn't arrived is `parked`, with that id as `missing`.
 - Parked replies, wants and the record of a deletion never expire. A parent stays wanted even if the replies to it are deleted.
-- A comment counts for 2 KiB of its site's quota, plus its author, its original body and its latest edit. Deleting it frees all but the 2 KiB. A deletion of a comment that isn't stored needs 2 KiB of room.
+- A comment counts for 2 KiB of its site's quota, plus its author, its original body and its latest edit. Deleting it frees all but the 2 KiB. An activity that needs no more room is never `over_quota`, even if the quota has been lowered.
 - When the server's memory is full, an activity that adds data gets `try_later`, but a stored comment can still be deleted. When its disk is full, a deletion may get `try_later` too.
 - A deleted comment's text may stay in the store's files for up to a day.
 - Every caller who has a token may read any thread or status. The tokens file is read only at startup.

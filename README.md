@@ -19,10 +19,10 @@ tmp/main --listen 127.0.0.1:7700 --tokens tokens.txt
 | Option | |
 |-|-|
 | `--data DIR` | Where the comments are saved. It's `data` by default. They're all held in memory too. |
-| `--site-quota MIB` | How much each site may store. The default is 256, or about 130,000 short comments. |
+| `--site-quota MIB` | How much each site may store. The default is 256, or about 130,000 short comments. Deletions may take it a quarter further. |
 | `--cert FILE --key FILE` | Speak TLS. Use it whenever other machines connect, or tokens travel in the clear. |
 
-The server may use all of the machine's memory, unless you set a limit, as in `STET_MEMORY=2G`. Keep the sites' quotas together under half of it. At three quarters, new comments are refused and the largest threads can't be read.
+The server may use all of the machine's memory, unless you set a limit, as in `STET_MEMORY=2G`. Keep the sites' quotas together, with that extra quarter, under half of it. At three quarters, new comments are refused and the largest threads can't be read.
 
 Then, in bash, send a reply before its post, and read the thread:
 
@@ -69,6 +69,7 @@ An id is `site/name`. The site is a host name in lower case, and is the comment'
 - `accepted` means that the activity is on disk. It's always safe to send one again, and `changed` is false if it added nothing.
 - Number a comment's edits from 1. The highest `revision` is shown.
 - A deletion is final. Give it the comment's `place`, so that the answers can be shown even if the original never arrives. Leave `parent` out only for a post. That `place` counts only while no original has arrived, so sending the original repairs a wrong one.
+- Deleting a comment that isn't stored takes 2 KiB of your quota. Those deletions, and nothing else, may take your total up to a quarter past the quota. Beyond that they get `over_quota` and aren't saved, so **send them again** as soon as you've made room, or the comment is shown if its original arrives.
 - A want is an `id` and a `need`: its `original`, or just its `place` if it's deleted. `accepted` lists what's wanted of that comment and its parent, and `status` finds a gap further up. `wants` lists all that's wanted from your site, 500 at a time. While `more` is true, ask again with the last id as `after`.
 
 **For a theme**
@@ -101,7 +102,7 @@ The proofs take the store's word for what its tables do. They begin once a calle
 - **A thread's order.** The post is first. Each comment sits beneath its own parent, and is followed by its answers, oldest first and then by id.
 - **Statuses.** A status names the comment's true post and depth, or the gap above it. It's `looped` just if the chain of parents never ends.
 - **Wants.** After every change, the wants are just the missing pieces that an answer or an edit is waiting for. `accepted` lists those of the comment and its parent. A page has only that site's wants, in order, and the first page skips none.
-- **Quotas.** An activity is over its quota just if it needs more room than its site has left, so a repeat or the deletion of a stored comment never is. A refusal changes nothing, and `changed` is true just if the stored comment is now different.
+- **Quotas.** An activity is over its quota just if it needs more room than its site has left, so a repeat or the deletion of a stored comment never is. A deletion has a quarter of the quota more, which nothing else can use, so a site that's within its quota is never refused one for that. These go by the store's total for the site, which is only tested. A refusal changes nothing, and `changed` is true just if the stored comment is now different.
 
 That a deleted comment stays deleted is also checked at run time, on every change.
 

@@ -110,10 +110,16 @@ spec fn due_for(row: Comment?) -> Int {
 // How much of its quota a site has used. The store keeps this total.
 fn State.used_by(self, site: Site) -> Size { @comments.sum_by(it => it.charges, site) }
 
+// A deletion that's refused is forgotten, and its comment could still arrive and be shown. So
+// deletions have some room that nothing else may use.
+fn limit_for(news: Comment, quota: Size) -> Int {
+  if news is :deleted(_) { quota + quota / 4 } else { quota }
+}
+
 pub data OverQuota {}
 
 // Adds what an activity says about a comment, and returns whether any of it was new. The quota is
-// in bytes, and only refuses an activity that would use more of it.
+// in bytes, and only refuses an activity that needs more room.
 pub fn State.receive(edit self, permission: MayWrite, news: Comment, quota: Size) -> Bool {
   // The activity is merged into its own comment, and no other is touched.
   spec was = (old @comments).row(permission.id)
@@ -160,7 +166,7 @@ pub fn State.receive(edit self, permission: MayWrite, news: Comment, quota: Size
   if known == merged { return false }
 
   growth = charge_for(merged) - (known.map(comment => charge_for(comment)) else 0)
-  if growth > 0 and @used_by(id.site) + growth > quota { fail OverQuota {} }
+  if growth > 0 and @used_by(id.site) + growth > limit_for(news, quota) { fail OverQuota {} }
 
   @comments.put(id, merged)
   @update_wanted(id)
