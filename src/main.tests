@@ -569,6 +569,30 @@ test "a connection is closed after 5 idle minutes, or 30 seconds into a line" {
   })
 }
 
+fn is_welcome(reply: Str) -> Bool { reply.starts_with(`{"type":"welcome",`) }
+
+test "a site may be signed in on 64 connections, and other callers still get in" {
+  with_server(() => {
+    for i in 1..64 { sign_in("ann-{i}", "ann") }
+
+    // The post after the hello isn't answered or saved.
+    refusal = write_bytes("extra", "{hello("secret-token-of-ann")}\n{post("ann/1")}\n", 1s)
+    [line] = refusal.bytes().utf8_lossy().lines() else panic("a second line was answered")
+    expect is_error(line, "try_later") and refusal.is_closed()
+
+    sign_in("bob-2", "bob")
+    themes = tasks.map_index(100, i => send("theme-{i}", hello("secret-token-of-theme")))
+    expect themes.all(reply => is_welcome(reply))
+
+    unsaved = `{"type":"parked","missing":"ann/1"}`
+    expect send("ann", about("status", "ann/1")) == unsaved
+    for i in 1..64 { expect send("ann-{i}", about("status", "ann/1")) == unsaved }
+
+    close("ann")
+    sign_in("ann-64", "ann")
+  })
+}
+
 // `simulate` runs this many times, and with `only: []` just the order of the server's tasks
 // changes.
 test "when an original, an edit, a deletion and an answer race, the thread is always the same" {
