@@ -593,6 +593,81 @@ test "a site may be signed in on 64 connections, and other callers still get in"
   })
 }
 
+// Sends that many hellos for a site at once, on new connections, and returns how many are welcomed.
+fn race_to_sign_in(site: Str, prefix: Str, count: Size) -> Int {
+  replies = tasks.map_index(count, i => send("{prefix}-{i}", hello("secret-token-of-{site}")))
+  expect replies.all(reply => is_welcome(reply) or is_error(reply, "try_later"))
+  replies.count(reply => is_welcome(reply))
+}
+
+type Ending =
+  | hang_up
+  | half_close
+  | reset
+  | not_json
+  | too_long
+  | idle
+  | slow_line
+  | hang_up_in_thread
+  | stall_in_thread
+
+// Ends a connection that's signed in, and waits until the server should have noticed.
+fn end_connection(socket: net.Conn, ending: Ending) {
+  last_words: Text = match ending {
+    :hang_up | :half_close | :reset | :idle => ""
+    :not_json => "HELLO\n"
+    :too_long => " ".repeat(262_145) + "\n"
+    :slow_line => `{"type":`
+    :hang_up_in_thread | :stall_in_thread => "{about("thread", "blog/1")}\n"
+  }
+
+  expect Net.write(socket, last_words) is :sent
+  wait(100ms)
+  match ending {
+    :hang_up | :hang_up_in_thread => Net.close(socket)
+    :half_close => Net.shutdown(socket)
+    :reset => {
+      Net.reset_on_close(socket)
+      Net.close(socket)
+    }
+    :not_json | :too_long => {}
+    :idle => wait(1m)
+    :slow_line => wait(30s)
+    :stall_in_thread => wait(2m)
+  }
+
+  wait(500ms)
+}
+
+test "however a connection ends, just one of a site's racing hellos takes its place" {
+  ending = each(Ending.all)
+  with_server(() => {
+    post_large_thread()
+    :ok(socket) = Net.connect("127.0.0.1", 8090) else panic("the server isn't listening")
+    expect Net.write(socket, "{hello("secret-token-of-bob")}\n") is :sent
+    var welcome = List<u8>()
+    expect Net.read(socket, edit welcome, 100) is :ok(_) and is_welcome(welcome.utf8_lossy())
+
+    // This makes it the first to be idle for 5 minutes.
+    close("bob")
+    wait(4m)
+    expect race_to_sign_in("bob", "first", 70) == 63
+
+    end_connection(socket, ending)
+    expect race_to_sign_in("bob", "second", 3) == 1
+  })
+}
+
+test "whatever the order of the server's tasks, racing hellos get 64 places for each site" {
+  with_server(() => {
+    welcomed = simulate(only: [], () => {
+      tasks.map(["ann", "bob"], site => race_to_sign_in(site, site, 66))
+    })
+
+    expect welcomed == [63, 63]  // Each had one connection already.
+  })
+}
+
 // `simulate` runs this many times, and with `only: []` just the order of the server's tasks
 // changes.
 test "when an original, an edit, a deletion and an answer race, the thread is always the same" {
