@@ -66,6 +66,7 @@ Each message is a line of JSON over TCP, with a `type`. Requests may be pipeline
 An id is `site/name`. The site is a host name in lower case, and is the comment's home. The name is 1 to 256 visible ASCII characters. `published` is an RFC 3339 time, `author` is 1 to 256 bytes, and `body` is at most 32 KiB.
 
 **For a site**
+- You may be signed in on 64 connections at once, from whatever addresses. A further `hello` gets `try_later`, and that connection is closed. Themes have no such limit.
 - `accepted` means that the activity is on disk. It's always safe to send one again, and `changed` is false if it added nothing.
 - Number a comment's edits from 1. The highest `revision` is shown.
 - A deletion is final. Give it the comment's `place`, so that the answers can be shown even if the original never arrives. Leave `parent` out only for a post. That `place` counts only while no original has arrived, so sending the original repairs a wrong one.
@@ -111,6 +112,7 @@ That a deleted comment stays deleted is also checked at run time, on every chang
 - Which of two versions wins a tie, the total that a site has used, that later pages of wants skip none, and `more`.
 - That working out a thread or a status finishes, even if replies form a loop.
 - Checking a caller's token, the limit on wrong ones, and TLS. A refused `hello`, the log and the saved data don't give a token away.
+- That a site is signed in on at most 64 connections, even if its hellos race, and that one stops counting when it ends.
 - The limits on threads that are being sent (4 for a caller, 32 in all, and 2 minutes each), and on idle connections and slow lines.
 - That the server stops working out statuses and threads for a caller who has hung up. It's proved only that the waiting answers are sent first.
 - That confirmed activities survive crashes, power cuts and a failing disk, and that racing callers get the same thread. These are simulated.

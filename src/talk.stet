@@ -22,6 +22,9 @@ pub const options: listener.Options = listener.Options {
   shutdown_timeout: 4s,
 }
 
+// Without this, one site could hold all of the listener's connections, and shut the theme out.
+const connections_per_site = slots.Limit { name: "connections", max_per_key: 64 }
+
 // Sending a thread holds its outline and a snapshot in memory, so slow readers have to be limited.
 const max_threads_per_caller = 4
 const max_threads_in_all = 32
@@ -32,6 +35,11 @@ pub data Settings { callers: Callers, site_quota: Size, identity: tls.Identity? 
 
 const busy = Refusal { code: :try_later, message: "the server is busy" }
 
+const too_many_connections = Refusal {
+  code: :try_later,
+  message: "your site has too many connections",
+}
+
 pub fn handle_connection(edit connection: listener.Connection, settings: Settings) {
   if settings.identity is some(identity) {
     connection.start_tls(socket => Tls.accept(socket, identity, [], none) is :secured)
@@ -41,10 +49,22 @@ pub fn handle_connection(edit connection: listener.Connection, settings: Setting
     return connection.send(Response.error(refusal).line())
   }
 
+  if caller.role is :theme { return serve(edit connection, caller, settings.site_quota) }
+
+  // The slot is freed however this ends, even if a panic or a limit stops the task.
+  slots.try_run(
+    connections_per_site,
+    caller.name,
+    () => serve(edit connection, caller, settings.site_quota),
+  ) else connection.send(Response.error(too_many_connections).line())
+}
+
+fn serve(edit connection: listener.Connection, caller: Caller, quota: Size) {
+  connection.send(Response.welcome(Welcome { name: caller.name }).line())
   loop {
     connection.mark_idle()  // A shutdown doesn't wait for a connection that is between requests.
     line = connection.read_line(protocol.max_line_size)
-    respond(edit connection, caller, settings.site_quota, line) catch Refusal(refusal) {
+    respond(edit connection, caller, quota, line) catch Refusal(refusal) {
       connection.send(Response.error(refusal).line())
       if refusal.code.closes { return }
     }
@@ -58,15 +78,12 @@ fn greet(edit connection: listener.Connection, callers: Callers) -> Caller {
     fail Refusal { code: :unauthorized, message: "the first line must be a hello" }
   }
 
-  caller = callers.sign_in(connection.socket, hello.token) catch e {
+  callers.sign_in(connection.socket, hello.token) catch e {
     fail match e {
       :wrong_token => Refusal { code: :unauthorized, message: "that token isn't known" }
       :too_many_tries => Refusal { code: :try_later, message: "too many wrong tokens were tried" }
     }
   }
-
-  connection.send(Response.welcome(Welcome { name: caller.name }).line())
-  caller
 }
 
 fn respond(edit connection: listener.Connection, caller: Caller, quota: Size, line: [u8]) {
