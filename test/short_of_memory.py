@@ -1,0 +1,76 @@
+#!/usr/bin/env python3
+"""Asks the built server for threads while its memory is full, which a simulated one's never is."""
+import itertools, json, os, socket, subprocess
+from concurrent.futures import ThreadPoolExecutor
+
+ADDRESS = ("127.0.0.1", int(os.environ["PORT"]))
+
+
+class Client:
+    def __init__(self, name):
+        self.socket = socket.create_connection(ADDRESS, 120)
+        self.lines = self.socket.makefile("rb")
+        self.send([{"type": "hello", "token": f"secret-token-of-{name}"}])
+        assert self.read()["type"] == "welcome"
+
+    def send(self, requests):
+        self.socket.sendall("".join(json.dumps(each) + "\n" for each in requests).encode())
+
+    def read(self):
+        """Returns None if the connection ends before a whole line has arrived."""
+        try:
+            line = self.lines.readline()
+        except ConnectionResetError:
+            return None
+        return json.loads(line) if line.endswith(b"\n") else None
+
+    def ask_all(self, requests):
+        self.send(requests)
+        return [self.read() for _ in requests]
+
+
+def original(id, parent=None, body="x"):
+    kind = {"type": "reply", "parent": parent} if parent else {"type": "post"}
+    return {**kind, "id": id, "published": "2027-01-05T09:00:00Z", "author": "Pat", "body": body}
+
+
+def post_thread(size):
+    """Posts blog/SIZE, with that many one-letter replies."""
+    def send_share(first):
+        client = Client("ann")
+        share = [original(f"ann/{size}-{i}", f"blog/{size}") for i in range(first, size, 10)]
+        for at in range(0, len(share), 100):
+            assert all(reply["changed"] for reply in client.ask_all(share[at:at + 100]))
+
+    assert Client("blog").ask_all([original(f"blog/{size}")])[0]["changed"]
+    with ThreadPoolExecutor(10) as pool:
+        list(pool.map(send_share, range(10)))
+
+
+def fill_memory():
+    client = Client("bob")
+    for count in itertools.count():
+        [reply] = client.ask_all([original(f"bob/{count}", "blog/0", "x" * 30_000)])
+        if reply["type"] != "accepted":
+            assert reply["code"] == "try_later", reply
+            return
+
+
+with open("tokens", "w") as tokens:
+    for name, role in [("blog", 1), ("ann", 1), ("bob", 1), ("theme", 0)]:
+        tokens.write(f"{name} {role} secret-token-of-{name}\n")
+
+server = subprocess.Popen(
+    [os.environ["PROGRAM"], "--listen", "%s:%d" % ADDRESS, "--tokens", "tokens"],
+    stdout=subprocess.PIPE, env={**os.environ, "STET_MEMORY": "64M"})
+try:
+    assert server.stdout.readline().startswith(b"listening on")
+    for size in [0, 20_000]:
+        post_thread(size)
+    fill_memory()
+
+    [first] = Client("theme").ask_all([{"type": "thread", "id": "blog/20000"}])
+    assert first is not None, "the theme got no answer"
+    assert first == {"type": "thread", "entries": 20_001} or first["code"] == "try_later", first
+finally:
+    server.kill()
