@@ -1,9 +1,12 @@
 #!/usr/bin/env python3
 """Asks the built server for threads while its memory is full, which a simulated one's never is."""
-import itertools, json, os, socket, subprocess
+import itertools, json, os, random, socket, subprocess, time
 from concurrent.futures import ThreadPoolExecutor
 
 ADDRESS = ("127.0.0.1", int(os.environ["PORT"]))
+
+# These run from threads that always fit to one that never does.
+SIZES = [0, 100, 1_000, 3_000, 6_000, 20_000]
 
 
 class Client:
@@ -48,12 +51,36 @@ def post_thread(size):
 
 
 def fill_memory():
+    assert Client("blog").ask_all([original("blog/other")])[0]["changed"]
     client = Client("bob")
     for count in itertools.count():
-        [reply] = client.ask_all([original(f"bob/{count}", "blog/0", "x" * 30_000)])
+        [reply] = client.ask_all([original(f"bob/{count}", "blog/other", "x" * 30_000)])
         if reply["type"] != "accepted":
             assert reply["code"] == "try_later", reply
             return
+
+
+def read_threads(seed):
+    """Pipelines a few threads, and may be slow to read them. Returns how each was answered."""
+    rng, client, outcomes = random.Random(seed), Client("theme"), []
+    sizes = rng.choices(SIZES, k=rng.randint(1, 3))
+    client.send([{"type": "thread", "id": f"blog/{size}"} for size in sizes])
+    time.sleep(rng.choice([0, 0, 0.5]))
+    for size in sizes:
+        first = client.read()
+        assert first is not None, f"seed {seed}: no answer for {size} of {sizes}"
+        if first["type"] == "error":
+            assert first["code"] == "try_later", first
+            return outcomes + ["refused"]
+
+        assert first == {"type": "thread", "entries": size + 1}, first
+        for _ in range(size + 1):
+            entry = client.read()
+            if entry is None:
+                return outcomes + ["cut off"]
+            assert entry["type"] == "comment", f"seed {seed}: {entry} is inside a thread"
+        outcomes.append("whole")
+    return outcomes
 
 
 with open("tokens", "w") as tokens:
@@ -65,12 +92,18 @@ server = subprocess.Popen(
     stdout=subprocess.PIPE, env={**os.environ, "STET_MEMORY": "64M"})
 try:
     assert server.stdout.readline().startswith(b"listening on")
-    for size in [0, 20_000]:
+    for size in SIZES:
         post_thread(size)
     fill_memory()
 
     [first] = Client("theme").ask_all([{"type": "thread", "id": "blog/20000"}])
     assert first is not None, "the theme got no answer"
     assert first == {"type": "thread", "entries": 20_001} or first["code"] == "try_later", first
+
+    for readers in [1, 4, 16]:
+        with ThreadPoolExecutor(readers) as pool:
+            outcomes = sum(pool.map(read_threads, range(readers, readers * 5 + 8)), [])
+        print(readers, "at once:", {each: outcomes.count(each) for each in set(outcomes)})
+        assert "whole" in outcomes and "refused" in outcomes, outcomes
 finally:
     server.kill()
