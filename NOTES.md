@@ -7,7 +7,6 @@ SPEC.md is a short brief, so these were decided without the owner.
 - **May the blog's owner remove another site's comment?** No, since only its home site can delete it. Taking a site's token away stops new activities, and leaves its comments. A thread has no pages, so one site's quota of replies can make it 1.5 GB to read, for good.
 - **How does a site say that a wanted id never existed?** It can't. So one site can fill another's `wants` with made-up parents, which stay even if the replies are deleted. A site that answers each with a deletion spends 2 KiB of its own quota on it for good, and the id is still wanted. The alternative is a request that declines a want.
 - **Should an edit erase the first text?** It doesn't, since that text breaks ties between originals. It's never shown again, but stays in the store and its backups until the comment is deleted. An edit also needs room, so a site at its quota can't use one to take words back.
-- **What if a thread doesn't fit in the memory that's left?** The connection is reset, perhaps with no answer at all. Once memory is full, that happens each time to a thread of some thousands of comments (20,000 did, with a limit of 64 MiB). Short of that, one site's stalled read of a huge thread can do it to the theme's. The alternative is to send threads in pages, which would no longer come from one moment.
 - **How much may a site send before it reads?** Only what the network's buffers hold. A batch of 5,000 replies worked, and one of 20,000 stalled for a minute and was reset. The alternative is to hold megabytes of unread requests for each connection, which only raises the limit.
 
 ## Rules that must always hold
@@ -38,5 +37,6 @@ SPEC.md is a short brief, so these were decided without the owner.
 - A public address may try 30 wrong tokens, and then one every 2 seconds. Until then it gets `try_later`, unless the token that it sends has 16 bytes or more. A private address has no such limit, so neither does anyone behind a TCP proxy.
 - A site's connection counts toward its 64 until the server sees that it has ended, which is at its next read or write. So if a site hangs up while a thread waits for its turn, that takes until the wait is over.
 - Statuses have no limit, so one site can keep every core busy with them. Other callers are still served.
-- A caller is sent up to 4 threads at once, and all callers 32. A request gets `try_later` if it waits 10 seconds for either kind of turn. A thread has to be read within 2 minutes, and may be cut off if memory runs short, so count its lines against `entries`.
+- A caller is sent up to 4 threads at once, and all callers 32. A request gets `try_later` if it waits 10 seconds for either kind of turn. A thread has to be read within 2 minutes, and may be cut off partway, with no error, if memory runs short. So count its lines against `entries`.
+- If memory runs out before any of a thread is sent, or during any other request, the caller gets `try_later`, and the connection is closed. Once memory is full, that happens each time to a thread of some thousands of comments.
 - A connection is closed after 5 idle minutes, if a line takes over 30 seconds to arrive, or if the caller reads nothing of a waiting answer for a minute. Requests that a caller sent before hanging up may not be carried out.

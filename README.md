@@ -22,7 +22,7 @@ tmp/main --listen 127.0.0.1:7700 --tokens tokens.txt
 | `--site-quota MIB` | How much each site may store. The default is 256, or about 130,000 short comments. Deletions may take it a quarter further. |
 | `--cert FILE --key FILE` | Speak TLS. Use it whenever other machines connect, or tokens travel in the clear. |
 
-The server may use all of the machine's memory, unless you set a limit, as in `STET_MEMORY=2G`. Keep the sites' quotas together, with that extra quarter, under half of it. At three quarters, new comments are refused and the largest threads can't be read.
+The server may use all of the machine's memory, unless you set a limit, as in `STET_MEMORY=2G`. Keep the sites' quotas together, with that extra quarter, under half of it. At three quarters, new comments are refused and the largest threads get `try_later`.
 
 Then, in bash, send a reply before its post, and read the thread:
 
@@ -75,6 +75,7 @@ An id is `site/name`. The site is a host name in lower case, and is the comment'
 
 **For a theme**
 - A thread starts with its post, at depth 0. Each comment is followed by its answers, oldest first, with ties in the order of their sites and then their names. It all comes from one moment.
+- If memory runs out before any of a thread is sent, you get `try_later`. One that's cut off partway just ends, so count its lines against `entries`.
 - A `comment` line has `id`, `parent?`, `depth`, `published`, `author` and `body`, and `revision` if it was edited. A `placeholder` line has only the first four.
 - Ids, authors and bodies are plain text from other sites, so **escape them**. Show the id's site beside the author, since that's the only part that was checked.
 
@@ -117,7 +118,7 @@ That a deleted comment stays deleted is also checked at run time, on every chang
 - That the server stops working out statuses and threads for a caller who has hung up. It's proved only that the waiting answers are sent first.
 - That confirmed activities survive crashes, power cuts and a failing disk, and that racing callers get the same thread. These are simulated.
 - That data from before originals beat deletions still opens, and can be repaired.
-- On the built server, threads that are 40,000 deep and 40,000 wide, and deleting a comment when the memory is full.
+- On the built server, threads that are 40,000 deep and 40,000 wide, and deleting a comment and asking for threads when the memory is full.
 
 ## The files in src/
 
@@ -130,3 +131,4 @@ That a deleted comment stays deleted is also checked at run time, on every chang
 | convergence.stet, history.stet, agreement.stet | The proofs that the order of arrival doesn't matter: to one comment, to the stored state and to the answers |
 | ids.stet, access.stet | Ids, signing in and permission |
 | protocol.stet, talk.stet, main.stet | The messages, one connection, and starting up |
+| sending.stet | Which connections are partway through a thread, in case memory runs out |

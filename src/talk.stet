@@ -13,6 +13,7 @@ import ./access { Caller, Callers, SignInError }
 import ./comment { Comment }
 import ./ids { CommentId }
 import ./protocol { Accepted, Greeting, Refusal, Request, Response, ThreadHead, WantsPage, Welcome }
+import ./sending { Sending }
 import ./state { database, OverQuota }
 import ./thread
 
@@ -169,20 +170,34 @@ fn send_thread(edit connection: listener.Connection, post: CommentId) {
   found = cores.compute(() => thread.outline(state, post)) else fail busy
   entries = found else fail Refusal { code: :no_such_post, message: "no post has that id" }
 
+  Sending.begin(connection.socket.key(), Net.bytes_written(connection.socket))
   connection.send(Response.thread(ThreadHead { entries: entries.size }).line())
   for entry in entries {
     comment = state.comments.get(entry.id) else panic("a thread has only stored comments")
     connection.send(Response.for_entry(entry.id, entry.depth, comment).line())
   }
+
+  connection.flush()  // Lines that are held back would be lost if the task were stopped.
+  _ = Sending.end(connection.socket.key())
 }
 
 // The listener calls this whenever a connection ends, unless handle_connection returned normally.
 pub fn send_goodbye(socket: net.Conn, reason: listener.EndReason) {
+  is_inside_thread = Sending.end(socket.id().key()) is some(written_before)
+    and Net.bytes_written(socket) > written_before
+
   refusal = match reason {
     :full => busy
+    :stopped(:memory) if not is_inside_thread => busy
     :too_long => Refusal { code: :too_long, message: "the line is too long" }
     :draining | :idle | :stopped(_) | :closed | :aborted => return
   }
 
   _ = Net.write(socket, Response.error(refusal).line())
+
+  // After a stop, the listener resets the connection, which drops what the caller hasn't received.
+  // It also limits this wait.
+  if reason is :stopped(_) {
+    while Net.unacked_bytes(socket) > 0 and tasks.sleep(50ms) is :woke {}
+  }
 }

@@ -105,5 +105,10 @@ try:
             outcomes = sum(pool.map(read_threads, range(readers, readers * 5 + 8)), [])
         print(readers, "at once:", {each: outcomes.count(each) for each in set(outcomes)})
         assert "whole" in outcomes and "refused" in outcomes, outcomes
+
+    # A connection that ends this way stops counting toward its site's 64.
+    for _ in range(70):
+        [reply] = Client("blog").ask_all([{"type": "thread", "id": "blog/20000"}])
+        assert reply["code"] == "try_later", reply
 finally:
     server.kill()
