@@ -1,13 +1,7 @@
 # Notes
 
 ## Open questions
-SPEC.md is a short brief, so these were decided without the owner.
-- **Which protocol?** It names none, so this is one of our own: a line of JSON for each request, over TCP. It doesn't speak ActivityPub, which needs HTTP.
-- **How does a site prove who it is?** By a token that the blog's owner gave it. So federation is by invitation, and one site can't relay another's comments.
-- **May the blog's owner remove another site's comment?** No, since only its home site can delete it. Taking a site's token away stops new activities, and leaves its comments. A thread has no pages, so one site's quota of replies can make it 1.5 GB to read, for good.
-- **How does a site say that a wanted id never existed?** It can't. So one site can fill another's `wants` with made-up parents, which stay even if the replies are deleted. A site that answers each with a deletion spends 2 KiB of its own quota on it for good, and the id is still wanted. The alternative is a request that declines a want.
-- **Should an edit erase the first text?** It doesn't, since that text breaks ties between originals. It's never shown again, but stays in the store and its backups until the comment is deleted. An edit also needs room, so a site at its quota can't use one to take words back.
-- **How much may a site send before it reads?** Only what the network's buffers hold. A batch of 5,000 replies worked, and one of 20,000 stalled for a minute and was reset. The alternative is to hold megabytes of unread requests for each connection, which only raises the limit.
+There are none.
 
 ## Rules that must always hold
 1. Only my comment's home site can write, edit or delete it.
@@ -21,6 +15,10 @@ SPEC.md is a short brief, so these were decided without the owner.
 9. No site is signed in on more than 64 connections at once.
 
 ## Other rules
+- The protocol is our own, and isn't ActivityPub. A site joins by a token from the blog's owner, so one site can't relay another's comments.
+- Not even the blog can delete another site's comment. Taking a site's token away stops new activities, and leaves its comments.
+- A thread is sent whole, with no pages. One site's quota of replies can make it 1.5 GB.
+- An edit needs room in the quota, and doesn't erase the first text. That's never shown again, but stays in the store and its backups until the comment is deleted. Deleting is how to erase.
 - Of two originals under one id, the earlier `published` wins, and then the lower parent (a post's is lowest), author and body. So a site can move its own comment, with the answers to it, by sending an earlier original, even after deleting it. Of two deletions' places, the winner is chosen in the same way.
 - The first original to arrive for a deleted comment is `changed`, even if it has the same place as the deletion. Its author and body aren't kept.
 - In data that was saved before originals beat deletions, a deleted comment's place counts as a deletion's until its original is sent again. An earlier build won't start on data that has since had a deleted comment's original.
@@ -29,7 +27,7 @@ SPEC.md is a short brief, so these were decided without the owner.
 - Replies that form a loop are accepted, since refusing the last one would depend on the order. Neither they nor their answers are shown.
 - A deleted post with no visible answers has a thread of 0 entries.
 - The `status` of an id that hasn't arrived is `parked`, with that id as `missing`.
-- Parked replies, wants and the record of a deletion never expire. A parent stays wanted even if the replies to it are deleted.
+- Parked replies, wants and the record of a deletion never expire, and a want can't be declined. A parent stays wanted even if the replies to it are deleted.
 - A comment counts for 2 KiB of its site's quota, plus its author, its original body and its latest edit. Deleting it frees all but the 2 KiB. An activity that needs no more room is never `over_quota`, even if the quota has been lowered.
 - When the server's memory is full, an activity that adds data gets `try_later`, but a stored comment can still be deleted. When its disk is full, a deletion may get `try_later` too.
 - A deleted comment's text may stay in the store's files for up to a day.
@@ -39,4 +37,5 @@ SPEC.md is a short brief, so these were decided without the owner.
 - Statuses have no limit, so one site can keep every core busy with them. Other callers are still served.
 - A caller is sent up to 4 threads at once, and all callers 32. A request gets `try_later` if it waits 10 seconds for either kind of turn. A thread has to be read within 2 minutes, and may be cut off partway, with no error, if memory runs short. So count its lines against `entries`.
 - If memory runs out before any of a thread is sent, or during any other request, the caller gets `try_later`, and the connection is closed. Once memory is full, that happens each time to a thread of some thousands of comments.
+- A caller has to read while it sends, since only the network's buffers hold its unread answers.
 - A connection is closed after 5 idle minutes, if a line takes over 30 seconds to arrive, or if the caller reads nothing of a waiting answer for a minute. Requests that a caller sent before hanging up may not be carried out.

@@ -68,10 +68,11 @@ An id is `site/name`. The site is a host name in lower case, and is the comment'
 **For a site**
 - You may be signed in on 64 connections at once, from whatever addresses. A further `hello` gets `try_later`, and that connection is closed. Themes have no such limit.
 - `accepted` means that the activity is on disk. It's always safe to send one again, and `changed` is false if it added nothing.
-- Number a comment's edits from 1. The highest `revision` is shown.
+- Number a comment's edits from 1. The highest `revision` is shown. An edit needs room and doesn't erase the first text, so delete a comment to erase it.
 - A deletion is final. Give it the comment's `place`, so that the answers can be shown even if the original never arrives. Leave `parent` out only for a post. That `place` counts only while no original has arrived, so sending the original repairs a wrong one.
 - Deleting a comment that isn't stored takes 2 KiB of your quota. Those deletions, and nothing else, may take your total up to a quarter past the quota. Beyond that they get `over_quota` and aren't saved, so **send them again** as soon as you've made room, or the comment is shown if its original arrives.
 - A want is an `id` and a `need`: its `original`, or just its `place` if it's deleted. `accepted` lists what's wanted of that comment and its parent, and `status` finds a gap further up. `wants` lists all that's wanted from your site, 500 at a time. While `more` is true, ask again with the last id as `after`.
+- Any site can make an id wanted by replying to it, and a want can't be declined. **Pass over wanted ids that you don't know.** Don't answer them with deletions, which use up your quota for good and leave the ids wanted.
 
 **For a theme**
 - A thread starts with its post, at depth 0. Each comment is followed by its answers, oldest first, with ties in the order of their sites and then their names. It all comes from one moment.
