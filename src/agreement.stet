@@ -45,6 +45,7 @@ proof fn has_one_thread(state: State, post: CommentId, one: [Entry], other: [Ent
   require is_thread(state, post, one) and is_thread(state, post, other)
   claim one == other
 
+  // Both are in order, and they have the same entries.
   is_strictly_sorted(state, one)
   is_strictly_sorted(state, other)
   prove every entry in one { other.has(entry) }

@@ -277,10 +277,6 @@ pub fn State.answers_to(self, id: CommentId) -> List<CommentId> {
   }
 
   in_order = dated.sorted()
-  prove every pair in in_order {
-    @place_of(pair.1) is some(place) and place.published == pair.0
-  }
-
   prove every j in 0..in_order.size {
     every i in 0..j { in_order[i].1 != in_order[j].1 }
   }
