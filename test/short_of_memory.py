@@ -6,7 +6,7 @@ from concurrent.futures import ThreadPoolExecutor
 ADDRESS = ("127.0.0.1", int(os.environ["PORT"]))
 
 # These run from threads that always fit to one that never does.
-SIZES = [0, 100, 1_000, 3_000, 6_000, 20_000]
+SIZES = [0, 100, 1_000, 2_000, 3_000, 4_000, 6_000, 20_000]
 
 
 class Client:
@@ -45,7 +45,9 @@ def post_thread(size):
         for at in range(0, len(share), 100):
             assert all(reply["changed"] for reply in client.ask_all(share[at:at + 100]))
 
-    assert Client("blog").ask_all([original(f"blog/{size}")])[0]["changed"]
+    # JSON takes six bytes for each of these, so memory may also run out once a thread has begun.
+    post = original(f"blog/{size}", body="\x01" * 32_768)
+    assert Client("blog").ask_all([post])[0]["changed"]
     with ThreadPoolExecutor(10) as pool:
         list(pool.map(send_share, range(10)))
 
