@@ -21,7 +21,7 @@ There are none.
 - An edit needs room in the quota, and doesn't erase the first text. That's never shown again, but stays in the store and its backups until the comment is deleted. Deleting is how to erase.
 - Of two originals under one id, the earlier `published` wins, and then the lower parent (a post's is lowest), author and body. So a site can move its own comment, with the answers to it, by sending an earlier original, even after deleting it. Of two deletions' places, the winner is chosen in the same way.
 - The first original to arrive for a deleted comment is `changed`, even if it has the same place as the deletion. Its author and body aren't kept.
-- In data that was saved before originals beat deletions, a deleted comment's place counts as a deletion's until its original is sent again. An earlier build won't start on data that has since had a deleted comment's original.
+- In data that was saved before originals beat deletions, a deleted comment's place counts as a deletion's until its original is sent again. An earlier build won't start on the data once it records an original's place for a deleted comment.
 - Of two edits with the same revision, the one whose body sorts last is shown.
 - `published` is the home site's word. It may be in the future or before its parent's, but must be in the years 0 to 9999 in UTC. It's kept to the microsecond.
 - Replies that form a loop are accepted, since refusing the last one would depend on the order. Neither they nor their answers are shown.

@@ -93,7 +93,7 @@ An id is `site/name`. The site is a host name in lower case, and is the comment'
 
 ## What's proved, and what's tested
 
-The proofs take the store's word for what its tables do. They begin once a caller has signed in and a request's fields have been copied into an activity, and end at the answers that the core works out, before those are sent. They cover the calls that finish, and assume that the data folder was written only by this server.
+The proofs take the store's word for what its tables do. They begin once a caller has signed in and a request's fields have been copied into an activity, and end at the answers that the core works out, before those are sent. They cover the calls that finish, and assume that the data folder was written only by this server. In data from before originals beat deletions, a deleted comment counts as if its original hadn't arrived.
 
 **Proved**
 - **Home sites.** The store is changed in just one place, and only for the home site of the comment that's named. An activity changes no other comment, and is `accepted` only after the store has confirmed it.
