@@ -6,17 +6,20 @@ There are none.
 ## Rules that must always hold
 1. Only my comment's home site can write, edit or delete it.
 2. Once I delete my comment, it stays deleted, even if its original or an edit arrives afterward.
-3. The same accepted activities give the same thread, in any order and however often each is repeated.
+3. The same accepted activities, with the same rulings standing, give the same thread, in any order and however often each is repeated. With nothing hidden and every site open, it's the thread that there would be without moderation.
 4. No comment is shown as its own ancestor.
-5. My reply is shown once all of its ancestors have arrived, even if they were deleted. A removed comment leaves a placeholder just when it has visible answers.
-6. An activity that the server confirmed is never lost, even in a crash.
+5. Unless it's withheld itself, my reply is shown once all of its ancestors have arrived, even if they were deleted or are withheld. A deleted or withheld comment leaves a placeholder just when it has visible answers.
+6. An activity or a ruling that the server confirmed is never lost, even in a crash.
 7. Once my comment's original has arrived, no deletion moves it or the answers to it, in any order of arrival.
 8. Only a deletion can take my site past its quota, and never by more than a quarter.
 9. No site is signed in on more than 64 connections at once.
+10. Only a moderator can rule, and no thread ever shows a withheld comment's author or body.
+11. While a site is held, readers see of its comments only exactly what a moderator approved, whatever it sends afterward.
+12. No ruling changes an `accepted`, a status, a want or a quota, and none keeps, lists or brings back a deleted comment's author or body.
 
 ## Other rules
 - The protocol is our own, and isn't ActivityPub. A site joins by a token from the blog's owner, so one site can't relay another's comments.
-- Not even the blog can delete another site's comment. Taking a site's token away stops new activities, and leaves its comments.
+- Not even the blog or a moderator can delete another site's comment. A withheld one stays stored, and counts toward its site's quota. Taking a site's token away stops new activities, and leaves its comments.
 - A thread is sent whole, with no pages. One site's quota of replies can make it 1.5 GB.
 - An edit needs room in the quota, and doesn't erase the first text. That's never shown again, but stays in the store and its backups until the comment is deleted. Deleting is how to erase.
 - Of two originals under one id, the earlier `published` wins, and then the lower parent (a post's is lowest), author and body. So a site can move its own comment, with the answers to it, by sending an earlier original, even after deleting it. Of two deletions' places, the winner is chosen in the same way.
@@ -25,12 +28,19 @@ There are none.
 - Of two edits with the same revision, the one whose body sorts last is shown.
 - `published` is the home site's word. It may be in the future or before its parent's, but must be in the years 0 to 9999 in UTC. It's kept to the microsecond.
 - Replies that form a loop are accepted, since refusing the last one would depend on the order. Neither they nor their answers are shown.
-- A deleted post with no visible answers has a thread of 0 entries.
+- A deleted or withheld post with no visible answers has a thread of 0 entries.
 - The `status` of an id that hasn't arrived is `parked`, with that id as `missing`.
 - Parked replies, wants and the record of a deletion never expire, and a want can't be declined. A parent stays wanted even if the replies to it are deleted.
 - A comment counts for 2 KiB of its site's quota, plus its author, its original body and its latest edit. Deleting it frees all but the 2 KiB. An activity that needs no more room is never `over_quota`, even if the quota has been lowered.
 - When the server's memory is full, an activity that adds data gets `try_later`, but a stored comment can still be deleted. When its disk is full, a deletion may get `try_later` too.
 - A deleted comment's text may stay in the store's files for up to a day.
+- A withheld comment's placeholder has its id, parent and time, as a deleted one's does, even if nobody approved those.
+- A thread that's already being sent when a ruling is made is finished as it was.
+- A comment may be approved whatever its site's policy, and even while it's hidden. The approval counts whenever the site is held. No request takes one back, so hide the comment instead.
+- Any text is a valid `version`, so a made-up one is `stale`, and so is another comment's. A request's fields are checked before its caller, so a malformed ruling is `invalid` to everyone.
+- When memory is full, hiding a stored comment, unhiding and setting a policy still work. Approving, or hiding an id that isn't stored, may get `try_later`. When the disk is full, any ruling may.
+- Rulings never expire, count toward no quota, and don't record which moderator made them. An earlier build won't start on data that has any.
+- A page of `withheld` doesn't wait for a turn, as a thread does. Like one, it may be cut off partway if memory runs short, so count its lines against `entries`.
 - Every caller who has a token may read any thread or status. The tokens file is read only at startup.
 - A public address may try 30 wrong tokens, and then one every 2 seconds. Until then it gets `try_later`, unless the token that it sends has 16 bytes or more. A private address has no such limit, so neither does anyone behind a TCP proxy.
 - A site's connection counts toward its 64 until the server sees that it has ended, which is at its next read or write. So if a site hangs up while a thread waits for its turn, that takes until the wait is over.
