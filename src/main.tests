@@ -15,6 +15,7 @@ const tokens = """
   ann 1 secret-token-of-ann
   bob 1 secret-token-of-bob
   theme 0 secret-token-of-theme
+  moderator 2 secret-token-of-moderator
   """
 
 // Starts the server, and signs each caller in on a connection that has their name.
@@ -228,10 +229,24 @@ test "a site can't write under another's name, and a theme can't write at all" {
   })
 }
 
+test "a moderator reads as a theme does, on any number of connections, and isn't a site" {
+  with_server(() => {
+    expect send("blog", post("blog/1")) == changed
+    for i in 0..65 { sign_in("moderator-{i}", "moderator") }
+    expect send("moderator-0", about("thread", "blog/1")) == read_thread("blog/1").join("\n")
+    expect send("moderator-0", about("status", "blog/1")).starts_with(`{"type":"placed",`)
+    for request in [post("moderator/1"), about("delete", "blog/1"), `{"type":"wants"}`] {
+      expect is_error(send("moderator-0", request), "forbidden")
+    }
+  })
+}
+
 test "the server doesn't start if a caller's name or role is wrong" {
   bad_tokens = each(
     "Ann.example 1 secret-token-of-ann\n",
-    "ann 2 secret-token-of-ann\n",
+    "ann 3 secret-token-of-ann\n",
+    "ann 1 secret-token-of-ann\nann 2 secret-token-of-moderator\n",
+    "ann 0 secret-token-of-theme\nann 2 secret-token-of-moderator\n",
     "ann 0 secret-token-of-theme\nann 1 secret-token-of-ann\n",
   )
   scenarios.run(main, autostart: false, files: [("tokens", bad_tokens)], () => {

@@ -50,7 +50,7 @@ pub fn handle_connection(edit connection: listener.Connection, settings: Setting
     return connection.send(Response.error(refusal).line())
   }
 
-  if caller.role is :theme { return serve(edit connection, caller, settings.site_quota) }
+  if caller.role is not :site { return serve(edit connection, caller, settings.site_quota) }
 
   // The slot is freed however this ends, even if a panic or a limit stops the task.
   slots.try_run(
