@@ -1,4 +1,4 @@
-// Who is calling, and which comments they may change.
+// Who is calling, and what they may change.
 import net
 import server/auth_throttle
 import server/config
@@ -59,7 +59,7 @@ pub fn Callers.sign_in(self, socket: net.Conn, token: Str) -> Caller {
   }
 }
 
-// Permission to change one comment. The State can't be changed without one.
+// Permission to change one comment. No comment can be changed without one.
 pub type MayWrite { caller: Caller, pub readonly id: CommentId }
   // **Home sites.** Only a comment's home site is ever permitted to change it.
   claim @caller.role is :site and @caller.name == @id.site
@@ -69,4 +69,15 @@ pub fn Caller.may_write(self, id: CommentId) -> MayWrite? {
   claim if result is some(permission) { permission.id == id and permission.caller == self }
 
   if @role is :site and @name == id.site { MayWrite { caller: self, id } } else { none }
+}
+
+// Permission to rule, and to list what's ruled and withheld.
+pub type MayModerate { caller: Caller }
+  // **Moderators.** Nobody else is ever permitted to.
+  claim @caller.role is :moderator
+
+pub fn Caller.may_moderate(self) -> MayModerate? {
+  claim (result is not none) == (@role is :moderator)
+
+  if @role is :moderator { MayModerate { caller: self } } else { none }
 }

@@ -15,8 +15,8 @@ import ./access { Callers }
 import ./state { database }
 import ./talk
 
-// Nothing else changes the stored data, so no later request can skip the check of its home site.
-claim never uses saved_state.Database.change except [talk.save]
+// Nothing else changes the stored data, so no later request can skip the check of its caller.
+claim never uses saved_state.Database.change except [talk.save, talk.rule]
 
 type Mebibytes = Int where 1 <= it <= 1 << 30
 

@@ -179,8 +179,7 @@ fn described(line: Response) -> Text {
 
 fn real_thread(state: State, name: Str) -> List<Text>? {
   (try thread.outline(state, id_of(name))).map(entry => {
-    comment = state.comments.get(entry.id) else panic("it isn't stored")
-    described(Response.for_entry(entry.id, entry.depth, comment))
+    described(Response.for_entry(state, entry.id, entry.depth))
   })
 }
 

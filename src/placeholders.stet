@@ -11,10 +11,10 @@ pub spec fn is_within(state: State, entry: Entry, top: Entry) -> Bool {
   entry == top or (above(state, entry) is some(parent) and is_within(state, parent, top))
 }
 
-// A comment is shown if it isn't deleted, or if one that's somewhere below it isn't.
+// A comment is shown if it isn't removed, or if one that's somewhere below it isn't.
 pub spec fn is_shown(state: State, entry: Entry) -> Bool {
   any visible: Entry {
-    is_within(state, visible, entry) and not state.is_deleted(visible.id)
+    is_within(state, visible, entry) and not state.is_removed(visible.id)
   }
 }
 
@@ -75,7 +75,7 @@ pub proof fn last_kept_decides(state: State, tree: [Entry], at: Int, kept: [Entr
   }
 
   claim is_shown(state, tree[at])
-    == (not state.is_deleted(tree[at].id)
+    == (not state.is_removed(tree[at].id)
       or (kept.last() is some(next) and next.depth > tree[at].depth))
 
   entry = tree[at]
@@ -97,7 +97,7 @@ pub proof fn last_kept_decides(state: State, tree: [Entry], at: Int, kept: [Entr
 
   // If an answer is shown, the next line is no later than that answer, and so is deeper.
   prove every visible: Entry {
-    if is_within(state, visible, entry) and visible != entry and not state.is_deleted(visible.id) {
+    if is_within(state, visible, entry) and visible != entry and not state.is_removed(visible.id) {
       kept.last() is some(next) and next.depth > entry.depth
     }
   } by {

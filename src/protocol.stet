@@ -4,7 +4,7 @@ import ./comment {
   Author, Body, Comment, Content, KeptPlace, Original, Place, Published, Revision, RevisionNumber,
 }
 import ./ids { CommentId }
-import ./state { Need }
+import ./state { Need, State }
 import ./thread { Standing }
 
 // This leaves room for the largest body, even if each of its bytes is written as a \u escape.
@@ -30,6 +30,8 @@ pub type Request =
   | wants(WantsQuery)
   | status(About)
   | thread(About)
+  | hide(About)
+  | unhide(About)
 
 pub Request is Json { tag = :member("type") }
 
@@ -75,6 +77,7 @@ pub type Response =
   | thread(ThreadHead)
   | comment(ShownComment)
   | placeholder(Placeholder)
+  | ruled(Ruled)
   | error(Refusal)
 
 pub Response is Json { tag = :member("type") }
@@ -98,6 +101,8 @@ pub data ShownComment {
 }
 
 pub data Placeholder { id: CommentId, parent: CommentId?, depth: Int, published: Published }
+
+pub data Ruled { changed: Bool }
 
 pub data Refusal { code: Code, message: Text }
 
@@ -134,15 +139,17 @@ pub fn Response.for_standing(standing: Standing) -> Response {
   }
 }
 
-pub fn Response.for_entry(id: CommentId, depth: Int, comment: Comment) -> Response {
-  // **Lines.** A deleted comment's line has its place, and has no field for an author or a body.
-  claim if comment is :deleted(some(place)) {
+pub fn Response.for_entry(state: State, id: CommentId, depth: Int) -> Response {
+  // **Lines.** A deleted or withheld comment's line has its place, and has no field for an author
+  // or a body.
+  claim if state.is_removed(id) and state.place_of(id) is some(place) {
     result
       == :placeholder(Placeholder { id, parent: place.parent, depth, published: place.published })
   }
 
   // Any other has the original's place and author, and the body of its edit if there is one.
-  claim if comment is :live(some(original), latest) {
+  claim if not state.is_removed(id)
+      and state.comments.row(id) is some(:live(some(original), latest)) {
     result is :comment(line)
       and (line.id, line.depth, line.author) == (id, depth, original.author)
       and Place { published: line.published, parent: line.parent } == original.place
@@ -150,9 +157,11 @@ pub fn Response.for_entry(id: CommentId, depth: Int, comment: Comment) -> Respon
       and line.body == (latest?.body else original.body)
   }
 
+  comment = state.comments.get(id) else panic("a thread has only stored comments")
   Place { published, parent } = comment.place() else panic("a comment in a thread has a place")
+  shown = if state.reason_to_withhold(id) is none { comment.content() } else { none }
   Content { author, body, revision } =
-    comment.content() else return :placeholder(Placeholder { id, parent, depth, published })
+    shown else return :placeholder(Placeholder { id, parent, depth, published })
 
   :comment(ShownComment { id, parent, depth, published, author, body, revision })
 }

@@ -1,7 +1,9 @@
 // The stored data, and the rules that every change to it has to follow.
+part moderation
+
 import server/saved_state
 import server/store
-import ./access { MayWrite }
+import ./access { MayModerate, MayWrite }
 import ./comment { Comment, Place, merge }
 import ./history { Activity, is_built_from }
 import ./ids { CommentId, Site }
@@ -36,6 +38,9 @@ pub type State {
 
   // This follows from `comments`, and is kept so that a site's wants can be listed without a scan.
   pub readonly wanted: store.Table<CommentId, Need, store.InMemory, WantedIndexes> = store.Table(),
+
+  // The rulings that stand. A hidden id needn't be among the comments.
+  pub readonly hidden: store.Table<CommentId, ()> = store.Table(),
 }
 
 pub State is store.Tables
@@ -128,6 +133,9 @@ pub fn State.receive(edit self, permission: MayWrite, news: Comment, quota: Size
   claim @comments.differs_only_at(old @comments, permission.id)
   claim if fails { identical(self, old self) }
 
+  // Nothing that a site sends unhides a comment.
+  claim identical(@hidden, old @hidden)
+
   // **Changed.** It returns true just if the stored comment is now different.
   claim if succeeds { result == (@comments.row(permission.id) != was) }
   claim if succeeds and not result { identical(self, old self) }
@@ -181,7 +189,7 @@ fn State.update_wanted(edit self, id: CommentId) {
     other == id or @wanted.row(other) == (old @wanted).row(other)
   }
 
-  claim identical(@comments, old @comments)
+  claim identical(self, State { ..old self, wanted: @wanted })
 
   need = @need_for(id) else return @wanted.remove(id)
   if @wanted.get(id) != need { @wanted.put(id, need) }
@@ -294,7 +302,7 @@ fn State.published(self, answer: CommentId) -> Moment {
   @comments.get(answer)?.place()?.published else panic("a comment that has a parent has a place")
 }
 
-pub fn State.is_deleted(self, id: CommentId) -> Bool {
+fn State.is_deleted(self, id: CommentId) -> Bool {
   claim result == (@comments.row(id) is some(:deleted(_)))
 
   @comments.get(id) is some(:deleted(_))

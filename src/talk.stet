@@ -1,5 +1,5 @@
-// Handles one connection. An activity is confirmed only once it's safely on disk, and a read sees
-// only what's on disk.
+// Handles one connection. An activity or a ruling is confirmed only once it's safely on disk, and a
+// read sees only what's on disk.
 import cores
 import error
 import net
@@ -9,12 +9,14 @@ import server/listener
 import server/rules
 import server/saved_state
 import server/slots
-import ./access { Caller, Callers, SignInError }
+import ./access { Caller, Callers, MayModerate, SignInError }
 import ./comment { Comment }
 import ./ids { CommentId }
-import ./protocol { Accepted, Greeting, Refusal, Request, Response, ThreadHead, WantsPage, Welcome }
+import ./protocol {
+  Accepted, Greeting, Refusal, Request, Response, Ruled, ThreadHead, WantsPage, Welcome,
+}
 import ./sending { Sending }
-import ./state { database, OverQuota }
+import ./state { database, OverQuota, Ruling }
 import ./thread
 
 pub const options: listener.Options = listener.Options {
@@ -101,6 +103,8 @@ fn respond(edit connection: listener.Connection, caller: Caller, quota: Size, li
     :wants(query) => list_wants(caller, query.after)
     :status(about) => find_status(edit connection, about.id)
     :thread(about) => return send_thread_in_turn(edit connection, caller, about.id)
+    :hide(about) => rule(caller, :hide(about.id))
+    :unhide(about) => rule(caller, :unhide(about.id))
   }
 
   connection.send(response.line())
@@ -135,6 +139,29 @@ fn save(caller: Caller, id: CommentId, news: Comment, quota: Size) -> Response {
   }
 
   :accepted(Accepted { changed, wants: protocol.wants_of(database.state().wanted_near(id)) })
+}
+
+fn as_moderator(caller: Caller) -> MayModerate {
+  caller.may_moderate()
+    else fail Refusal { code: :forbidden, message: "only a moderator can ask for that" }
+}
+
+fn rule(caller: Caller, ruling: Ruling) -> Response {
+  // **Moderators.** A ruling is made only for a moderator, and `ruled` only once the store has
+  // confirmed it.
+  claim if caller.role is not :moderator { saved_state.Database.change never called }
+  claim if succeeds { saved_state.Database.change returned _ }
+  claim if caller.role is :moderator { saved_state.Database.change called }
+
+  permission = as_moderator(caller)
+  changed = database.change(rules.no_caller(), (state, _) => {
+    state.rule(permission, ruling)
+  }) catch error.Error(failure) {
+    Log.line("can't save a ruling: {failure}")
+    fail Refusal { code: :try_later, message: "the ruling may not have been saved" }
+  }
+
+  :ruled(Ruled { changed })
 }
 
 fn list_wants(caller: Caller, after: CommentId?) -> Response {
@@ -173,8 +200,7 @@ fn send_thread(edit connection: listener.Connection, post: CommentId) {
   Sending.begin(connection.socket.key(), Net.bytes_written(connection.socket))
   connection.send(Response.thread(ThreadHead { entries: entries.size }).line())
   for entry in entries {
-    comment = state.comments.get(entry.id) else panic("a thread has only stored comments")
-    connection.send(Response.for_entry(entry.id, entry.depth, comment).line())
+    connection.send(Response.for_entry(state, entry.id, entry.depth).line())
   }
 
   connection.flush()  // Lines that are held back would be lost if the task were stopped.

@@ -12,8 +12,9 @@ import ./state { State }
 // One line of a thread. The post has depth 0.
 pub data Entry { id: CommentId, depth: Int }
 
-// Lists a thread from the top down, with each comment followed by its answers. A deleted comment is
-// listed only if it has a visible answer somewhere below it. Returns none if there's no such post.
+// Lists a thread from the top down, with each comment followed by its answers. A removed comment,
+// which is one that's deleted or withheld, is listed only if it has a visible answer somewhere
+// below it. Returns none if there's no such post.
 pub fn outline(state: State, post: CommentId) -> List<Entry>? {
   claim (result is not none) == state.is_post(post)
 
@@ -22,10 +23,10 @@ pub fn outline(state: State, post: CommentId) -> List<Entry>? {
     every entry in entries { is_under(state, post, entry.id, entry.depth) }
   }
 
-  // Everything that's under the post is listed, unless it's deleted.
+  // Everything that's under the post is listed, unless it's removed.
   claim if result is some(entries) {
     every entry: Entry {
-      if is_under(state, post, entry.id, entry.depth) and not state.is_deleted(entry.id) {
+      if is_under(state, post, entry.id, entry.depth) and not state.is_removed(entry.id) {
         entries.has(entry)
       }
     }
@@ -41,22 +42,22 @@ pub fn outline(state: State, post: CommentId) -> List<Entry>? {
   claim if result is some(entries) { has_oldest_answers_first(state, entries) }
 
   if not state.is_post(post) { return none }
-  lines = without_unanswered_deletions(state, whole_tree(state, post))
+  lines = without_unanswered_removals(state, whole_tree(state, post))
   proof layout.is_drawn_right(state, post, lines)
   lines
 }
 
-// A thread has each comment under its post that isn't deleted, or has one below it that isn't.
+// A thread has each comment under its post that isn't removed, or has one below it that isn't.
 pub spec fn is_thread(state: State, post: CommentId, entries: [Entry]) -> Bool {
   is_in_order(state, entries) and every entry: Entry {
     entries.has(entry) == (is_under(state, post, entry.id, entry.depth) and is_shown(state, entry))
   }
 }
 
-// Each deleted comment is followed by a deeper one.
+// Each removed comment is followed by a deeper one.
 spec fn has_no_bare_placeholder(state: State, entries: [Entry]) -> Bool {
   every i in 0..entries.size {
-    if state.is_deleted(entries[i].id) {
+    if state.is_removed(entries[i].id) {
       i + 1 < entries.size and entries[i + 1].depth > entries[i].depth
     }
   }
@@ -120,15 +121,15 @@ fn whole_tree(state: State, post: CommentId) -> List<Entry> {
   entries
 }
 
-// Going from the bottom up, a deleted comment has a visible answer just when the entry that was
+// Going from the bottom up, a removed comment has a visible answer just when the entry that was
 // last kept is deeper than it.
-fn without_unanswered_deletions(state: State, tree: [Entry]) -> List<Entry> {
+fn without_unanswered_removals(state: State, tree: [Entry]) -> List<Entry> {
   proved require is_whole(state, tree) and is_in_order(state, tree)
   claim every entry: Entry {
     result.has(entry) == (tree.has(entry) and is_shown(state, entry))
   }
 
-  claim every entry in tree { state.is_deleted(entry.id) or result.has(entry) }
+  claim every entry in tree { state.is_removed(entry.id) or result.has(entry) }
   claim has_no_bare_placeholder(state, result)
   claim is_in_order(state, result)
 
@@ -147,7 +148,7 @@ fn without_unanswered_deletions(state: State, tree: [Entry]) -> List<Entry> {
 
     proof placeholders.last_kept_decides(state, tree, at, kept)
     is_answered = kept.last() is some(below) and below.depth > entry.depth
-    if is_answered or not state.is_deleted(entry.id) { kept.push(entry) }
+    if is_answered or not state.is_removed(entry.id) { kept.push(entry) }
   }
 
   kept.reverse()

@@ -1,0 +1,50 @@
+// A moderator's rulings, and what they withhold. They're kept beside the comments and change none,
+// so a ruling can always be undone, and nothing that a site is told depends on one.
+part of state
+
+pub type Ruling = hide(CommentId) | unhide(CommentId)
+
+// Returns false if things already stood so.
+pub fn State.rule(edit self, _permission: MayModerate, ruling: Ruling) -> Bool {
+  // **Sites carry on.** Statuses, wants and quotas are worked out from just these two tables.
+  claim identical(@comments, old @comments) and identical(@wanted, old @wanted)
+
+  // **Rulings.** Each does what it says, and nothing else.
+  claim every id: CommentId {
+    @hidden.has(id) == (ruling == :hide(id) or ((old @hidden).has(id) and ruling != :unhide(id)))
+  }
+
+  claim result == not (old self).stands(ruling)
+  claim if not result { identical(self, old self) }
+
+  if @stands(ruling) { return false }
+  match ruling {
+    :hide(id) => @hidden.put(id, ())
+    :unhide(id) => @hidden.remove(id)
+  }
+
+  true
+}
+
+fn State.stands(self, ruling: Ruling) -> Bool {
+  match ruling {
+    :hide(id) => @hidden.has(id)
+    :unhide(id) => not @hidden.has(id)
+  }
+}
+
+// ## What's withheld
+
+pub type Reason = hidden
+
+// This goes by the rulings alone, so the comment may be deleted, or may not have arrived.
+pub fn State.reason_to_withhold(self, id: CommentId) -> Reason? {
+  if @hidden.has(id) { :hidden } else { none }
+}
+
+// Whether a comment is deleted or withheld, which a thread doesn't tell apart.
+pub fn State.is_removed(self, id: CommentId) -> Bool {
+  claim result == (@comments.row(id) is some(:deleted(_)) or @hidden.has(id))
+
+  @is_deleted(id) or @reason_to_withhold(id) is not none
+}

@@ -1,0 +1,139 @@
+// These tests moderate the real main, on a simulated network, disk and clock.
+import json
+import server/scenarios { close, power_loss, start }
+import ./main { about, is_error, send, sign_in }
+import ./protocol { Response }
+
+with scenarios
+
+const sites: List<Text> = ["blog.example", "ann.example", "bob.example", "spam.example"]
+
+const callers: List<Text> = sites + ["theme", "moderator"]
+
+fn start_again() {
+  start([])
+  for name in callers {
+    close(name)
+    sign_in(name, name)
+  }
+}
+
+// Starts the server, with blog/p posted at 09:00.
+fn with_blog(scenario: fn()) {
+  var tokens = "theme 0 secret-token-of-theme\nmoderator 2 secret-token-of-moderator\n"
+  for site in sites { tokens.add("{site} 1 secret-token-of-{site}\n") }
+  settings = ["--listen", "127.0.0.1:8090", "--tokens", "tokens"]
+  scenarios.run(main.main, settings: settings, files: [("tokens", tokens.bytes)], () => {
+    for name in callers { sign_in(name, name) }
+    expect submit("post", "blog/p", original_fields("09:00", "Hello"))
+    scenario()
+  })
+}
+
+// Ids are shortened in these tests, so spam/1 is spam.example/1.
+fn full(id: Str) -> Text { id.replace("/", ".example/") }
+fn short(id: Str) -> Text { id.replace(".example/", "/") }
+
+fn ask(caller: Str, request: Str) -> List<Response> {
+  send(caller, request).lines().map(line => json.decode_strict<Response>(line))
+}
+
+// ## Activities
+// Each is sent by its home site, has to be accepted, and returns `changed`.
+
+fn submit(kind: Str, id: Str, fields: Str = "") -> Bool {
+  request = `{"type":"` + kind + `","id":"` + full(id) + `"` + fields + "}"
+  [:accepted(answer)] = ask(full(id).cut('/').0, request) else panic("it wasn't accepted")
+  answer.changed
+}
+
+fn original_fields(time: Str, body: Str) -> Text {
+  `,"published":"2027-01-05T` + time + `:00Z","author":"Pat","body":"` + body + `"`
+}
+
+fn reply(id: Str, parent: Str, time: Str, body: Str = "Hello") -> Bool {
+  submit("reply", id, `,"parent":"` + full(parent) + `"` + original_fields(time, body))
+}
+
+fn revise(id: Str, revision: Int, body: Str) -> Bool {
+  submit("edit", id, `,"revision":` + "{revision}" + `,"body":"` + body + `"`)
+}
+
+// ## Rulings
+// Each has to be ruled, and returns `changed`.
+
+fn rule(request: Str) -> Bool {
+  [:ruled(answer)] = ask("moderator", request) else panic("it wasn't ruled")
+  answer.changed
+}
+
+fn hide(id: Str) -> Bool { rule(about("hide", full(id))) }
+fn unhide(id: Str) -> Bool { rule(about("unhide", full(id))) }
+
+// ## Reading
+
+// The thread of blog/p, with a > for each level and a placeholder in brackets.
+fn drawn() -> Text {
+  request = about("thread", full("blog/p"))
+  for caller in ["moderator", "spam.example"] {
+    expect send(caller, request) == send("theme", request)
+  }
+
+  answer = ask("theme", request)
+  expect answer[0] is :thread(head) and head.entries == answer.size - 1
+  lines = answer[1..].map(line => match line {
+    :comment(it) => "{">".repeat(it.depth)}{it.id}"
+    :placeholder(it) => "{">".repeat(it.depth)}[{it.id}]"
+    else => panic("that isn't an entry")
+  })
+
+  short(lines.join(" "))
+}
+
+fn shows(text: Str) -> Bool {
+  send("theme", about("thread", full("blog/p"))).contains(text)
+}
+
+// ## One story, in order
+
+fn hide_and_unhide() {
+  expect reply("spam/1", "blog/p", "08:00") and reply("spam/2", "blog/p", "08:30")
+  expect reply("bob/1", "blog/p", "11:00", "Nice") and reply("ann/1", "spam/1", "10:00")
+
+  for request in [about("hide", full("blog/p")), about("unhide", full("blog/p"))] {
+    for caller in ["blog.example", "theme"] { expect is_error(send(caller, request), "forbidden") }
+  }
+
+  expect is_error(send("moderator", about("delete", full("spam/1"))), "forbidden")
+
+  expect hide("spam/1") and hide("spam/2") and not hide("spam/1")
+  expect drawn() == "blog/p >[spam/1] >>ann/1 >bob/1"
+  expect send("spam.example", about("status", full("spam/2")))
+    == `{"type":"placed","post":"blog.example/p","depth":1}`
+
+  expect revise("spam/1", 1, "Buy")
+  expect drawn() == "blog/p >[spam/1] >>ann/1 >bob/1" and not shows("Buy")
+  expect unhide("spam/1") and not unhide("spam/1")
+  expect drawn() == "blog/p >spam/1 >>ann/1 >bob/1" and shows(`"body":"Buy"`)
+}
+
+test "a moderator deals with spam" {
+  with_blog(() => { hide_and_unhide() })
+}
+
+// ## Single rules
+
+test "a withheld comment looks exactly like a deleted one, even after a power cut" {
+  with_blog(() => {
+    expect reply("spam/1", "blog/p", "10:00") and reply("ann/1", "spam/1", "11:00")
+    expect reply("spam/2", "blog/p", "12:00")
+    expect hide("spam/1") and hide("spam/2")
+    power_loss()
+    start_again()
+
+    withheld = send("theme", about("thread", full("blog/p")))
+    expect submit("delete", "spam/1") and submit("delete", "spam/2")
+    expect unhide("spam/1") and unhide("spam/2")
+    expect send("theme", about("thread", full("blog/p"))) == withheld
+  })
+}
