@@ -2,7 +2,9 @@
 // so a ruling can always be undone, and nothing that a site is told depends on one.
 part of state
 
-pub type Ruling = hide(CommentId) | unhide(CommentId)
+pub type Policy = open | held | blocked
+
+pub type Ruling = hide(CommentId) | unhide(CommentId) | policy(Site, Policy)
 
 // Returns false if things already stood so.
 pub fn State.rule(edit self, _permission: MayModerate, ruling: Ruling) -> Bool {
@@ -14,6 +16,15 @@ pub fn State.rule(edit self, _permission: MayModerate, ruling: Ruling) -> Bool {
     @hidden.has(id) == (ruling == :hide(id) or ((old @hidden).has(id) and ruling != :unhide(id)))
   }
 
+  claim every site: Site {
+    @policy_of(site)
+      == if ruling is :policy(named, policy) and named == site {
+        policy
+      } else {
+        (old self).policy_of(site)
+      }
+  }
+
   claim result == not (old self).stands(ruling)
   claim if not result { identical(self, old self) }
 
@@ -21,6 +32,8 @@ pub fn State.rule(edit self, _permission: MayModerate, ruling: Ruling) -> Bool {
   match ruling {
     :hide(id) => @hidden.put(id, ())
     :unhide(id) => @hidden.remove(id)
+    :policy(site, :open) => @policies.remove(site)
+    :policy(site, policy) => @policies.put(site, policy)
   }
 
   true
@@ -30,21 +43,32 @@ fn State.stands(self, ruling: Ruling) -> Bool {
   match ruling {
     :hide(id) => @hidden.has(id)
     :unhide(id) => not @hidden.has(id)
+    :policy(site, policy) => @policy_of(site) == policy
   }
 }
 
+pub fn State.policy_of(self, site: Site) -> Policy { @policies.get(site) else :open }
+
 // ## What's withheld
 
-pub type Reason = hidden
+pub type Reason = hidden | blocked | held
 
 // This goes by the rulings alone, so the comment may be deleted, or may not have arrived.
 pub fn State.reason_to_withhold(self, id: CommentId) -> Reason? {
-  if @hidden.has(id) { :hidden } else { none }
+  if @hidden.has(id) { return :hidden }
+  match @policy_of(id.site) {
+    :blocked => :blocked
+    :held => :held
+    :open => none
+  }
 }
 
 // Whether a comment is deleted or withheld, which a thread doesn't tell apart.
 pub fn State.is_removed(self, id: CommentId) -> Bool {
-  claim result == (@comments.row(id) is some(:deleted(_)) or @hidden.has(id))
+  claim result
+    == (@comments.row(id) is some(:deleted(_))
+      or @hidden.has(id)
+      or @policy_of(id.site) is not :open)
 
   @is_deleted(id) or @reason_to_withhold(id) is not none
 }

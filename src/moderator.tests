@@ -70,7 +70,15 @@ fn rule(request: Str) -> Bool {
 fn hide(id: Str) -> Bool { rule(about("hide", full(id))) }
 fn unhide(id: Str) -> Bool { rule(about("unhide", full(id))) }
 
+fn policy_request(site: Str, policy: Str) -> Text {
+  `{"type":"policy","site":"` + site + `","policy":"` + policy + `"}`
+}
+
+fn set_policy(site: Str, policy: Str) -> Bool { rule(policy_request("{site}.example", policy)) }
+
 // ## Reading
+
+const policies_request = `{"type":"policies"}`
 
 // The thread of blog/p, with a > for each level and a placeholder in brackets.
 fn drawn() -> Text {
@@ -100,7 +108,12 @@ fn hide_and_unhide() {
   expect reply("spam/1", "blog/p", "08:00") and reply("spam/2", "blog/p", "08:30")
   expect reply("bob/1", "blog/p", "11:00", "Nice") and reply("ann/1", "spam/1", "10:00")
 
-  for request in [about("hide", full("blog/p")), about("unhide", full("blog/p"))] {
+  for request in [
+    about("hide", full("blog/p")),
+    about("unhide", full("blog/p")),
+    policy_request("blog.example", "blocked"),
+    policies_request,
+  ] {
     for caller in ["blog.example", "theme"] { expect is_error(send(caller, request), "forbidden") }
   }
 
@@ -117,8 +130,25 @@ fn hide_and_unhide() {
   expect drawn() == "blog/p >spam/1 >>ann/1 >bob/1" and shows(`"body":"Buy"`)
 }
 
+fn block_and_open() {
+  expect set_policy("spam", "blocked") and not set_policy("spam", "blocked")
+  expect drawn() == "blog/p >[spam/1] >>ann/1 >bob/1"
+  expect reply("spam/4", "blog/p", "12:00")
+
+  expect submit("delete", "ann/1")
+  expect drawn() == "blog/p >bob/1"
+  expect set_policy("spam", "open")
+  expect drawn() == "blog/p >spam/1 >bob/1 >spam/4"
+  expect set_policy("spam", "blocked")
+  expect drawn() == "blog/p >bob/1"
+  expect is_error(send("moderator", policy_request("spam.example", "banned")), "invalid")
+}
+
 test "a moderator deals with spam" {
-  with_blog(() => { hide_and_unhide() })
+  with_blog(() => {
+    hide_and_unhide()
+    block_and_open()
+  })
 }
 
 // ## Single rules
@@ -127,13 +157,46 @@ test "a withheld comment looks exactly like a deleted one, even after a power cu
   with_blog(() => {
     expect reply("spam/1", "blog/p", "10:00") and reply("ann/1", "spam/1", "11:00")
     expect reply("spam/2", "blog/p", "12:00")
-    expect hide("spam/1") and hide("spam/2")
+    match each("hidden", "blocked", "held") {
+      "hidden" => expect hide("spam/1") and hide("spam/2")
+      policy => expect set_policy("spam", policy)
+    }
+
     power_loss()
     start_again()
 
     withheld = send("theme", about("thread", full("blog/p")))
     expect submit("delete", "spam/1") and submit("delete", "spam/2")
-    expect unhide("spam/1") and unhide("spam/2")
+    _ = (unhide("spam/1"), unhide("spam/2"), set_policy("spam", "open"))
     expect send("theme", about("thread", full("blog/p"))) == withheld
+  })
+}
+
+test "any valid site may have a policy, and those that aren't open are listed in order" {
+  with_blog(() => {
+    expect send("moderator", policies_request) == `{"type":"policies","policies":[]}`
+    expect not rule(policy_request("a", "open"))
+    for site in ["b", "a.b", "a", "a-b"] { expect rule(policy_request(site, "blocked")) }
+    expect rule(policy_request("a.b", "held")) and rule(policy_request("b", "open"))
+    expect send("moderator", policies_request)
+      == `{"type":"policies","policies":[{"site":"a","policy":"blocked"},{"site":"a-b","policy":"blocked"},{"site":"a.b","policy":"held"}]}`
+  })
+}
+
+test "a moderator's invalid request is refused, and the connection stays open" {
+  with_blog(() => {
+    for request in [
+      about("hide", "spam.example"),
+      about("policies", full("blog/p")),
+      policy_request("Spam.example", "blocked"),
+      policy_request("spam.example.", "blocked"),
+      policy_request("spam.example", "Blocked"),
+      `{"type":"policy","site":"spam.example"}`,
+      `{"type":"policy","site":"spam.example","policy":{"held":null}}`,
+    ] {
+      expect is_error(send("moderator", request), "invalid")
+    }
+
+    expect send("moderator", policies_request) == `{"type":"policies","policies":[]}`
   })
 }

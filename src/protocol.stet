@@ -3,8 +3,8 @@ import json { Json }
 import ./comment {
   Author, Body, Comment, Content, KeptPlace, Original, Place, Published, Revision, RevisionNumber,
 }
-import ./ids { CommentId }
-import ./state { Need, State }
+import ./ids { CommentId, Site }
+import ./state { Need, Policy, State }
 import ./thread { Standing }
 
 // This leaves room for the largest body, even if each of its bytes is written as a \u escape.
@@ -32,6 +32,8 @@ pub type Request =
   | thread(About)
   | hide(About)
   | unhide(About)
+  | policy(SitePolicy)
+  | policies
 
 pub Request is Json { tag = :member("type") }
 
@@ -50,6 +52,7 @@ pub data Delete { id: CommentId, place: FormerPlace? }
 pub data FormerPlace { published: Published, parent: CommentId? }
 pub data WantsQuery { after: CommentId? }
 pub data About { id: CommentId }
+pub data SitePolicy { site: Site, policy: Policy }
 
 pub fn Post.news(self) -> Comment {
   place = Place { published: @published, parent: none }
@@ -78,6 +81,7 @@ pub type Response =
   | comment(ShownComment)
   | placeholder(Placeholder)
   | ruled(Ruled)
+  | policies(Policies)
   | error(Refusal)
 
 pub Response is Json { tag = :member("type") }
@@ -103,6 +107,7 @@ pub data ShownComment {
 pub data Placeholder { id: CommentId, parent: CommentId?, depth: Int, published: Published }
 
 pub data Ruled { changed: Bool }
+pub data Policies { policies: List<SitePolicy> }
 
 pub data Refusal { code: Code, message: Text }
 

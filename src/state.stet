@@ -39,8 +39,9 @@ pub type State {
   // This follows from `comments`, and is kept so that a site's wants can be listed without a scan.
   pub readonly wanted: store.Table<CommentId, Need, store.InMemory, WantedIndexes> = store.Table(),
 
-  // The rulings that stand. A hidden id needn't be among the comments.
+  // The rulings that stand. A hidden id needn't be among the comments, and an open site has no row.
   pub readonly hidden: store.Table<CommentId, ()> = store.Table(),
+  pub readonly policies: store.Table<Site, Policy> = store.Table(),
 }
 
 pub State is store.Tables
@@ -133,8 +134,8 @@ pub fn State.receive(edit self, permission: MayWrite, news: Comment, quota: Size
   claim @comments.differs_only_at(old @comments, permission.id)
   claim if fails { identical(self, old self) }
 
-  // Nothing that a site sends unhides a comment.
-  claim identical(@hidden, old @hidden)
+  // Nothing that a site sends unhides a comment or changes a policy.
+  claim identical(@hidden, old @hidden) and identical(@policies, old @policies)
 
   // **Changed.** It returns true just if the stored comment is now different.
   claim if succeeds { result == (@comments.row(permission.id) != was) }

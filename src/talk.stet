@@ -13,7 +13,8 @@ import ./access { Caller, Callers, MayModerate, SignInError }
 import ./comment { Comment }
 import ./ids { CommentId }
 import ./protocol {
-  Accepted, Greeting, Refusal, Request, Response, Ruled, ThreadHead, WantsPage, Welcome,
+  Accepted, Greeting, Policies, Refusal, Request, Response, Ruled, SitePolicy, ThreadHead,
+  WantsPage, Welcome,
 }
 import ./sending { Sending }
 import ./state { database, OverQuota, Ruling }
@@ -105,6 +106,8 @@ fn respond(edit connection: listener.Connection, caller: Caller, quota: Size, li
     :thread(about) => return send_thread_in_turn(edit connection, caller, about.id)
     :hide(about) => rule(caller, :hide(about.id))
     :unhide(about) => rule(caller, :unhide(about.id))
+    :policy(choice) => rule(caller, :policy(choice.site, choice.policy))
+    :policies => list_policies(caller)
   }
 
   connection.send(response.line())
@@ -162,6 +165,14 @@ fn rule(caller: Caller, ruling: Ruling) -> Response {
   }
 
   :ruled(Ruled { changed })
+}
+
+fn list_policies(caller: Caller) -> Response {
+  claim succeeds == (caller.role is :moderator)
+
+  _ = as_moderator(caller)
+  rows = database.state().policies.all().to_list()
+  :policies(Policies { policies: rows.map(((site, policy)) => SitePolicy { site, policy }) })
 }
 
 fn list_wants(caller: Caller, after: CommentId?) -> Response {
