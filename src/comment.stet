@@ -41,6 +41,9 @@ pub type Comment = live(original: Original?, revision: Revision?) | deleted(plac
 // What readers see of a comment.
 pub data Content { author: Author, body: Body, revision: RevisionNumber? }
 
+// All that a comment's line says, apart from its id and depth. This is what a moderator approves.
+pub data Appearance { place: Place, content: Content }
+
 // Returns none while the comment's place isn't known.
 pub fn Comment.place(self) -> Place? {
   match self {
@@ -68,6 +71,11 @@ pub fn Comment.content(self) -> Content? {
   :live(some(original), revision) = self else return none
   body = revision?.body else original.body
   Content { author: original.author, body, revision: revision?.number }
+}
+
+// Returns none if it's deleted, or has no original.
+pub fn Comment.appearance(self) -> Appearance? {
+  Appearance { place: try @place(), content: try @content() }
 }
 
 // The bytes of text that it holds.

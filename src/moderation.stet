@@ -72,3 +72,17 @@ pub fn State.is_removed(self, id: CommentId) -> Bool {
 
   @is_deleted(id) or @reason_to_withhold(id) is not none
 }
+
+// Returns the first comments after that id which are withheld for this reason, in order.
+pub fn State.withheld(self, why: Reason, after: CommentId?, limit: Size) -> List<CommentId> {
+  var found = List<CommentId>()
+  for row in @comments.all().after(after) {
+    if found.size == limit { break }
+    id = row.key()
+    if @reason_to_withhold(id) == why and row.read(comment => comment is :live(some(_), _)) {
+      found.push(id)
+    }
+  }
+
+  found
+}

@@ -1,8 +1,8 @@
 // These tests moderate the real main, on a simulated network, disk and clock.
 import json
-import server/scenarios { close, power_loss, start }
+import server/scenarios { close, power_loss, start, wait, write_bytes }
 import ./main { about, is_error, send, sign_in }
-import ./protocol { Response }
+import ./protocol { Response, WithheldComment }
 
 with scenarios
 
@@ -102,6 +102,33 @@ fn shows(text: Str) -> Bool {
   send("theme", about("thread", full("blog/p"))).contains(text)
 }
 
+fn withheld_request(why: Str, after: Str? = none) -> Text {
+  cursor = if after is some(id) { `,"after":"` + full(id) + `"` } else { "" }
+  `{"type":"withheld","why":"` + why + `"` + cursor + "}"
+}
+
+data Page { comments: List<WithheldComment>, more: Bool }
+
+fn page(why: Str, after: Str? = none) -> Page {
+  answer = ask("moderator", withheld_request(why, after))
+  :withheld(head) = answer[0] else panic("that isn't a page")
+  comments = answer[1..].map(line => {
+    :withheld_comment(comment) = line else panic("that isn't an entry")
+    comment
+  })
+
+  expect comments.size == head.entries
+  Page { comments, more: head.more }
+}
+
+fn Page.ids(self) -> List<Text> { @comments.map(comment => short(comment.id.text())) }
+
+fn listed(why: Str) -> Text {
+  whole = page(why)
+  expect not whole.more
+  whole.ids().join(" ")
+}
+
 // ## One story, in order
 
 fn hide_and_unhide() {
@@ -113,6 +140,7 @@ fn hide_and_unhide() {
     about("unhide", full("blog/p")),
     policy_request("blog.example", "blocked"),
     policies_request,
+    withheld_request("hidden"),
   ] {
     for caller in ["blog.example", "theme"] { expect is_error(send(caller, request), "forbidden") }
   }
@@ -130,10 +158,25 @@ fn hide_and_unhide() {
   expect drawn() == "blog/p >spam/1 >>ann/1 >bob/1" and shows(`"body":"Buy"`)
 }
 
+fn hide_before_arrival() {
+  thread = drawn()
+  expect hide("spam/3")
+  expect send("spam.example", `{"type":"wants"}`) == `{"type":"wants","wants":[],"more":false}`
+  expect listed("hidden") == "spam/2"
+
+  expect reply("spam/3", "blog/p", "08:45")
+  expect drawn() == thread and listed("hidden") == "spam/2 spam/3"
+  expect submit("delete", "spam/3")
+  expect listed("hidden") == "spam/2"
+  expect unhide("spam/3")
+  expect drawn() == thread
+}
+
 fn block_and_open() {
   expect set_policy("spam", "blocked") and not set_policy("spam", "blocked")
   expect drawn() == "blog/p >[spam/1] >>ann/1 >bob/1"
   expect reply("spam/4", "blog/p", "12:00")
+  expect listed("blocked") == "spam/1 spam/4" and listed("hidden") == "spam/2"
 
   expect submit("delete", "ann/1")
   expect drawn() == "blog/p >bob/1"
@@ -147,6 +190,7 @@ fn block_and_open() {
 test "a moderator deals with spam" {
   with_blog(() => {
     hide_and_unhide()
+    hide_before_arrival()
     block_and_open()
   })
 }
@@ -188,6 +232,9 @@ test "a moderator's invalid request is refused, and the connection stays open" {
     for request in [
       about("hide", "spam.example"),
       about("policies", full("blog/p")),
+      withheld_request("open"),
+      withheld_request("held", "bob"),
+      `{"type":"withheld"}`,
       policy_request("Spam.example", "blocked"),
       policy_request("spam.example.", "blocked"),
       policy_request("spam.example", "Blocked"),
@@ -198,5 +245,41 @@ test "a moderator's invalid request is refused, and the connection stays open" {
     }
 
     expect send("moderator", policies_request) == `{"type":"policies","policies":[]}`
+  })
+}
+
+test "a list has what a thread would show of each comment, even a parked or a looped one" {
+  with_blog(() => {
+    expect set_policy("blog", "held") and set_policy("bob", "held")
+    expect reply("bob/parked", "ann/9", "10:00") and revise("bob/parked", 3, "Edited")
+    expect reply("bob/looped", "bob/looped", "10:00") and revise("bob/early", 1, "No original")
+    expect listed("held") == "blog/p bob/looped bob/parked"
+
+    lines = send("moderator", withheld_request("held")).lines().map(it => copy it)
+    expect lines[0] == `{"type":"withheld","entries":3,"more":false}`
+    expect lines[1].starts_with(
+      `{"type":"withheld_comment","id":"blog.example/p","published":"2027-01-05T09:00:00.000Z","author":"Pat","body":"Hello","version":"`
+    )
+    expect lines[3].starts_with(
+      `{"type":"withheld_comment","id":"bob.example/parked","parent":"ann.example/9","published":"2027-01-05T10:00:00.000Z","author":"Pat","body":"Edited","revision":3,"version":"`
+    )
+    expect page("held", "blog/z").ids() == ["bob/looped", "bob/parked"]
+  })
+}
+
+test "a slow moderator gets a page as it was when they asked" {
+  with_blog(() => {
+    expect set_policy("bob", "held")
+    for i in 0..8 {
+      expect reply("bob/{i}", "blog/p", "10:00", "x".repeat(32_768))
+    }
+
+    whole = send("moderator", withheld_request("held"))
+
+    sign_in("slow", "moderator")
+    expect write_bytes("slow", "{withheld_request("held")}\n", 0s).bytes().is_empty()
+    wait(1s)
+    expect submit("delete", "bob/7") and revise("bob/6", 1, "Edited") and set_policy("bob", "open")
+    expect write_bytes("slow", "", 10s).bytes().utf8_lossy().trim_end() == whole
   })
 }

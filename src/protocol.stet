@@ -4,8 +4,9 @@ import ./comment {
   Author, Body, Comment, Content, KeptPlace, Original, Place, Published, Revision, RevisionNumber,
 }
 import ./ids { CommentId, Site }
-import ./state { Need, Policy, State }
+import ./state { Need, Policy, Reason, State }
 import ./thread { Standing }
+import ./versions { version_of }
 
 // This leaves room for the largest body, even if each of its bytes is written as a \u escape.
 pub const max_line_size = 256 << 10
@@ -14,6 +15,7 @@ pub const max_line_size = 256 << 10
 pub const max_greeting_size = 1 << 10
 
 pub const wants_per_page = 500
+pub const withheld_per_page = 100
 
 // The first line of a connection.
 pub type Greeting = hello(Hello)
@@ -34,6 +36,7 @@ pub type Request =
   | unhide(About)
   | policy(SitePolicy)
   | policies
+  | withheld(WithheldQuery)
 
 pub Request is Json { tag = :member("type") }
 
@@ -53,6 +56,7 @@ pub data FormerPlace { published: Published, parent: CommentId? }
 pub data WantsQuery { after: CommentId? }
 pub data About { id: CommentId }
 pub data SitePolicy { site: Site, policy: Policy }
+pub data WithheldQuery { why: Reason, after: CommentId? }
 
 pub fn Post.news(self) -> Comment {
   place = Place { published: @published, parent: none }
@@ -82,6 +86,8 @@ pub type Response =
   | placeholder(Placeholder)
   | ruled(Ruled)
   | policies(Policies)
+  | withheld(WithheldHead)
+  | withheld_comment(WithheldComment)
   | error(Refusal)
 
 pub Response is Json { tag = :member("type") }
@@ -108,6 +114,17 @@ pub data Placeholder { id: CommentId, parent: CommentId?, depth: Int, published:
 
 pub data Ruled { changed: Bool }
 pub data Policies { policies: List<SitePolicy> }
+pub data WithheldHead { entries: Int, more: Bool }  // That many lines follow.
+
+pub data WithheldComment {
+  id: CommentId,
+  parent: CommentId?,
+  published: Published,
+  author: Author,
+  body: Body,
+  revision: RevisionNumber?,
+  version: Text,
+}
 
 pub data Refusal { code: Code, message: Text }
 
@@ -169,4 +186,12 @@ pub fn Response.for_entry(state: State, id: CommentId, depth: Int) -> Response {
     shown else return :placeholder(Placeholder { id, parent, depth, published })
 
   :comment(ShownComment { id, parent, depth, published, author, body, revision })
+}
+
+pub fn Response.for_withheld(state: State, id: CommentId) -> Response {
+  appearance = state.comments.get(id)?.appearance() else panic("a withheld comment has its text")
+  Place { published, parent } = appearance.place
+  Content { author, body, revision } = appearance.content
+  version = version_of(id, appearance)
+  :withheld_comment(WithheldComment { id, parent, published, author, body, revision, version })
 }

@@ -57,3 +57,15 @@ test "a site that has used its quota can still repeat and delete, and doesn't ho
 
   expect deliver(edit state, post("ann/3"), quota)
 }
+
+// As whole texts, "a-b/1" and "a.b/1" would come before "a/1".
+test "withheld comments are in order of site and then name, from any id on" {
+  ids: List<Text> = ["a/1", "a/10", "a/2", "a-b/1", "a.b/1", "ab/1"]
+  var state = state_after(ids.reversed().map(id => post(id)))
+  for id in ids { expect state.rule(access.as_moderator(), :hide(id_of(id))) }
+  expect state.withheld(:hidden, none, 9) == ids.map(id => id_of(id))
+  for at, id in ids {
+    expect state.withheld(:hidden, id_of(id), 2)
+      == ids[at + 1..].first_items(2).map(it => id_of(it))
+  }
+}

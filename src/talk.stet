@@ -14,10 +14,10 @@ import ./comment { Comment }
 import ./ids { CommentId }
 import ./protocol {
   Accepted, Greeting, Policies, Refusal, Request, Response, Ruled, SitePolicy, ThreadHead,
-  WantsPage, Welcome,
+  WantsPage, Welcome, WithheldHead, WithheldQuery,
 }
 import ./sending { Sending }
-import ./state { database, OverQuota, Ruling }
+import ./state { database, OverQuota, Ruling, State }
 import ./thread
 
 pub const options: listener.Options = listener.Options {
@@ -95,6 +95,7 @@ fn respond(edit connection: listener.Connection, caller: Caller, quota: Size, li
   // long, so those replies go out first. That's also how a caller who has hung up is noticed.
   claim before thread.standing(_, _) { listener.Connection.flush returned _ }
   claim before thread.outline(_, _) { listener.Connection.flush returned _ }
+  claim before State.withheld(_, _, _, _) { listener.Connection.flush returned _ }
 
   response = match protocol.parse<Request>(line) {
     :post(post) => save(caller, post.id, post.news(), quota)
@@ -108,6 +109,7 @@ fn respond(edit connection: listener.Connection, caller: Caller, quota: Size, li
     :unhide(about) => rule(caller, :unhide(about.id))
     :policy(choice) => rule(caller, :policy(choice.site, choice.policy))
     :policies => list_policies(caller)
+    :withheld(query) => return send_withheld(edit connection, caller, query)
   }
 
   connection.send(response.line())
@@ -208,24 +210,49 @@ fn send_thread(edit connection: listener.Connection, post: CommentId) {
   found = cores.compute(() => thread.outline(state, post)) else fail busy
   entries = found else fail Refusal { code: :no_such_post, message: "no post has that id" }
 
-  Sending.begin(connection.socket.key(), Net.bytes_written(connection.socket))
-  connection.send(Response.thread(ThreadHead { entries: entries.size }).line())
-  for entry in entries {
-    connection.send(Response.for_entry(state, entry.id, entry.depth).line())
-  }
+  head = Response.thread(ThreadHead { entries: entries.size })
+  send_lines(edit connection, head, entries, it => Response.for_entry(state, it.id, it.depth))
+}
 
+// A page comes from one snapshot too. It takes no turn, so that sites can't keep a moderator
+// waiting.
+fn send_withheld(edit connection: listener.Connection, caller: Caller, query: WithheldQuery) {
+  claim if caller.role is not :moderator { saved_state.Database.state never called }
+
+  _ = as_moderator(caller)
+  connection.flush()
+  state = database.state()
+  limit = protocol.withheld_per_page
+  found = cores.compute(() => state.withheld(query.why, query.after, limit + 1)) else fail busy
+  page = found.first_items(limit)
+
+  head = Response.withheld(WithheldHead { entries: page.size, more: found.size > page.size })
+  send_lines(edit connection, head, page, id => Response.for_withheld(state, id))
+}
+
+// Sends an answer of many lines, and makes just one of them at a time. Any earlier answers have to
+// be flushed first.
+fn send_lines<T>(
+  edit connection: listener.Connection,
+  head: Response,
+  entries: [T],
+  line_for: fn(T) -> Response,
+) {
+  Sending.begin(connection.socket.key(), Net.bytes_written(connection.socket))
+  connection.send(head.line())
+  for entry in entries { connection.send(line_for(entry).line()) }
   connection.flush()  // Lines that are held back would be lost if the task were stopped.
   _ = Sending.end(connection.socket.key())
 }
 
 // The listener calls this whenever a connection ends, unless handle_connection returned normally.
 pub fn send_goodbye(socket: net.Conn, reason: listener.EndReason) {
-  is_inside_thread = Sending.end(socket.id().key()) is some(written_before)
+  is_inside_answer = Sending.end(socket.id().key()) is some(written_before)
     and Net.bytes_written(socket) > written_before
 
   refusal = match reason {
     :full => busy
-    :stopped(:memory) if not is_inside_thread => busy
+    :stopped(:memory) if not is_inside_answer => busy
     :too_long => Refusal { code: :too_long, message: "the line is too long" }
     :draining | :idle | :stopped(_) | :closed | :aborted => return
   }
