@@ -4,7 +4,14 @@ part of state
 
 pub type Policy = open | held | blocked
 
-pub type Ruling = hide(CommentId) | unhide(CommentId) | policy(Site, Policy)
+pub type Ruling =
+  | hide(CommentId)
+  | unhide(CommentId)
+  | policy(Site, Policy)
+  | approve(id: CommentId, version: Text)
+
+// The version that was approved isn't the comment's current one.
+pub data Stale {}
 
 // Returns false if things already stood so.
 pub fn State.rule(edit self, _permission: MayModerate, ruling: Ruling) -> Bool {
@@ -25,15 +32,27 @@ pub fn State.rule(edit self, _permission: MayModerate, ruling: Ruling) -> Bool {
       }
   }
 
-  claim result == not (old self).stands(ruling)
-  claim if not result { identical(self, old self) }
+  claim every id: CommentId {
+    @approved.has(id)
+      == ((old @approved).has(id) or (succeeds and ruling is :approve(named, _) and named == id))
+  }
 
+  // **Approval.** Only an approval is ever refused, and just if it isn't of what would be shown.
+  claim fails
+    == (ruling is :approve(id, version)
+      and not ((old self).appearance_of(id) is some(now) and version_of(id, now) == version))
+
+  claim if succeeds { result == not (old self).stands(ruling) }
+  claim if fails or not result { identical(self, old self) }
+
+  if ruling is :approve(id, version) and @current_version(id) != version { fail Stale {} }
   if @stands(ruling) { return false }
   match ruling {
     :hide(id) => @hidden.put(id, ())
     :unhide(id) => @hidden.remove(id)
     :policy(site, :open) => @policies.remove(site)
     :policy(site, policy) => @policies.put(site, policy)
+    :approve(id, _) => @approved.put(id, ())
   }
 
   true
@@ -44,7 +63,20 @@ fn State.stands(self, ruling: Ruling) -> Bool {
     :hide(id) => @hidden.has(id)
     :unhide(id) => not @hidden.has(id)
     :policy(site, policy) => @policy_of(site) == policy
+    :approve(id, _) => @approved.has(id)
   }
+}
+
+fn State.current_version(self, id: CommentId) -> Text? {
+  version_of(id, try @comments.get(id)?.appearance())
+}
+
+// The claims read a row for themselves, so that they'd catch a slip in `Comment.appearance`.
+pub spec fn State.appearance_of(self, id: CommentId) -> Appearance? {
+  some(:live(some(original), latest)) = @comments.row(id) else return none
+  body = latest?.body else original.body
+  content = Content { author: original.author, body, revision: latest?.number }
+  Appearance { place: original.place, content }
 }
 
 pub fn State.policy_of(self, site: Site) -> Policy { @policies.get(site) else :open }
@@ -58,8 +90,8 @@ pub fn State.reason_to_withhold(self, id: CommentId) -> Reason? {
   if @hidden.has(id) { return :hidden }
   match @policy_of(id.site) {
     :blocked => :blocked
-    :held => :held
-    :open => none
+    :held if not @approved.has(id) => :held
+    :held | :open => none
   }
 }
 
@@ -68,7 +100,8 @@ pub fn State.is_removed(self, id: CommentId) -> Bool {
   claim result
     == (@comments.row(id) is some(:deleted(_))
       or @hidden.has(id)
-      or @policy_of(id.site) is not :open)
+      or @policy_of(id.site) is :blocked
+      or (@policy_of(id.site) is :held and not @approved.has(id)))
 
   @is_deleted(id) or @reason_to_withhold(id) is not none
 }

@@ -1,6 +1,6 @@
 // These tests moderate the real main, on a simulated network, disk and clock.
 import json
-import server/scenarios { close, power_loss, start, wait, write_bytes }
+import server/scenarios { close, kill, power_loss, start, wait, write_bytes }
 import ./main { about, is_error, send, sign_in }
 import ./protocol { Response, WithheldComment }
 
@@ -76,6 +76,16 @@ fn policy_request(site: Str, policy: Str) -> Text {
 
 fn set_policy(site: Str, policy: Str) -> Bool { rule(policy_request("{site}.example", policy)) }
 
+fn approve_request(id: Str, version: Str) -> Text {
+  `{"type":"approve","id":"` + full(id) + `","version":"` + version + `"}`
+}
+
+fn approve(id: Str, version: Str) -> Bool { rule(approve_request(id, version)) }
+
+fn is_stale(id: Str, version: Str) -> Bool {
+  is_error(send("moderator", approve_request(id, version)), "stale")
+}
+
 // ## Reading
 
 const policies_request = `{"type":"policies"}`
@@ -129,6 +139,11 @@ fn listed(why: Str) -> Text {
   whole.ids().join(" ")
 }
 
+fn listed_version(why: Str, id: Str) -> Text {
+  page(why).comments.first_where(it => it.id.text() == full(id))?.version
+    else panic("it's unlisted")
+}
+
 // ## One story, in order
 
 fn hide_and_unhide() {
@@ -139,6 +154,7 @@ fn hide_and_unhide() {
     about("hide", full("blog/p")),
     about("unhide", full("blog/p")),
     policy_request("blog.example", "blocked"),
+    approve_request("blog/p", "1"),
     policies_request,
     withheld_request("hidden"),
   ] {
@@ -187,11 +203,79 @@ fn block_and_open() {
   expect is_error(send("moderator", policy_request("spam.example", "banned")), "invalid")
 }
 
+fn hold_and_approve() {
+  expect set_policy("bob", "held")
+  expect drawn() == "blog/p"
+    and listed("held") == "bob/1"
+    and page("held").comments[0].body == "Nice"
+  var version = listed_version("held", "bob/1")
+  expect approve("bob/1", version) and not approve("bob/1", version)
+  expect drawn() == "blog/p >bob/1" and listed("held") == ""
+  expect not reply("bob/1", "blog/p", "11:00", "Nice")
+  expect drawn() == "blog/p >bob/1"
+
+  for step in 0..3 {
+    expect match step {
+      0 => revise("bob/1", 1, "Buy")
+      1 => revise("bob/1", 1, "Buy now")
+      else => reply("bob/1", "blog/p", "10:30", "Nice")
+    }
+
+    expect drawn() == "blog/p"
+    expect is_stale("bob/1", version) and drawn() == "blog/p"
+    version = listed_version("held", "bob/1")
+    expect approve("bob/1", version) and drawn() == "blog/p >bob/1"
+  }
+
+  expect set_policy("bob", "blocked") and drawn() == "blog/p"
+  expect set_policy("bob", "held") and drawn() == "blog/p >bob/1"
+}
+
+fn approve_after_a_crash() {
+  expect reply("bob/2", "ann/9", "13:05")
+  expect listed("held") == "bob/2"
+  version = listed_version("held", "bob/2")
+
+  kill()
+  start_again()
+  expect send("moderator", policies_request)
+    == `{"type":"policies","policies":[{"site":"bob.example","policy":"held"},{"site":"spam.example","policy":"blocked"}]}`
+  expect drawn() == "blog/p >bob/1"
+  expect approve("bob/2", version)
+
+  expect reply("ann/9", "blog/p", "13:00")
+  expect drawn() == "blog/p >bob/1 >ann/9 >>bob/2"
+  expect submit("delete", "bob/2")
+  expect drawn() == "blog/p >bob/1 >ann/9" and is_stale("bob/2", version)
+}
+
+fn read_in_pages() {
+  ids = List.filled_by(200, i => "bob/n{i.zero_pad(3)}")
+  for id in ids { expect reply(id, "blog/p", "14:00") }
+  first = page("held")
+  expect first.ids() == ids[..100] and first.more
+
+  expect hide("bob/n099")
+  second = page("held", "bob/n099")
+  expect second.ids() == ids[100..] and not second.more
+}
+
+fn hide_the_post() {
+  expect hide("blog/p")
+  expect drawn() == "[blog/p] >bob/1 >ann/9"
+  expect hide("bob/1") and hide("ann/9")
+  expect send("theme", about("thread", full("blog/p"))) == `{"type":"thread","entries":0}`
+}
+
 test "a moderator deals with spam" {
   with_blog(() => {
     hide_and_unhide()
     hide_before_arrival()
     block_and_open()
+    hold_and_approve()
+    approve_after_a_crash()
+    read_in_pages()
+    hide_the_post()
   })
 }
 
@@ -281,5 +365,43 @@ test "a slow moderator gets a page as it was when they asked" {
     wait(1s)
     expect submit("delete", "bob/7") and revise("bob/6", 1, "Edited") and set_policy("bob", "open")
     expect write_bytes("slow", "", 10s).bytes().utf8_lossy().trim_end() == whole
+  })
+}
+
+test "an approval outlasts every ruling, and a change to text that isn't shown" {
+  with_blog(() => {
+    expect reply("bob/1", "blog/p", "10:00", "Z") and revise("bob/1", 2, "Edited")
+    expect hide("bob/1")
+    version = listed_version("hidden", "bob/1")
+    expect approve("bob/1", version) and drawn() == "blog/p"
+
+    // This original wins, but the edit covers its body.
+    expect reply("bob/1", "blog/p", "10:00", "A") and not revise("bob/1", 1, "Older")
+    expect listed_version("hidden", "bob/1") == version
+    expect unhide("bob/1") and set_policy("bob", "held") and set_policy("bob", "open")
+    expect set_policy("bob", "held") and drawn() == "blog/p >bob/1"
+  })
+}
+
+test "a change while the site is open ends an approval too, even if only its revision is new" {
+  with_blog(() => {
+    expect reply("bob/1", "blog/p", "10:00", "Nice") and set_policy("bob", "held")
+    expect approve("bob/1", listed_version("held", "bob/1")) and set_policy("bob", "open")
+    expect revise("bob/1", 1, "Nice") and set_policy("bob", "held")
+    expect drawn() == "blog/p"
+  })
+}
+
+test "a made-up version is stale, and so is another comment's, and neither is kept for later" {
+  with_blog(() => {
+    expect set_policy("bob", "held") and revise("bob/early", 1, "Hello")
+    expect reply("bob/1", "blog/p", "10:00") and reply("bob/2", "blog/p", "10:00")
+    version = listed_version("held", "bob/1")
+    for id in ["bob/2", "bob/early", "bob/unknown"] {
+      expect is_stale(id, version) and is_stale(id, "") and is_stale(id, "x".repeat(10_000))
+    }
+
+    expect reply("bob/early", "blog/p", "10:00") and reply("bob/unknown", "blog/p", "10:00")
+    expect drawn() == "blog/p"
   })
 }

@@ -35,6 +35,7 @@ pub type Request =
   | hide(About)
   | unhide(About)
   | policy(SitePolicy)
+  | approve(Approval)
   | policies
   | withheld(WithheldQuery)
 
@@ -56,6 +57,7 @@ pub data FormerPlace { published: Published, parent: CommentId? }
 pub data WantsQuery { after: CommentId? }
 pub data About { id: CommentId }
 pub data SitePolicy { site: Site, policy: Policy }
+pub data Approval { id: CommentId, version: Text }
 pub data WithheldQuery { why: Reason, after: CommentId? }
 
 pub fn Post.news(self) -> Comment {
@@ -137,6 +139,7 @@ pub table Code | closes: Bool {
   forbidden    | false
   over_quota   | false
   no_such_post | false
+  stale        | false
   try_later    | false
 }
 

@@ -4,9 +4,10 @@ part moderation
 import server/saved_state
 import server/store
 import ./access { MayModerate, MayWrite }
-import ./comment { Comment, Place, merge }
+import ./comment { Appearance, Comment, Content, Place, merge }
 import ./history { Activity, is_built_from }
 import ./ids { CommentId, Site }
+import ./versions { version_of }
 
 // What a comment counts for against its site's quota, besides its text. It stands for its ids, its
 // index keys and the piece that it may make the server want.
@@ -42,6 +43,9 @@ pub type State {
   // The rulings that stand. A hidden id needn't be among the comments, and an open site has no row.
   pub readonly hidden: store.Table<CommentId, ()> = store.Table(),
   pub readonly policies: store.Table<Site, Policy> = store.Table(),
+
+  // These are approved as they now appear, since `receive` removes one whose appearance changes.
+  pub readonly approved: store.Table<CommentId, ()> = store.Table(),
 }
 
 pub State is store.Tables
@@ -67,6 +71,11 @@ pub State is saved_state.Stored {
         if before.comments.row(id) is some(was) {
           after.comments.row(id) is some(now) and merge(was, now) == now
         }
+      }
+
+      // **Approval.** No change alters or deletes a comment and leaves it approved.
+      proved require every id: CommentId {
+        if after.approved.has(id) { after.appearance_of(id) == before.appearance_of(id) }
       }
 
       // **Wants.** Every change leaves the wants as just the missing pieces.
@@ -137,6 +146,12 @@ pub fn State.receive(edit self, permission: MayWrite, news: Comment, quota: Size
   // Nothing that a site sends unhides a comment or changes a policy.
   claim identical(@hidden, old @hidden) and identical(@policies, old @policies)
 
+  // **Approval.** It lasts just while the comment would be shown as it was.
+  claim every other: CommentId {
+    @approved.has(other)
+      == ((old @approved).has(other) and @appearance_of(other) == (old self).appearance_of(other))
+  }
+
   // **Changed.** It returns true just if the stored comment is now different.
   claim if succeeds { result == (@comments.row(permission.id) != was) }
   claim if succeeds and not result { identical(self, old self) }
@@ -177,6 +192,7 @@ pub fn State.receive(edit self, permission: MayWrite, news: Comment, quota: Size
   growth = charge_for(merged) - (known.map(comment => charge_for(comment)) else 0)
   if growth > 0 and @used_by(id.site) + growth > limit_for(news, quota) { fail OverQuota {} }
 
+  if @approved.has(id) and known?.appearance() != merged.appearance() { @approved.remove(id) }
   @comments.put(id, merged)
   @update_wanted(id)
   if merged.parent() is some(parent) { @update_wanted(parent) }

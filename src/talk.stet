@@ -17,7 +17,7 @@ import ./protocol {
   WantsPage, Welcome, WithheldHead, WithheldQuery,
 }
 import ./sending { Sending }
-import ./state { database, OverQuota, Ruling, State }
+import ./state { database, OverQuota, Ruling, Stale, State }
 import ./thread
 
 pub const options: listener.Options = listener.Options {
@@ -108,6 +108,7 @@ fn respond(edit connection: listener.Connection, caller: Caller, quota: Size, li
     :hide(about) => rule(caller, :hide(about.id))
     :unhide(about) => rule(caller, :unhide(about.id))
     :policy(choice) => rule(caller, :policy(choice.site, choice.policy))
+    :approve(approval) => rule(caller, :approve(approval.id, approval.version))
     :policies => list_policies(caller)
     :withheld(query) => return send_withheld(edit connection, caller, query)
   }
@@ -161,9 +162,14 @@ fn rule(caller: Caller, ruling: Ruling) -> Response {
   permission = as_moderator(caller)
   changed = database.change(rules.no_caller(), (state, _) => {
     state.rule(permission, ruling)
-  }) catch error.Error(failure) {
-    Log.line("can't save a ruling: {failure}")
-    fail Refusal { code: :try_later, message: "the ruling may not have been saved" }
+  }) catch e {
+    match e {
+      Stale(_) => fail Refusal { code: :stale, message: "that isn't the comment's current version" }
+      error.Error(failure) => {
+        Log.line("can't save a ruling: {failure}")
+        fail Refusal { code: :try_later, message: "the ruling may not have been saved" }
+      }
+    }
   }
 
   :ruled(Ruled { changed })
