@@ -58,6 +58,16 @@ pub fn State.rule(edit self, _permission: MayModerate, ruling: Ruling) -> Bool {
   true
 }
 
+// Whether a ruling may use the little room that's kept back once memory is full. The others could
+// use it up, and then a flood couldn't be stopped.
+pub fn State.is_urgent(self, ruling: Ruling) -> Bool {
+  match ruling {
+    :hide(id) => @comments.has(id)
+    :unhide(_) | :policy(_, _) => true
+    :approve(_, _) => false
+  }
+}
+
 fn State.stands(self, ruling: Ruling) -> Bool {
   match ruling {
     :hide(id) => @hidden.has(id)

@@ -160,7 +160,8 @@ fn rule(caller: Caller, ruling: Ruling) -> Response {
   claim if caller.role is :moderator { saved_state.Database.change called }
 
   permission = as_moderator(caller)
-  changed = database.change(rules.no_caller(), (state, _) => {
+  changed = database.change(rules.no_caller(), (state, tx) => {
+    if state.is_urgent(ruling) { tx.allow_when_full() }
     state.rule(permission, ruling)
   }) catch e {
     match e {
