@@ -1,7 +1,7 @@
 # Notes
 
 ## Open questions
-There are none.
+- How many hides have to work once memory is full? Each adds its id, in a little room that the store keeps back. At 64 MiB that took about 75,000 short ids, or 2,000 of the longest. Sites' deletions that bring a `place` use the same room, so a site can use it up on purpose, and many large requests can fill it for a moment. `hide` then gets `try_later`. Blocking a site that has comments needs no room, so that still works. To keep the room for moderators, those deletions would have to be refused, and they aren't, since sites are to carry on as before.
 
 ## Rules that must always hold
 1. Only my comment's home site can write, edit or delete it.
@@ -38,8 +38,8 @@ There are none.
 - A thread that's already being sent when a ruling is made is finished as it was.
 - A comment may be approved whatever its site's policy, and even while it's hidden. The approval counts whenever the site is held. No request takes one back, so hide the comment instead.
 - Any text is a valid `version`, so a made-up one is `stale`, and so is another comment's. A request's fields are checked before its caller, so a malformed ruling is `invalid` to everyone.
-- When memory is full, hiding a stored comment, unhiding and setting a policy still work. Approving, or hiding an id that isn't stored, may get `try_later`. When the disk is full, any ruling may.
-- Rulings never expire, count toward no quota, and don't record which moderator made them. An earlier build won't start on data that has any.
+- When memory is full, hiding a stored comment, unhiding and setting a policy still work, while the room that's kept back lasts. A site's policy needs none of it, once a new comment of that site has been stored by a build that moderates. Approving, or hiding an id that isn't stored, may get `try_later`. When the disk is full, any ruling may.
+- Rulings never expire, count toward no quota, and don't record which moderator made them. An earlier build won't start on the data once a ruling or a new comment has been saved.
 - A page of `withheld` doesn't wait for a turn, as a thread does. Like one, it may be cut off partway if memory runs short, so count its lines against `entries`.
 - Every caller who has a token may read any thread or status. The tokens file is read only at startup.
 - A public address may try 30 wrong tokens, and then one every 2 seconds. Until then it gets `try_later`, unless the token that it sends has 16 bytes or more. A private address has no such limit, so neither does anyone behind a TCP proxy.

@@ -50,7 +50,6 @@ pub fn State.rule(edit self, _permission: MayModerate, ruling: Ruling) -> Bool {
   match ruling {
     :hide(id) => @hidden.put(id, ())
     :unhide(id) => @hidden.remove(id)
-    :policy(site, :open) => @policies.remove(site)
     :policy(site, policy) => @policies.put(site, policy)
     :approve(id, _) => @approved.put(id, ())
   }
@@ -66,6 +65,15 @@ pub fn State.is_urgent(self, ruling: Ruling) -> Bool {
     :unhide(_) | :policy(_, _) => true
     :approve(_, _) => false
   }
+}
+
+// Sites' deletions can use that room up too, but the store still allows a change that adds no data.
+// So a site has a row from its first comment on, and blocking it only has to overwrite that.
+fn State.make_room_for_policy(edit self, site: Site) {
+  claim every other: Site { @policy_of(other) == (old self).policy_of(other) }
+  claim identical(self, State { ..old self, policies: @policies })
+
+  if not @policies.has(site) { @policies.put(site, :open) }
 }
 
 fn State.stands(self, ruling: Ruling) -> Bool {
@@ -90,6 +98,11 @@ pub spec fn State.appearance_of(self, id: CommentId) -> Appearance? {
 }
 
 pub fn State.policy_of(self, site: Site) -> Policy { @policies.get(site) else :open }
+
+// Returns the sites that aren't open, in order.
+pub fn State.restricted_sites(self) -> List<(Site, Policy)> {
+  @policies.all().to_list().filter(((_, policy)) => policy is not :open)
+}
 
 // ## What's withheld
 

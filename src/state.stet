@@ -40,7 +40,8 @@ pub type State {
   // This follows from `comments`, and is kept so that a site's wants can be listed without a scan.
   pub readonly wanted: store.Table<CommentId, Need, store.InMemory, WantedIndexes> = store.Table(),
 
-  // The rulings that stand. A hidden id needn't be among the comments, and an open site has no row.
+  // The rulings that stand. A hidden id needn't be among the comments, and an open site needn't
+  // have a row.
   pub readonly hidden: store.Table<CommentId, ()> = store.Table(),
   pub readonly policies: store.Table<Site, Policy> = store.Table(),
 
@@ -144,7 +145,8 @@ pub fn State.receive(edit self, permission: MayWrite, news: Comment, quota: Size
   claim if fails { identical(self, old self) }
 
   // Nothing that a site sends unhides a comment or changes a policy.
-  claim identical(@hidden, old @hidden) and identical(@policies, old @policies)
+  claim identical(@hidden, old @hidden)
+  claim every site: Site { @policy_of(site) == (old self).policy_of(site) }
 
   // **Approval.** It lasts just while the comment would be shown as it was.
   claim every other: CommentId {
@@ -192,6 +194,7 @@ pub fn State.receive(edit self, permission: MayWrite, news: Comment, quota: Size
   growth = charge_for(merged) - (known.map(comment => charge_for(comment)) else 0)
   if growth > 0 and @used_by(id.site) + growth > limit_for(news, quota) { fail OverQuota {} }
 
+  if known is none { @make_room_for_policy(id.site) }
   if @approved.has(id) and known?.appearance() != merged.appearance() { @approved.remove(id) }
   @comments.put(id, merged)
   @update_wanted(id)

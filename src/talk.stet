@@ -180,7 +180,7 @@ fn list_policies(caller: Caller) -> Response {
   claim succeeds == (caller.role is :moderator)
 
   _ = as_moderator(caller)
-  rows = database.state().policies.all().to_list()
+  rows = database.state().restricted_sites()
   :policies(Policies { policies: rows.map(((site, policy)) => SitePolicy { site, policy }) })
 }
 

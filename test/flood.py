@@ -2,7 +2,7 @@
 """Floods the built server until its memory is full, which a simulated one's never is. A moderator
 can still stop the spam, and the rulings stand after a crash.
 """
-import itertools, json, os, socket, subprocess
+import itertools, json, os, shutil, socket, subprocess
 
 ADDRESS = ("127.0.0.1", int(os.environ["PORT"]))
 SITES = ["blog.example", "ann.example", "spam.example"]
@@ -79,5 +79,29 @@ try:
     server = start_server()
     assert Client("theme").ids(type="thread", id="blog.example/p") == ["blog.example/p", "ann.example/1"]
     assert Client("moderator").ids(type="withheld", why="blocked") == spam[:1]
+finally:
+    server.kill()
+
+# Deletions of stored comments share the room that's kept back, and one that brings a place adds
+# data. So a site can use all of that room, and has to be blocked all the same.
+server.wait()
+shutil.rmtree("data")
+server = start_server(STET_MEMORY="64M")
+try:
+    spammer, early = Client("spam.example"), [f"spam.example/early-{i}" for i in range(10_000)]
+    for id in early:
+        assert spammer.ask(type="edit", id=id, revision=1, body="")["changed"]
+    flood(30_000)
+
+    def delete(id):
+        place = {"published": "2027-01-05T09:00:00Z", "parent": id.ljust(120, "p")}
+        return spammer.ask(type="delete", id=id, place=place)
+
+    replies = [delete(id) for id in early]
+    assert replies[0]["changed"] and replies[-1]["code"] == "try_later", replies[-1]
+
+    moderator = Client("moderator")
+    for policy in ["blocked", "open", "held", "blocked"]:
+        assert moderator.ask(type="policy", site="spam.example", policy=policy) == RULED
 finally:
     server.kill()
