@@ -45,7 +45,16 @@ fn draw(edit rng: random.Rng) -> Sent {
 
 // ## The model
 
-type Model { sent: List<Sent> }
+// A comment's id, place and text, as a moderator read them.
+data Reading { id: Text, spot: Spot?, text: Text }
+
+// An approval is never taken out of `approved`. It counts while its comment still reads the same.
+type Model {
+  sent: List<Sent>,
+  hidden: Set<Text> = Set(),
+  policies: Map<Text, Text> = Map(),
+  approved: List<Reading> = [],
+}
 
 fn Model.has_original(self, name: Str) -> Bool {
   @sent.any(sent => sent is :original(id, _, _, _) and id == name)
@@ -93,6 +102,21 @@ fn Model.text(self, name: Str) -> Text {
   "{author} {number} {body}"
 }
 
+fn Model.reading(self, name: Str) -> Reading? {
+  if @is_deleted(name) or not @has_original(name) { return none }
+  Reading { id: name, spot: @spot(name), text: @text(name) }
+}
+
+fn Model.policy(self, site: Str) -> Text { @policies.get(site) else "open" }
+
+fn Model.why_withheld(self, name: Str) -> Text? {
+  reading = try @reading(name)
+  policy = @policy(name.cut('/').0)
+  if @hidden.has(name) { return "hidden" }
+  if policy == "blocked" { return "blocked" }
+  if policy == "held" and not @approved.has(reading) { "held" } else { none }
+}
+
 fn Model.answers(self, name: Str) -> List<Text> {
   names
     .filter(other => @spot(other)?.parent == name)
@@ -101,9 +125,11 @@ fn Model.answers(self, name: Str) -> List<Text> {
 
 fn Model.lines(self, name: Str, parent: Str, depth: Int) -> List<Text> {
   below = @answers(name).flat_map(answer => @lines(answer, name, depth + 1))
-  if @is_deleted(name) and below.is_empty() { return [] }
+  is_gone = @is_deleted(name) or @why_withheld(name) is not none
+  if is_gone and below.is_empty() { return [] }
 
-  own: List<Text> = ["{name} {parent} {depth} {@spot(name)?.second else 0} {@text(name)}"]
+  text = if is_gone { "gone" } else { @text(name) }
+  own: List<Text> = ["{name} {parent} {depth} {@spot(name)?.second else 0} {text}"]
   own + below
 }
 
@@ -330,5 +356,102 @@ test "the server agrees with the model, despite forgeries and a power cut" (seed
     }
 
     expect_server_to_agree(model)
+  })
+}
+
+// ## Moderation
+
+// Compares each list with the model's, and returns what the moderator read there, by its version.
+fn read_lists(model: Model) -> List<(Text, Reading)> {
+  expect ask("moderator", `{"type":"policies"}`) is [:policies(it)]
+    and it.policies.map(row => "{row.site} {row.policy.name}")
+      == sites
+        .filter(site => model.policy(site) != "open")
+        .map(site => "{site} {model.policy(site)}")
+
+  var found = List<(Text, Reading)>()
+  for why in ["hidden", "blocked", "held"] {
+    expected = names.filter(name => model.why_withheld(name) == why)
+    answer = ask("moderator", `{"type":"withheld","why":"` + why + `"}`)
+    expect answer[0] is :withheld(head) and head.entries == expected.size and not head.more
+    expect answer.size == 1 + expected.size
+    for at, name in expected {
+      :withheld_comment(it) = answer[1 + at] else panic("that isn't an entry")
+      spot = Spot { second: u8(it.published.seconds()), parent: it.parent?.text() else "" }
+      reading = Reading {
+        id: it.id.text(),
+        spot,
+        text: "{it.author} {it.revision else 0} {it.body}",
+      }
+
+      expect model.reading(name) == reading
+      found.push((it.version, reading))
+    }
+  }
+
+  found
+}
+
+fn expect_ruled(request: Str, changed: Bool) {
+  expect ask("moderator", request) is [:ruled(answer)] and answer.changed == changed
+}
+
+// Makes a random ruling. An approval is of any version that was ever listed.
+fn rule_at_random(edit rng: random.Rng, edit model: Model, seen: [(Text, Reading)]) {
+  name = names[rng.below(names.size)]
+  match rng.below(10) {
+    0 => expect_ruled(about("hide", name), model.hidden.add(name))
+    1 | 2 => {
+      expect_ruled(about("unhide", name), model.hidden.has(name))
+      model.hidden.retain(other => other != name)
+    }
+    3..=5 => {
+      (site, policy) = (id_of(name).site, ["open", "held", "held", "blocked"][rng.below(4)])
+      request = `{"type":"policy","site":"` + site + `","policy":"` + policy + `"}`
+      expect_ruled(request, model.policy(site) != policy)
+      model.policies[site] = policy
+    }
+    else => {
+      (version, reading) = rng.choice(seen) else return
+      request = `{"type":"approve","id":"` + reading.id + `","version":"` + version + `"}`
+      if model.reading(reading.id) == reading {
+        expect_ruled(request, not model.approved.has(reading))
+        model.approved.push(reading)
+      } else {
+        expect is_error(send("moderator", request), "stale")
+      }
+    }
+  }
+}
+
+test "the server agrees with the model when rulings come between the activities" (seed: u32)
+    with scenarios {
+  with_server(() => {
+    sign_in("moderator", "moderator")
+    var rng = random.new(seed), model = Model { sent: [] }, seen = List<(Text, Reading)>()
+    for _ in 0..1 + rng.below(24) {
+      sent = draw(edit rng)
+      (id, facts) = (sent.id(), model.facts(sent.id()))
+      model.sent.push(sent)
+      expect ask(id_of(id).site, request_for(sent)) is [:accepted(reply)]
+        and reply.changed == (model.facts(id) != facts)
+
+      rule_at_random(edit rng, edit model, seen)
+      for entry in read_lists(model) { seen.push_unique(entry) }
+    }
+
+    expect_server_to_agree(model)
+    power_loss()
+    start([])
+    for name in sites + ["moderator"] {
+      close(name)
+      sign_in(name, name)
+    }
+
+    expect_server_to_agree(model)
+    seen.append(read_lists(model))
+    for (version, reading) in seen {
+      expect seen.all(other => (other.0 == version) == (other.1 == reading))
+    }
   })
 }
