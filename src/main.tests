@@ -392,13 +392,29 @@ test "a deletion's place counts only until the original arrives" {
 // of ann/1 as a post, which took ann/1 and bob/1 out of the thread.
 const old_data = embed "../test/old-data/"
 
-test "in old data, a deleted comment's place is a deletion's, so its original repairs it" {
+fn with_old_data(scenario: fn()) {
   settings = ["--listen", "127.0.0.1:8090", "--tokens", "tokens"]
   paths = old_data.map(((name, _)) => "data/{name}")
   var files: List<(Str, [u8])> = [("tokens", tokens.bytes)]
   for i, (_, bytes) in old_data { files.push((paths[i], bytes)) }
   scenarios.run(main, settings: settings, files: files, () => {
-    for name in ["ann", "theme"] { sign_in(name, name) }
+    for name in ["ann", "theme", "moderator"] { sign_in(name, name) }
+    scenario()
+  })
+}
+
+test "old data opens with no rulings, and a policy covers its comments" {
+  with_old_data(() => {
+    expect send("moderator", `{"type":"policies"}`) == `{"type":"policies","policies":[]}`
+    expect sketch_thread("blog/p") == ["comment blog/p 0 09:00"]
+    expect send("moderator", `{"type":"policy","site":"blog","policy":"held"}`)
+      == `{"type":"ruled","changed":true}`
+    expect read_thread("blog/p") == [`{"type":"thread","entries":0}`]
+  })
+}
+
+test "in old data, a deleted comment's place is a deletion's, so its original repairs it" {
+  with_old_data(() => {
     expect sketch_thread("blog/p") == ["comment blog/p 0 09:00"]
 
     original = sent_at("10:00", reply_to("blog/p", "ann/1")).replace("01-01", "01-05")

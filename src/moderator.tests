@@ -1,6 +1,9 @@
 // These tests moderate the real main, on a simulated network, disk and clock.
 import json
-import server/scenarios { close, kill, power_loss, start, wait, write_bytes }
+import tasks
+import server/scenarios {
+  close, count_files_containing, kill, power_loss, set_disk_fault, start, wait, write_bytes,
+}
 import ./main { about, is_error, send, sign_in }
 import ./protocol { Response, WithheldComment }
 
@@ -403,5 +406,86 @@ test "a made-up version is stale, and so is another comment's, and neither is ke
 
     expect reply("bob/early", "blog/p", "10:00") and reply("bob/unknown", "blog/p", "10:00")
     expect drawn() == "blog/p"
+  })
+}
+
+test "no ruling keeps a deleted comment's text in the store's files" {
+  with_blog(() => {
+    expect reply("bob/1", "blog/p", "10:00", "Second thoughts") and hide("bob/1")
+    expect approve("bob/1", listed_version("hidden", "bob/1")) and set_policy("bob", "held")
+    expect count_files_containing("Second thoughts") > 0
+    expect submit("delete", "bob/1")
+    wait(24h)
+    expect count_files_containing("Second thoughts") == 0
+  })
+}
+
+// ## Races and failures
+
+const ruled = `{"type":"ruled","changed":true}`
+const already_ruled = `{"type":"ruled","changed":false}`
+
+test "when two approvals and an edit race, the edit is never shown" {
+  with_blog(() => {
+    expect set_policy("bob", "held") and reply("bob/1", "blog/p", "10:00", "Nice")
+    sign_in("moderator-2", "moderator")
+    approval = approve_request("bob/1", listed_version("held", "bob/1"))
+    requests: List<(Text, Text)> = [
+      ("moderator", approval),
+      ("moderator-2", approval),
+      ("bob.example", `{"type":"edit","id":"bob.example/1","revision":1,"body":"Buy"}`),
+      ("theme", about("thread", full("blog/p"))),
+    ]
+    replies = simulate(only: [], () => tasks.map(requests, ((from, line)) => send(from, line)))
+
+    expect replies[..2].all(it => it == ruled or it == already_ruled or is_error(it, "stale"))
+    expect replies[..2].count(it => it == ruled) <= 1 and not replies[3].contains("Buy")
+    expect drawn() == "blog/p" and page("held").comments[0].body == "Buy"
+  })
+}
+
+// Each run has a different fault: a crash, a power loss, a full disk or a failed sync.
+test "whatever fails, a confirmed ruling is kept, even if it's a repeat" {
+  with_blog(() => {
+    expect set_policy("bob", "held") and reply("bob/1", "blog/p", "10:00")
+    (request, entries) = each(
+      (about("hide", full("blog/p")), 0),
+      (policy_request("blog.example", "blocked"), 0),
+      (approve_request("bob/1", listed_version("held", "bob/1")), 2),
+    )
+    sign_in("moderator-2", "moderator")
+    replies = simulate(() => tasks.map(["moderator", "moderator-2"], from => send(from, request)))
+
+    power_loss()
+    start([])
+    sign_in("after", "theme")
+    :thread(head) = ask("after", about("thread", full("blog/p")))[0] else panic("it has no thread")
+    is_confirmed = replies.has(ruled) or replies.has(already_ruled)
+    expect head.entries == entries or (head.entries == 1 and not is_confirmed)
+  })
+}
+
+test "whatever fails, an edit is never saved without ending its comment's approval" {
+  with_blog(() => {
+    expect set_policy("bob", "held") and reply("bob/1", "blog/p", "10:00", "Nice")
+    expect approve("bob/1", listed_version("held", "bob/1"))
+    request = `{"type":"edit","id":"bob.example/1","revision":1,"body":"Buy"}`
+    _ = simulate(() => send("bob.example", request))
+
+    sign_in("after", "moderator")
+    thread = send("after", about("thread", full("blog/p")))
+    expect not thread.contains("Buy")
+    expect thread.contains("Nice") != send("after", withheld_request("held")).contains("Buy")
+  })
+}
+
+test "a ruling that a full disk can't save isn't confirmed, and works once there's room" {
+  with_blog(() => {
+    set_disk_fault(:full)
+    expect is_error(send("moderator", about("hide", full("blog/p"))), "try_later")
+    expect drawn() == "blog/p"
+
+    set_disk_fault(:ok)
+    expect hide("blog/p") and drawn() == ""
   })
 }
