@@ -1,9 +1,9 @@
-// Proves that two servers which accepted the same activities give the same answers. The claims on
-// the outline and on a standing leave room for just one answer, and read nothing but the stored
-// comments. Nothing here runs.
+// Proves that two servers which accepted the same activities give the same answers, if the same
+// rulings stand. The claims on the outline and on a standing leave room for just one answer, and
+// read nothing but the stored comments and rulings. Nothing here runs.
 import ./ancestry { Steps, ancestor, is_under }
 import ./history { Activity, has_same_activities, has_same_comments, is_built_from }
-import ./ids { CommentId }
+import ./ids { CommentId, Site }
 import ./order { above, comes_before, is_in_order }
 import ./placeholders { is_shown, is_within }
 import ./state { State }
@@ -20,16 +20,23 @@ pub proof fn same_activities_give_the_same_answers(
   require has_same_activities(first, second)
 
   // **Any order.** A thread has the same lines in the same order, and each has the same comment.
-  claim thread.outline(a, id) == thread.outline(b, id) and has_same_comments(a, b)
+  claim has_same_comments(a, b)
 
-  // Statuses and wants are the same too.
+  spec rulings_agree = has_same_rulings(a, b) or (has_no_restrictions(a) and has_no_restrictions(b))
+  claim if rulings_agree {
+    thread.outline(a, id) == thread.outline(b, id) and removes_the_same(a, b)
+  }
+
+  // Statuses and wants are the same, whatever the rulings.
   claim thread.standing(a, id) == thread.standing(b, id)
   claim if a.wants_what_is_missing() and b.wants_what_is_missing() {
     a.wanted.row(id) == b.wanted.row(id)
   }
 
   history.same_activities_store_the_same(a, first, b, second)
-  if thread.outline(a, id) is some(lines) and thread.outline(b, id) is some(other_lines) {
+  if rulings_agree
+      and thread.outline(a, id) is some(lines)
+      and thread.outline(b, id) is some(other_lines) {
     same_thread(a, b, id, lines)
     has_one_thread(b, id, lines, other_lines)
   }
@@ -37,6 +44,30 @@ pub proof fn same_activities_give_the_same_answers(
   same_standing(a, b, id, thread.standing(a, id))
   has_one_standing(b, id, thread.standing(a, id), thread.standing(b, id))
   prove every other: CommentId { a.parent_of(other) == b.parent_of(other) }
+}
+
+spec fn has_same_rulings(a: State, b: State) -> Bool {
+  (every site: Site { a.policy_of(site) == b.policy_of(site) }) and every id: CommentId {
+    a.hidden.has(id) == b.hidden.has(id) and a.approved.has(id) == b.approved.has(id)
+  }
+}
+
+// Nothing is hidden and every site is open, as on a server that has never had a ruling.
+spec fn has_no_restrictions(state: State) -> Bool {
+  (every site: Site { state.policy_of(site) is :open })
+    and every id: CommentId { not state.hidden.has(id) }
+}
+
+pub proof fn only_rulings_withhold(state: State, id: CommentId) {
+  // **No moderation.** A new server has no restrictions, and with none, only deletions remove.
+  claim has_no_restrictions(State.new())
+  claim if has_no_restrictions(state) {
+    state.is_removed(id) == (state.comments.row(id) is some(:deleted(_)))
+  }
+}
+
+spec fn removes_the_same(a: State, b: State) -> Bool {
+  every id: CommentId { a.is_removed(id) == b.is_removed(id) }
 }
 
 // ## Only one answer is right
@@ -129,10 +160,10 @@ proof fn ends_at(state: State, id: CommentId, count: Int, top: CommentId) {
   }
 }
 
-// ## The right answer depends only on the stored comments
+// ## The right answer depends only on the stored comments, and which are removed
 
 proof fn same_thread(a: State, b: State, post: CommentId, lines: [Entry]) {
-  require has_same_comments(a, b) and is_thread(a, post, lines)
+  require has_same_comments(a, b) and removes_the_same(a, b) and is_thread(a, post, lines)
   claim is_thread(b, post, lines)
 
   prove every j in 0..lines.size {
@@ -160,7 +191,7 @@ proof fn same_standing(a: State, b: State, id: CommentId, standing: Standing) {
 }
 
 proof fn same_shown(a: State, b: State, top: Entry) {
-  require has_same_comments(a, b)
+  require has_same_comments(a, b) and removes_the_same(a, b)
   claim if is_shown(a, top) { is_shown(b, top) }
 
   prove every entry: Entry { is_within(a, entry, top) == is_within(b, entry, top) } by {

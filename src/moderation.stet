@@ -129,8 +129,31 @@ pub fn State.is_removed(self, id: CommentId) -> Bool {
   @is_deleted(id) or @reason_to_withhold(id) is not none
 }
 
+// The first reason that applies, to a comment whose original has arrived and that isn't deleted.
+spec fn State.is_withheld_for(self, id: CommentId, why: Reason) -> Bool {
+  policy = @policies.row(id.site)
+  @comments.row(id) is some(:live(some(_), _)) and match why {
+    :hidden => @hidden.has(id)
+    :blocked => not @hidden.has(id) and policy == :blocked
+    :held => not @hidden.has(id) and policy == :held and not @approved.has(id)
+  }
+}
+
 // Returns the first comments after that id which are withheld for this reason, in order.
 pub fn State.withheld(self, why: Reason, after: CommentId?, limit: Size) -> List<CommentId> {
+  // **Lists.** It has only comments that are withheld for that reason, in order.
+  claim every id in result { @is_withheld_for(id, why) }
+  claim every j in 0..result.size {
+    every i in 0..j { result[i] < result[j] }
+  }
+
+  // The first page skips none. As with wants, that the later pages skip none is only tested.
+  claim every id: CommentId {
+    if after is none and @is_withheld_for(id, why) {
+      result.has(id) or (result.size == limit and every listed in result { listed < id })
+    }
+  }
+
   var found = List<CommentId>()
   for row in @comments.all().after(after) {
     if found.size == limit { break }

@@ -182,6 +182,16 @@ pub fn Response.for_entry(state: State, id: CommentId, depth: Int) -> Response {
       and line.body == (latest?.body else original.body)
   }
 
+  // **Withheld.** Nothing of a hidden comment or a blocked site is read, and of a held site only
+  // what's approved.
+  claim if state.hidden.has(id) or state.policies.row(id.site) == :blocked {
+    result is :placeholder(_)
+  }
+
+  claim if state.policies.row(id.site) == :held and result is not :placeholder(_) {
+    state.approved.has(id)
+  }
+
   comment = state.comments.get(id) else panic("a thread has only stored comments")
   Place { published, parent } = comment.place() else panic("a comment in a thread has a place")
   shown = if state.reason_to_withhold(id) is none { comment.content() } else { none }
@@ -192,6 +202,13 @@ pub fn Response.for_entry(state: State, id: CommentId, depth: Int) -> Response {
 }
 
 pub fn Response.for_withheld(state: State, id: CommentId) -> Response {
+  // **Lists.** A moderator reads just what a thread would show, and the version is of just that.
+  claim result is :withheld_comment(line)
+    and state.appearance_of(id) is some(shown)
+    and (line.id, line.version) == (id, version_of(id, shown))
+    and Place { published: line.published, parent: line.parent } == shown.place
+    and Content { author: line.author, body: line.body, revision: line.revision } == shown.content
+
   appearance = state.comments.get(id)?.appearance() else panic("a withheld comment has its text")
   Place { published, parent } = appearance.place
   Content { author, body, revision } = appearance.content
