@@ -1,16 +1,17 @@
 # Federated comment threads
 
-A blog's federation peer. Other sites send it posts, replies, edits and deletions, late or in any order. It parks replies whose parents are missing, says which pieces it wants, and gives a theme each thread in a stable order, with placeholders where a removed comment still has visible answers.
+A blog's federation peer. Other sites send it posts, replies, edits and deletions, late or in any order. It parks replies whose parents are missing, says which pieces it wants, and gives a theme each thread in a stable order, with placeholders where a removed comment still has visible answers. The blog's moderators choose what's shown.
 
 ## Running it
 
-List who may call in a file, with a name, a role and a token on each line. Role 1 is a site, which is named by its host, and role 0 is a theme, which only reads. The blog is a site too, and sends a post for each article. Make real tokens with `openssl rand -hex 16`.
+List who may call in a file, with a name, a role and a token on each line. Role 1 is a site, which is named by its host, role 0 is a theme, which only reads, and role 2 is a moderator, which is like a theme but also rules on what's shown. The blog is a site too, and sends a post for each article. Make real tokens with `openssl rand -hex 16`.
 
 ```sh
 cat > tokens.txt <<'END'
 blog.example 1 example-token-of-the-blog
 ann.example 1 example-token-of-ann
 theme 0 example-token-of-the-theme
+bea 2 example-token-of-the-moderator
 END
 stet build
 tmp/main --listen 127.0.0.1:7700 --tokens tokens.txt
@@ -48,6 +49,40 @@ call example-token-of-the-theme '{"type":"thread","id":"blog.example/tea"}'
 {"type":"comment","id":"ann.example/7","parent":"blog.example/tea","depth":1,"published":"2027-01-05T10:00:00.000Z","author":"Ann","body":"Milk first?"}
 ```
 
+## Dealing with spam
+
+Say that ann.example is flooding the blog. First block it. That takes its old and new comments out of every thread, and leaves other sites' answers to them under placeholders. Nothing is lost, so you can look at what it sent afterward.
+
+```bash
+moderate() { call example-token-of-the-moderator "$1" | tail -n +2; }
+moderate '{"type":"policy","site":"ann.example","policy":"blocked"}'
+moderate '{"type":"withheld","why":"blocked"}'
+```
+
+```json
+{"type":"ruled","changed":true}
+{"type":"withheld","entries":1,"more":false}
+{"type":"withheld_comment","id":"ann.example/7","parent":"blog.example/tea","published":"2027-01-05T10:00:00.000Z","author":"Ann","body":"Milk first?","version":"4b810516c129b93790a9d3d4d64e506dea51cc780ff2640ff1200380ee2bee45"}
+```
+
+If the site has real readers too, hold it instead, and approve each good comment with the `version` that you read. If the site changes that comment, it goes back on the `held` list.
+
+```bash
+moderate '{"type":"policy","site":"ann.example","policy":"held"}'
+moderate '{"type":"withheld","why":"held"}'
+moderate '{"type":"approve","id":"ann.example/7","version":"4b810516c129b93790a9d3d4d64e506dea51cc780ff2640ff1200380ee2bee45"}'
+```
+
+For a single bad comment, hide it. It stays hidden whatever its site sends, and even once the site is open again, until you `unhide` it.
+
+```bash
+moderate '{"type":"hide","id":"ann.example/7"}'
+moderate '{"type":"policy","site":"ann.example","policy":"open"}'
+moderate '{"type":"policies"}'
+```
+
+A blocked site's comments still take up memory, up to its quota. To stop it sending, take its token away and restart the server.
+
 ## The protocol
 
 Each message is a line of JSON over TCP, with a `type`. Requests may be pipelined, and are answered in order. Read the answers as you send, or after every few hundred requests, since the server stops reading while its answers go unread. The first request must be `hello`. A field with a `?` is optional, and an unknown field is refused.
@@ -62,11 +97,16 @@ Each message is a line of JSON over TCP, with a `type`. Requests may be pipeline
 | `wants` | `after?` | `wants`: `wants`, `more` |
 | `status` | `id` | `placed`: `post`, `depth`; `parked`: `missing`; or `looped` |
 | `thread` | `id` of a post | `thread`: `entries`, and then that many lines |
+| `hide`, `unhide` | `id` | `ruled`: `changed` |
+| `policy` | `site`, `policy` | `ruled` |
+| `approve` | `id`, `version` | `ruled` |
+| `policies` | | `policies`: `policies`, a list of {`site`, `policy`} |
+| `withheld` | `why`, `after?` | `withheld`: `entries`, `more`, and then that many lines |
 
 An id is `site/name`. The site is a host name in lower case, and is the comment's home. The name is 1 to 256 visible ASCII characters. `published` is an RFC 3339 time, `author` is 1 to 256 bytes, and `body` is at most 32 KiB.
 
 **For a site**
-- You may be signed in on 64 connections at once, from whatever addresses. A further `hello` gets `try_later`, and that connection is closed. Themes have no such limit.
+- You may be signed in on 64 connections at once, from whatever addresses. A further `hello` gets `try_later`, and that connection is closed. Themes and moderators have no such limit.
 - `accepted` means that the activity is on disk. It's always safe to send one again, and `changed` is false if it added nothing.
 - Number a comment's edits from 1. The highest `revision` is shown. An edit needs room and doesn't erase the first text, so delete a comment to erase it.
 - A deletion is final. Give it the comment's `place`, so that the answers can be shown even if the original never arrives. Leave `parent` out only for a post. That `place` counts only while no original has arrived, so sending the original repairs a wrong one.
@@ -77,49 +117,63 @@ An id is `site/name`. The site is a host name in lower case, and is the comment'
 **For a theme**
 - A thread starts with its post, at depth 0. Each comment is followed by its answers, oldest first, with ties in the order of their sites and then their names. It all comes from one moment.
 - If memory runs out before any of a thread is sent, you get `try_later`. One that's cut off partway just ends, so count its lines against `entries`.
-- A `comment` line has `id`, `parent?`, `depth`, `published`, `author` and `body`, and `revision` if it was edited. A `placeholder` line has only the first four.
+- A `comment` line has `id`, `parent?`, `depth`, `published`, `author` and `body`, and `revision` if it was edited. A `placeholder` line has only the first four, and doesn't say whether the comment was deleted or is withheld.
 - Ids, authors and bodies are plain text from other sites, so **escape them**. Show the id's site beside the author, since that's the only part that was checked.
+
+**For a moderator**
+- `ruled` means that the ruling is on disk, and `changed` is false if things already stood so. No ruling changes an `accepted`, a status, a want or a quota.
+- A `policy` is `open` (the default), `held` or `blocked`. The latest stands, and any valid site may be named. `policies` lists those that aren't open, in order of site.
+- A comment whose original has arrived, and that isn't deleted, is withheld for the first of these reasons that applies: `hidden`, if its id is; `blocked`, if its site is, even if it's approved; or `held`, if its site is and it isn't approved. Its answers are each judged for themselves. An id may be hidden before it arrives.
+- `withheld` lists the comments that are withheld for the reason `why`, even parked and looped ones, in order of site and then name. A page comes from one moment, and has the first 100 whose ids follow `after`. While `more` is true, ask again with the last id.
+- A `withheld_comment` line has `id`, `parent?`, `published`, `author`, `body`, `revision?` and `version`. Escape its text, as a theme does.
+- A `version` is opaque, and survives restarts. It changes just when the comment's `parent`, `published`, `author`, shown `body` or `revision` does. Such a change ends the approval, and no ruling does.
+- When memory is full, **block the site first**. You can still hide stored comments too, but only some thousands of them (see NOTES.md).
 
 **An `error`** has a `message` and a `code`:
 
 | Code | Meaning |
 |-|-|
 | `invalid` | A field is missing, unknown or out of range. |
-| `forbidden` | You aren't that comment's home site, or you're a theme asking for `wants`. |
+| `forbidden` | You aren't that comment's home site, you asked for `wants` and aren't a site, or you sent a moderator's request and aren't one. |
 | `no_such_post` | That id hasn't arrived, or is a reply. |
 | `over_quota` | Your site has no room, and the activity wasn't saved. |
+| `stale` | Nothing was approved, since that isn't the comment's current version, or it's deleted or has no original. |
 | `try_later` | The server is busy or can't save. Send it again, on a new connection if this one closes. |
 | `unauthorized`, `not_json`, `too_long` | The connection is closed. A line may have 256 KiB, and a `hello` 1 KiB. |
 
 ## What's proved, and what's tested
 
-The proofs take the store's word for what its tables do. They begin once a caller has signed in and a request's fields have been copied into an activity, and end at the answers that the core works out, before those are sent. They cover the calls that finish, and assume that the data folder was written only by this server. In data from before originals beat deletions, a deleted comment counts as if its original hadn't arrived.
+The proofs take the store's word for what its tables do. They begin once a caller has signed in and a request's fields have been copied into an activity or a ruling, and end at the answers that the core works out, before those are sent. They cover the calls that finish, and assume that the data folder was written only by this server. In data from before originals beat deletions, a deleted comment counts as if its original hadn't arrived.
 
 **Proved**
-- **Home sites.** The store is changed in just one place, and only for the home site of the comment that's named. An activity changes no other comment, and is `accepted` only after the store has confirmed it.
-- **Any order.** Two servers that accepted the same activities, in any order and with any repeats, store the same comments, and work out the same threads, statuses and wants. Near a quota, which activities are accepted can depend on their order.
+- **Home sites.** Only activities and rulings change the store, and an activity only does so for the home site of the comment that's named. An activity changes no other comment, and is `accepted` only after the store has confirmed it.
+- **Any order.** Two servers that accepted the same activities, in any order and with any repeats, store the same comments, and work out the same statuses and wants. They work out the same threads if the same rulings stand, or if both have nothing hidden and every site open, when only deleted comments are left out. Near a quota, which activities are accepted can depend on their order.
 - **Deletions.** A deleted comment stays deleted, whatever arrives before or after, and its line is a placeholder with no author or body. Only a deletion deletes it.
 - **Places.** Once a comment's original has arrived, a deletion changes the parent and time of no comment, whether it came before or after.
 - **Versions.** An original's place beats a deletion's. Otherwise the earliest `published` and the highest `revision` win, and no change to the store removes a comment or goes back to a version that lost. A line has that original's author, and the edit's body if there is one.
-- **What a thread has.** It has each comment under its post that isn't deleted, a placeholder for each deleted one that has a visible answer somewhere below it, and nothing else. Each is there once, at its true depth, and none is its own ancestor.
+- **What a thread has.** It has each comment under its post that isn't deleted or withheld, a placeholder for each other one that has a visible answer somewhere below it, and nothing else. Each is there once, at its true depth, and none is its own ancestor.
 - **A thread's order.** The post is first. Each comment sits beneath its own parent, and is followed by its answers, oldest first and then by id.
 - **Statuses.** A status names the comment's true post and depth, or the gap above it. It's `looped` just if the chain of parents never ends.
 - **Wants.** After every change, the wants are just the missing pieces that an answer or an edit is waiting for. `accepted` lists those of the comment and its parent. A page has only that site's wants, in order, and the first page skips none.
 - **Quotas.** An activity is over its quota just if it needs more room than its site has left, so a repeat or the deletion of a stored comment never is. A deletion has a quarter of the quota more, which nothing else can use, so a site that's within its quota is never refused one for that. These go by the store's total for the site, which is only tested. A refusal changes nothing, and `changed` is true just if the stored comment is now different.
+- **Rulings.** Only a moderator can rule or read the lists. A ruling does just what it names, changes no comment or want, and is `ruled` only after the store has confirmed it. No activity hides or unhides a comment, approves one or changes a policy.
+- **What's withheld.** A comment's line is a placeholder, just like a deleted one's, if it's hidden, its site is blocked, or its site is held and it isn't approved. Otherwise only a deletion makes it one.
+- **Approvals.** An approval is refused just if its version isn't that of the comment as it would be shown, and a listed version is that of the text beside it. An approval lasts just until the comment is deleted, or its parent, time, author, shown body or revision changes. That different comments get different versions rests on SHA-256, and is only tested.
+- **The lists.** A page of `withheld` has only comments that are withheld for that reason, so none that's deleted. They're in order, and the first page skips none.
 
 That a deleted comment stays deleted is also checked at run time, on every change.
 
 **Only tested**
-- The code between the connection and the core: reading and writing JSON, turning each request into the right activity, handing it to the core, and sending all of its answer. The whole server is compared with a slow model, on random activities and forgeries, before and after a power cut.
-- Which of two versions wins a tie, the total that a site has used, that later pages of wants skip none, and `more`.
+- The code between the connection and the core: reading and writing JSON, turning each request into the right activity or ruling, handing it to the core, and sending all of its answer. The whole server is compared with a slow model, on random activities, forgeries and rulings, before and after a power cut.
+- Which of two versions wins a tie, the total that a site has used, that later pages of wants and of withheld comments start in the right place and skip none, `more`, and the list of policies.
 - That working out a thread or a status finishes, even if replies form a loop.
-- Checking a caller's token, the limit on wrong ones, and TLS. A refused `hello`, the log and the saved data don't give a token away.
+- Checking a caller's token and role, the limit on wrong ones, and TLS. A refused `hello`, the log and the saved data don't give a token away.
 - That a site is signed in on at most 64 connections, even if its hellos race, and that one stops counting when it ends.
 - The limits on threads that are being sent (4 for a caller, 32 in all, and 2 minutes each), and on idle connections and slow lines.
 - That the server stops working out statuses and threads for a caller who has hung up. It's proved only that the waiting answers are sent first.
-- That confirmed activities survive crashes, power cuts and a failing disk, and that racing callers get the same thread. These are simulated.
-- That data from before originals beat deletions still opens, and can be repaired.
-- On the built server, threads that are 40,000 deep and 40,000 wide, and deleting a comment and asking for threads when the memory is full.
+- That confirmed activities and rulings survive crashes, power cuts and a failing disk, that racing callers get the same thread, and that an edit which races an approval isn't shown. These are simulated.
+- That data from before originals beat deletions still opens, with no rulings, and can be repaired.
+- On the built server, threads that are 40,000 deep and 40,000 wide, and deleting a comment, hiding, blocking and asking for threads when the memory is full. Also that a ruling or a page takes under a second with 100,000 comments stored.
 
 ## The files in src/
 
@@ -127,9 +181,10 @@ That a deleted comment stays deleted is also checked at run time, on every chang
 |-|-|
 | comment.stet | What's known of one comment, and how an activity is merged into it |
 | state.stet | The stored comments, the wants and the quota |
+| moderation.stet, versions.stet | The rulings, what they withhold, and the version that a moderator approves |
 | thread.stet, walk_lemmas.stet | A post's outline, and where a comment stands |
 | ancestry.stet, placeholders.stet, order.stet, layout.stet | What a right thread is, for the proofs: its comments, its placeholders, its order and its nesting |
 | convergence.stet, history.stet, agreement.stet | The proofs that the order of arrival doesn't matter: to one comment, to the stored state and to the answers |
 | ids.stet, access.stet | Ids, signing in and permission |
 | protocol.stet, talk.stet, main.stet | The messages, one connection, and starting up |
-| sending.stet | Which connections are partway through a thread, in case memory runs out |
+| sending.stet | Which connections are partway through a thread or a list, in case memory runs out |
