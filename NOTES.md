@@ -1,21 +1,23 @@
 # Notes
 
 ## Open questions
-- How many hides have to work once memory is full? Each adds its id, in a little room that the store keeps back. At 64 MiB that took about 75,000 short ids, or 2,000 of the longest. Sites' deletions that bring a `place` use the same room, so a site can use it up on purpose, and many large requests can fill it for a moment. `hide` then gets `try_later`. Blocking a site that has comments needs no room, so that still works. To keep the room for moderators, those deletions would have to be refused, and they aren't, since sites are to carry on as before.
+- What should the branch of a comment in a loop be? `branch` is to work for any comment whose place is known, but this one's parent is also among its answers, or is itself, so its page would show it as its own ancestor. Rule 4 forbids that, so it has 0 entries. A comment that's only below a loop has its branch as usual.
 
 ## Rules that must always hold
 1. Only my comment's home site can write, edit or delete it.
 2. Once I delete my comment, it stays deleted, even if its original or an edit arrives afterward.
-3. The same accepted activities, with the same rulings standing, give the same thread, in any order and however often each is repeated. With nothing hidden and every site open, it's the thread that there would be without moderation.
+3. The same accepted activities, with the same rulings standing, give the same thread or branch, in any order and however often each is repeated. With nothing hidden and every site open, it's the thread that there would be without moderation.
 4. No comment is shown as its own ancestor.
 5. Unless it's withheld itself, my reply is shown once all of its ancestors have arrived, even if they were deleted or are withheld. A deleted or withheld comment leaves a placeholder just when it has visible answers.
 6. An activity or a ruling that the server confirmed is never lost, even in a crash.
 7. Once my comment's original has arrived, no deletion moves it or the answers to it, in any order of arrival.
 8. Only a deletion can take my site past its quota, and never by more than a quarter.
 9. No site is signed in on more than 64 connections at once.
-10. Only a moderator can rule, and no thread ever shows a withheld comment's author or body.
+10. Only a moderator can rule, and no thread or branch ever shows a withheld comment's author or body.
 11. While a site is held, readers see of its comments only exactly what a moderator approved, whatever it sends afterward.
 12. No ruling changes an `accepted`, a status, a want or a quota, and none keeps, lists or brings back a deleted comment's author or body.
+13. If a comment is in a thread, its branch has just the lines that the thread has for it and for everything below it, in the same order. Only the depths differ.
+14. Asking for a branch changes nothing, and makes nothing wanted.
 
 ## Other rules
 - The protocol is our own, and isn't ActivityPub. A site joins by a token from the blog's owner, so one site can't relay another's comments.
@@ -27,8 +29,9 @@
 - In data that was saved before originals beat deletions, a deleted comment's place counts as a deletion's until its original is sent again. An earlier build won't start on the data once it records an original's place for a deleted comment.
 - Of two edits with the same revision, the one whose body sorts last is shown.
 - `published` is the home site's word. It may be in the future or before its parent's, but must be in the years 0 to 9999 in UTC. It's kept to the microsecond.
-- Replies that form a loop are accepted, since refusing the last one would depend on the order. Neither they nor their answers are shown.
+- Replies that form a loop are accepted, since refusing the last one would depend on the order. They're never shown, and their branches have 0 entries. Their other answers are in no thread, but each has its own branch.
 - A deleted or withheld post with no visible answers has a thread of 0 entries.
+- A parked comment can be read in a branch, by anyone who has a token. So a branch's `parent` may name an id that has no branch yet, or one with 0 entries.
 - The `status` of an id that hasn't arrived is `parked`, with that id as `missing`.
 - Parked replies, wants and the record of a deletion never expire, and a want can't be declined. A parent stays wanted even if the replies to it are deleted.
 - A comment counts for 2 KiB of its site's quota, plus its author, its original body and its latest edit. Deleting it frees all but the 2 KiB. An activity that needs no more room is never `over_quota`, even if the quota has been lowered.
@@ -39,13 +42,14 @@
 - A comment may be approved whatever its site's policy, and even while it's hidden. The approval counts whenever the site is held. No request takes one back, so hide the comment instead.
 - Any text is a valid `version`, so a made-up one is `stale`, and so is another comment's. A request's fields are checked before its caller, so a malformed ruling is `invalid` to everyone.
 - When memory is full, hiding a stored comment, unhiding and setting a policy still work, while the room that's kept back lasts. A site's policy needs none of it, once a new comment of that site has been stored by a build that moderates. Approving, or hiding an id that isn't stored, may get `try_later`. When the disk is full, any ruling may.
+- Hides need only work while the room that's kept back lasts, and no deletion is refused to save that room. At 64 MiB it takes about 75,000 short ids, or 2,000 of the longest. Deletions that bring a `place` use it too, and many large requests can fill it for a moment. `hide` then gets `try_later`.
 - Rulings never expire, count toward no quota, and don't record which moderator made them. An earlier build won't start on the data once a ruling or a new comment has been saved.
 - A page of `withheld` doesn't wait for a turn, as a thread does. Like one, it may be cut off partway if memory runs short, so count its lines against `entries`.
-- Every caller who has a token may read any thread or status. The tokens file is read only at startup.
+- Every caller who has a token may read any thread, branch or status. The tokens file is read only at startup.
 - A public address may try 30 wrong tokens, and then one every 2 seconds. Until then it gets `try_later`, unless the token that it sends has 16 bytes or more. A private address has no such limit, so neither does anyone behind a TCP proxy.
 - A site's connection counts toward its 64 until the server sees that it has ended, which is at its next read or write. So if a site hangs up while a thread waits for its turn, that takes until the wait is over.
 - Statuses have no limit, so one site can keep every core busy with them. Other callers are still served.
-- A caller is sent up to 4 threads at once, and all callers 32. A request gets `try_later` if it waits 10 seconds for either kind of turn. A thread has to be read within 2 minutes, and may be cut off partway, with no error, if memory runs short. So count its lines against `entries`.
+- A caller is sent up to 4 threads at once, and all callers 32. A request gets `try_later` if it waits 10 seconds for either kind of turn. A thread has to be read within 2 minutes, and may be cut off partway, with no error, if memory runs short. So count its lines against `entries`. A branch counts as a thread, here and in every other limit on sending one.
 - If memory runs out before any of a thread is sent, or during any other request, the caller gets `try_later`, and the connection is closed. Once memory is full, that happens each time to a thread of some thousands of comments.
 - A caller has to read while it sends, since only the network's buffers hold its unread answers.
 - A connection is closed after 5 idle minutes, if a line takes over 30 seconds to arrive, or if the caller reads nothing of a waiting answer for a minute. Requests that a caller sent before hanging up may not be carried out.
