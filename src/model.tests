@@ -137,6 +137,21 @@ fn Model.thread(self, name: Str) -> List<Text>? {
   if @spot(name)?.parent == "" { @lines(name, "", 0) } else { none }
 }
 
+fn Model.is_own_ancestor(self, name: Str) -> Bool {
+  var current: Text = name
+  for _ in names {
+    current = @spot(current)?.parent else return false
+    if current == name { return true }
+  }
+
+  false
+}
+
+fn Model.branch(self, name: Str) -> List<Text>? {
+  spot = try @spot(name)
+  if @is_own_ancestor(name) { [] } else { @lines(name, spot.parent, 0) }
+}
+
 fn Model.need(self, name: Str) -> Text? {
   is_edited = @sent.any(sent => sent is :revision(id, _, _) and id == name)
   is_answered = not @answers(name).is_empty()
@@ -203,15 +218,14 @@ fn described(line: Response) -> Text {
   "{id} {parent?.text() else ""} {depth} {at.seconds()} {text}"
 }
 
-fn real_thread(state: State, name: Str) -> List<Text>? {
-  (try thread.outline(state, id_of(name))).map(entry => {
-    described(Response.for_entry(state, entry.id, entry.depth))
-  })
+fn real_lines(state: State, outline: List<thread.Entry>?) -> List<Text>? {
+  (try outline).map(entry => described(Response.for_entry(state, entry.id, entry.depth)))
 }
 
 fn expect_to_agree(state: State, model: Model) {
   for name in names {
-    expect real_thread(state, name) == model.thread(name)
+    expect real_lines(state, thread.outline(state, id_of(name))) == model.thread(name)
+    expect real_lines(state, thread.branch(state, id_of(name))) == model.branch(name)
     expect state.wanted.get(id_of(name))?.name == model.need(name)
     expect thread.standing(state, id_of(name)) == model.standing(name)
 

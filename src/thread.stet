@@ -1,5 +1,6 @@
-// Works out a post's thread. No tree is stored, so a reply whose parent is missing is parked just
-// by being out of reach of any post, and joins its thread as soon as the gap is filled.
+// Works out a post's thread, or any comment's branch. No tree is stored, so a reply whose parent is
+// missing is parked just by being out of reach of any post, and joins its thread as soon as the gap
+// is filled.
 part walk_lemmas
 
 import ./ancestry { Steps, ancestor, has_no_top, is_under, leads_to }
@@ -9,12 +10,10 @@ import ./order { above, comes_before, is_in_order }
 import ./placeholders { is_shown, is_whole }
 import ./state { State }
 
-// One line of a thread. The post has depth 0.
+// One line of a thread or a branch. The comment at its top has depth 0.
 pub data Entry { id: CommentId, depth: Int }
 
-// Lists a thread from the top down, with each comment followed by its answers. A removed comment,
-// which is one that's deleted or withheld, is listed only if it has a visible answer somewhere
-// below it. Returns none if there's no such post.
+// Lists a thread, which is its post's branch. Returns none if there's no such post.
 pub fn outline(state: State, post: CommentId) -> List<Entry>? {
   claim (result is not none) == state.is_post(post)
 
@@ -41,9 +40,19 @@ pub fn outline(state: State, post: CommentId) -> List<Entry>? {
   claim if result is some(entries) { has_no_repeats(entries) and is_nested(state, post, entries) }
   claim if result is some(entries) { has_oldest_answers_first(state, entries) }
 
-  if not state.is_post(post) { return none }
-  lines = without_unanswered_removals(state, whole_tree(state, post))
-  proof layout.is_drawn_right(state, post, lines)
+  if state.is_post(post) { branch(state, post) } else { none }
+}
+
+// Lists a comment and all that's below it, with each comment followed by its answers. A removed
+// comment, which is one that's deleted or withheld, is listed only if it has a visible answer
+// somewhere below it. Returns none if the comment's place isn't known.
+pub fn branch(state: State, top: CommentId) -> List<Entry>? {
+  if state.comments.get(top)?.place() is none { return none }
+
+  // A comment that's in a loop would be shown as its own ancestor.
+  tree = whole_tree(state, top) else return []
+  lines = without_unanswered_removals(state, tree)
+  proof layout.is_drawn_right(state, top, lines)
   lines
 }
 
@@ -63,21 +72,22 @@ spec fn has_no_bare_placeholder(state: State, entries: [Entry]) -> Bool {
   }
 }
 
-fn whole_tree(state: State, post: CommentId) -> List<Entry> {
-  proved require state.parent_of(post) is none
-  claim every entry: Entry {
-    result.has(entry) == is_under(state, post, entry.id, entry.depth)
+// Returns none if the comment is its own ancestor.
+fn whole_tree(state: State, top: CommentId) -> List<Entry>? {
+  claim if result is some(tree) {
+    every entry: Entry {
+      tree.has(entry) == is_under(state, top, entry.id, entry.depth)
+    }
   }
 
-  claim is_in_order(state, result)
+  claim if result is some(tree) { is_in_order(state, tree) }
 
-  // A thread may be too deep to recurse over. This ends even if replies form a loop, because each
-  // has just one parent, so a loop can't be reached from a post.
-  var entries = List<Entry>(), to_visit: List<Entry> = [Entry { id: post, depth: 0 }]
+  // A thread may be too deep to recurse over. Each comment has just one parent, so the only loop
+  // that this can reach is one that leads back to the top.
+  var entries = List<Entry>(), to_visit: List<Entry> = [Entry { id: top, depth: 0 }]
   while to_visit.pop() is some(entry) {
-    invariant every e in to_visit { is_under(state, post, e.id, e.depth) }
-    invariant entries.has(Entry { id: post, depth: 0 })
-      or to_visit.has(Entry { id: post, depth: 0 })
+    invariant every e in to_visit { is_under(state, top, e.id, e.depth) }
+    invariant entries.has(Entry { id: top, depth: 0 }) or to_visit.has(Entry { id: top, depth: 0 })
     invariant every e in entries { has_answers_of(state, e, entries, to_visit) }
 
     // What's listed is in order, and so is what's left if it's read from the top of the stack.
@@ -87,6 +97,8 @@ fn whole_tree(state: State, post: CommentId) -> List<Entry> {
     invariant every e in entries {
       every later in to_visit { comes_before(state, e, later) }
     }
+
+    if entry.depth > 0 and entry.id == top { return none }
 
     spec waiting = to_visit
     spec done = entries
@@ -113,9 +125,9 @@ fn whole_tree(state: State, post: CommentId) -> List<Entry> {
   }
 
   prove every e: Entry {
-    if is_under(state, post, e.id, e.depth) { entries.has(e) }
+    if is_under(state, top, e.id, e.depth) { entries.has(e) }
   } by {
-    has_all_descendants(state, post, entries, e.id, e.depth)
+    has_all_descendants(state, top, entries, e.id, e.depth)
   }
 
   entries
