@@ -6,7 +6,7 @@ import server/scenarios { close, power_loss, start }
 import ./examples { delete, deliver, id_of, post, reply, revise, state_after }
 import ./history { Activity }
 import ./main { about, is_error, send, sign_in, with_server }
-import ./protocol { Delete, FormerPlace, Response, Want }
+import ./protocol { Code, Delete, FormerPlace, Response, Want }
 import ./state { OverQuota, State }
 import ./thread
 
@@ -323,17 +323,22 @@ fn Model.wants(self, ids: [Text]) -> List<Want> {
   ids.filter_map(id => @need(id).map(need => Want { id: id_of(id), need }))
 }
 
+fn expect_lines(request: Str, expected: List<Text>?, if_none: Code) {
+  answer = ask("ann", request)
+  if expected is some(lines) {
+    expect answer[0] is :thread(head) and head.entries == lines.size
+    expect answer[1..].map(line => described(line)) == lines
+  } else {
+    expect answer is [:error(refusal)] and refusal.code == if_none
+  }
+}
+
 fn expect_server_to_agree(model: Model) {
   for name in names {
     expect ask("ann", about("status", name)) == [Response.for_standing(model.standing(name))]
 
-    answer = ask("ann", about("thread", name))
-    if model.thread(name) is some(lines) {
-      expect answer[0] is :thread(head) and head.entries == lines.size
-      expect answer[1..].map(line => described(line)) == lines
-    } else {
-      expect answer is [:error(refusal)] and refusal.code is :no_such_post
-    }
+    expect_lines(about("thread", name), model.thread(name), :no_such_post)
+    expect_lines(about("branch", name), model.branch(name), :no_such_comment)
   }
 
   for site in sites {

@@ -22,7 +22,7 @@ fn start_again() {
 }
 
 // Starts the server, with blog/p posted at 09:00.
-fn with_blog(scenario: fn()) {
+pub fn with_blog(scenario: fn()) {
   var tokens = "theme 0 secret-token-of-theme\nmoderator 2 secret-token-of-moderator\n"
   for site in sites { tokens.add("{site} 1 secret-token-of-{site}\n") }
   settings = ["--listen", "127.0.0.1:8090", "--tokens", "tokens"]
@@ -34,7 +34,7 @@ fn with_blog(scenario: fn()) {
 }
 
 // Ids are shortened in these tests, so spam/1 is spam.example/1.
-fn full(id: Str) -> Text { id.replace("/", ".example/") }
+pub fn full(id: Str) -> Text { id.replace("/", ".example/") }
 fn short(id: Str) -> Text { id.replace(".example/", "/") }
 
 fn ask(caller: Str, request: Str) -> List<Response> {
@@ -44,7 +44,7 @@ fn ask(caller: Str, request: Str) -> List<Response> {
 // ## Activities
 // Each is sent by its home site, has to be accepted, and returns `changed`.
 
-fn submit(kind: Str, id: Str, fields: Str = "") -> Bool {
+pub fn submit(kind: Str, id: Str, fields: Str = "") -> Bool {
   request = `{"type":"` + kind + `","id":"` + full(id) + `"` + fields + "}"
   [:accepted(answer)] = ask(full(id).cut('/').0, request) else panic("it wasn't accepted")
   answer.changed
@@ -54,11 +54,11 @@ fn original_fields(time: Str, body: Str) -> Text {
   `,"published":"2027-01-05T` + time + `:00Z","author":"Pat","body":"` + body + `"`
 }
 
-fn reply(id: Str, parent: Str, time: Str, body: Str = "Hello") -> Bool {
+pub fn reply(id: Str, parent: Str, time: Str, body: Str = "Hello") -> Bool {
   submit("reply", id, `,"parent":"` + full(parent) + `"` + original_fields(time, body))
 }
 
-fn revise(id: Str, revision: Int, body: Str) -> Bool {
+pub fn revise(id: Str, revision: Int, body: Str) -> Bool {
   submit("edit", id, `,"revision":` + "{revision}" + `,"body":"` + body + `"`)
 }
 
@@ -70,14 +70,14 @@ fn rule(request: Str) -> Bool {
   answer.changed
 }
 
-fn hide(id: Str) -> Bool { rule(about("hide", full(id))) }
+pub fn hide(id: Str) -> Bool { rule(about("hide", full(id))) }
 fn unhide(id: Str) -> Bool { rule(about("unhide", full(id))) }
 
 fn policy_request(site: Str, policy: Str) -> Text {
   `{"type":"policy","site":"` + site + `","policy":"` + policy + `"}`
 }
 
-fn set_policy(site: Str, policy: Str) -> Bool { rule(policy_request("{site}.example", policy)) }
+pub fn set_policy(site: Str, policy: Str) -> Bool { rule(policy_request("{site}.example", policy)) }
 
 fn approve_request(id: Str, version: Str) -> Text {
   `{"type":"approve","id":"` + full(id) + `","version":"` + version + `"}`
@@ -93,9 +93,9 @@ fn is_stale(id: Str, version: Str) -> Bool {
 
 const policies_request = `{"type":"policies"}`
 
-// The thread of blog/p, with a > for each level and a placeholder in brackets.
-fn drawn() -> Text {
-  request = about("thread", full("blog/p"))
+// A thread or a branch, with a > for each level and a placeholder in brackets.
+pub fn drawn(kind: Str = "thread", id: Str = "blog/p") -> Text {
+  request = about(kind, full(id))
   for caller in ["moderator", "spam.example"] {
     expect send(caller, request) == send("theme", request)
   }

@@ -32,6 +32,7 @@ pub type Request =
   | wants(WantsQuery)
   | status(About)
   | thread(About)
+  | branch(About)
   | hide(About)
   | unhide(About)
   | policy(SitePolicy)
@@ -131,16 +132,17 @@ pub data WithheldComment {
 pub data Refusal { code: Code, message: Text }
 
 // Why a request was refused, and whether the server then closes the connection.
-pub table Code | closes: Bool {
-  not_json     | true  // The client may be speaking some other protocol.
-  too_long     | true
-  unauthorized | true
-  invalid      | false
-  forbidden    | false
-  over_quota   | false
-  no_such_post | false
-  stale        | false
-  try_later    | false
+pub table Code    | closes: Bool {
+  not_json        | true  // The client may be speaking some other protocol.
+  too_long        | true
+  unauthorized    | true
+  invalid         | false
+  forbidden       | false
+  over_quota      | false
+  no_such_post    | false
+  no_such_comment | false
+  stale           | false
+  try_later       | false
 }
 
 pub fn parse<T: Json + Owned>(line: [u8]) -> T {

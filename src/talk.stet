@@ -30,6 +30,7 @@ pub const options: listener.Options = listener.Options {
 const connections_per_site = slots.Limit { name: "connections", max_per_key: 64 }
 
 // Sending a thread holds its outline and a snapshot in memory, so slow readers have to be limited.
+// A branch counts as a thread.
 const max_threads_per_caller = 4
 const max_threads_in_all = 32
 const max_wait_for_turn = 10s
@@ -95,6 +96,7 @@ fn respond(edit connection: listener.Connection, caller: Caller, quota: Size, li
   // long, so those replies go out first. That's also how a caller who has hung up is noticed.
   claim before thread.standing(_, _) { listener.Connection.flush returned _ }
   claim before thread.outline(_, _) { listener.Connection.flush returned _ }
+  claim before thread.branch(_, _) { listener.Connection.flush returned _ }
   claim before State.withheld(_, _, _, _) { listener.Connection.flush returned _ }
 
   response = match protocol.parse<Request>(line) {
@@ -104,7 +106,8 @@ fn respond(edit connection: listener.Connection, caller: Caller, quota: Size, li
     :delete(deletion) => save(caller, deletion.id, deletion.news(), quota)
     :wants(query) => list_wants(caller, query.after)
     :status(about) => find_status(edit connection, about.id)
-    :thread(about) => return send_thread_in_turn(edit connection, caller, about.id)
+    :thread(about) => return send_thread_in_turn(edit connection, caller, :thread(about.id))
+    :branch(about) => return send_thread_in_turn(edit connection, caller, :branch(about.id))
     :hide(about) => rule(caller, :hide(about.id))
     :unhide(about) => rule(caller, :unhide(about.id))
     :policy(choice) => rule(caller, :policy(choice.site, choice.policy))
@@ -198,11 +201,31 @@ fn find_status(edit connection: listener.Connection, id: CommentId) -> Response 
   Response.for_standing(cores.compute(() => thread.standing(state, id)) else fail busy)
 }
 
-fn send_thread_in_turn(edit connection: listener.Connection, caller: Caller, post: CommentId) {
+// What a reader asked for. A branch is sent just as a thread is.
+type Extent = thread(post: CommentId) | branch(top: CommentId)
+
+fn Extent.outline(self, state: State) -> List<thread.Entry>? {
+  match self {
+    :thread(post) => thread.outline(state, post)
+    :branch(top) => thread.branch(state, top)
+  }
+}
+
+fn Extent.not_found(self) -> Refusal {
+  match self {
+    :thread(_) => Refusal { code: :no_such_post, message: "no post has that id" }
+    :branch(_) => Refusal { code: :no_such_comment, message: "that comment's place isn't known" }
+  }
+}
+
+fn send_thread_in_turn(edit connection: listener.Connection, caller: Caller, extent: Extent) {
+  // **Reading.** Asking for a thread or a branch changes nothing, so it makes nothing wanted.
+  claim never uses saved_state.Database.change
+
   connection.flush()
   in_turn("threads for {caller.name}", max_threads_per_caller, () => {
     in_turn("threads", max_threads_in_all, () => {
-      tasks.limit_waits(max_time_to_send_thread, () => send_thread(edit connection, post))
+      tasks.limit_waits(max_time_to_send_thread, () => send_thread(edit connection, extent))
     })
   })
 }
@@ -212,10 +235,10 @@ fn in_turn(line: Str, max_at_once: Int, work: fn() fails Refusal | listener.EndR
 }
 
 // The whole thread comes from one snapshot, whatever arrives while it's being sent.
-fn send_thread(edit connection: listener.Connection, post: CommentId) {
+fn send_thread(edit connection: listener.Connection, extent: Extent) {
   state = database.state()
-  found = cores.compute(() => thread.outline(state, post)) else fail busy
-  entries = found else fail Refusal { code: :no_such_post, message: "no post has that id" }
+  found = cores.compute(() => extent.outline(state)) else fail busy
+  entries = found else fail extent.not_found()
 
   head = Response.thread(ThreadHead { entries: entries.size })
   send_lines(edit connection, head, entries, it => Response.for_entry(state, it.id, it.depth))
