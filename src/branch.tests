@@ -1,5 +1,6 @@
 // These tests ask the real main for branches, on a simulated network, disk and clock. Ids are
 // shortened, so ann/1 is ann.example/1.
+import tasks
 import server/scenarios
 import ./main { about, is_error, send }
 import ./moderator { drawn, full, hide, reply, revise, set_policy, submit, with_blog }
@@ -117,5 +118,22 @@ test "a comment has an empty branch just while it's in a loop" {
     // An earlier original moves it out of the loop.
     expect reply("bob/1", "blog/p", "09:30")
     expect drawn_branch("bob/1") == "bob/1 >ann/1 >>ann/2"
+  })
+}
+
+test "a branch that races a reply which closes a loop is whole or empty" {
+  with_blog(() => {
+    expect reply("ann/1", "bob/1", "10:00") and reply("ann/2", "ann/1", "11:00")
+    whole = read_branch("ann/1")
+    (_, answers) = simulate(
+      only: [],
+      () => tasks.all(
+        () => reply("bob/1", "ann/2", "12:00"),
+        () => tasks.map(["theme", "moderator"], caller => read_branch("ann/1", caller)),
+      ),
+    )
+
+    expect answers.all(answer => answer == whole or answer == no_entries)
+    expect read_branch("ann/1") == no_entries
   })
 }

@@ -502,17 +502,17 @@ fn post_large_thread() {
   }
 }
 
-// Asks for that thread on a new connection, and doesn't read it.
-fn ask_and_stall(connection: Str, name: Str) {
+// Asks for that thread, or its post's branch, on a new connection, and doesn't read it.
+fn ask_and_stall(connection: Str, name: Str, kind: Str = "thread") {
   sign_in(connection, name)
-  expect write_bytes(connection, "{about("thread", "blog/1")}\n", 0s).bytes().is_empty()
+  expect write_bytes(connection, "{about(kind, "blog/1")}\n", 0s).bytes().is_empty()
   wait(1s)
 }
 
 test "a slow reader gets the thread as it was when they asked" {
   with_server(() => {
     post_large_thread()
-    ask_and_stall("slow", "theme")
+    ask_and_stall("slow", "theme", each("thread", "branch"))
     expect send("ann", about("delete", "ann/7")) == changed
     expect send("bob", reply_to("ann/6", "bob/1")) == changed
     received = write_bytes("slow", "", 10s).bytes().utf8_lossy()
@@ -553,12 +553,27 @@ test "32 threads are sent at once, and the next waits 10 seconds for a turn" {
   })
 }
 
-// Reads the thread of blog/1 at 1,000 bytes a second for this long, so that the listener never
-// takes the reader for a silent one, and then reads the rest at once. Returns what arrived.
-fn read_slowly(time: Duration) -> Text {
+test "branches and threads wait for the same turns, a caller's 4 and everyone's 32" {
+  (stalled, asked) = each(("branch", "thread"), ("thread", "branch"))
+  (count, caller) = each((4, "reader0"), (32, "theme"))
+  readers = List.filled_by(8, i => "reader{i} 0 secret-token-of-reader{i}\n").join("")
+  with_server(readers, () => {
+    post_large_thread()
+    for i in 0..count { ask_and_stall("stalled-{i}", "reader{i / 4}", stalled) }
+    sign_in("late", caller)
+    refusal = write_bytes("late", "{about(asked, "blog/1")}\n", 20s)
+    expect is_error(refusal.bytes().utf8_lossy(), "try_later")
+
+    close("stalled-0")
+    expect send("late", about(asked, "blog/1")).lines().size == 10
+  })
+}
+
+// Reads the thread or branch of blog/1 at 1,000 bytes a second for this long, so that the listener
+// never takes the reader for a silent one, and then reads the rest at once. Returns what arrived.
+fn read_slowly(kind: Str, time: Duration) -> Text {
   :ok(socket) = Net.connect("127.0.0.1", 8090) else panic("the server isn't listening")
-  expect Net.write(socket, "{hello("secret-token-of-theme")}\n{about("thread", "blog/1")}\n")
-    is :sent
+  expect Net.write(socket, "{hello("secret-token-of-theme")}\n{about(kind, "blog/1")}\n") is :sent
   var received = List<u8>()
   for _ in 0..time.seconds() {
     wait(1s)
@@ -570,12 +585,13 @@ fn read_slowly(time: Duration) -> Text {
 }
 
 test "a thread that's read slowly is cut off after 2 minutes, and not before" {
+  kind = each("thread", "branch")
   with_server(() => {
     post_large_thread()
     whole = `{"type":"welcome","name":"theme"}` + "\n{read_thread("blog/1").join("\n")}\n"
-    expect read_slowly(118s) == whole
+    expect read_slowly(kind, 118s) == whole
 
-    part = read_slowly(122s)
+    part = read_slowly(kind, 122s)
     expect whole.starts_with(part) and part.size == 120 * 1_000
   })
 }
@@ -583,7 +599,7 @@ test "a thread that's read slowly is cut off after 2 minutes, and not before" {
 // Work takes no time in a scene, so the post at the end shows how far the server went.
 test "the server stops working through a caller's statuses or threads once they've hung up" {
   with_server(() => {
-    reads = "{about(each("status", "thread"), "blog/1")}\n".repeat(10)
+    reads = "{about(each("status", "thread", "branch"), "blog/1")}\n".repeat(10)
     :ok(socket) = Net.connect("127.0.0.1", 8090) else panic("the server isn't listening")
     expect Net.write(socket, "{hello("secret-token-of-blog")}\n{reads}{post("blog/1")}\n") is :sent
     Net.close(socket)
