@@ -1,6 +1,7 @@
 #!/usr/bin/env python3
 """Runs the largest inputs through the built server: a very deep thread that arrives upside down, a
-very wide one, and the longest line. Then kills the server, and reads them again.
+very wide one, and the longest line. Then kills the server, and reads them again. Last, it turns the
+deep one into a loop.
 
 COMMENTS sets each thread's size. 130000 nearly fills a site's default quota.
 """
@@ -29,8 +30,11 @@ class Client:
     def ask(self, request):
         return self.ask_all([request])[0]
 
-    def thread(self, post):
-        return [self.read() for _ in range(self.ask({"type": "thread", "id": post})["entries"])]
+    def thread(self, id, kind="thread"):
+        return [self.read() for _ in range(self.ask({"type": kind, "id": id})["entries"])]
+
+    def branch(self, id):
+        return self.thread(id, "branch")
 
 
 def start_server():
@@ -84,6 +88,11 @@ def check_threads():
     assert [entry["id"] for entry in wide] == ["blog/1"] + wide_ids
     assert wide[0]["body"] == "\x01" * 32_768 and wide[0]["author"] == "\x02" * 256
 
+    below = timed("read the deep branch", lambda: theme.branch("deep/1"))
+    assert below == [{**entry, "depth": entry["depth"] - 1} for entry in deep[1:]]
+    assert timed("read its last reply's", lambda: theme.branch(deep[-1]["id"])) == [{**deep[-1], "depth": 0}]
+    assert timed("read the wide branch", lambda: theme.branch("blog/1")) == wide
+
 
 with open("tokens", "w") as tokens:
     for name, role in [("blog", 1), ("deep", 1), (LONG_SITE, 1), ("theme", 0)]:
@@ -109,6 +118,9 @@ try:
     server.wait()
     server = timed("restart", start_server)
     check_threads()
+
+    deliver("deep", [original("deep/0", f"deep/{COUNT - 1}", published="2026-01-01T00:00:00Z")])
+    assert timed("read a branch in the loop", lambda: Client("theme").branch("deep/1")) == []
 
     server.terminate()
     assert server.wait(30) == 0

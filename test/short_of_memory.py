@@ -98,9 +98,14 @@ try:
         post_thread(size)
     fill_memory()
 
-    [first] = Client("theme").ask_all([{"type": "thread", "id": "blog/20000"}])
-    assert first is not None, "the theme got no answer"
-    assert first == {"type": "thread", "entries": 20_001} or first["code"] == "try_later", first
+    for kind in ["thread", "branch"]:
+        [first] = Client("theme").ask_all([{"type": kind, "id": "blog/20000"}])
+        assert first is not None, "the theme got no answer"
+        assert first == {"type": "thread", "entries": 20_001} or first["code"] == "try_later", first
+
+    # A small branch of that thread still fits.
+    [first] = Client("theme").ask_all([{"type": "branch", "id": "ann/20000-7"}])
+    assert first == {"type": "thread", "entries": 1}, first
 
     for readers in [1, 4, 16]:
         with ThreadPoolExecutor(readers) as pool:
