@@ -1,7 +1,7 @@
 // Proves that two servers which accepted the same activities give the same answers, if the same
 // rulings stand. The claims on the outline and on a standing leave room for just one answer, and
 // read nothing but the stored comments and rulings. Nothing here runs.
-import ./ancestry { Steps, ancestor, is_under }
+import ./ancestry { Steps, ancestor, is_in_loop, is_under }
 import ./history { Activity, has_same_activities, has_same_comments, is_built_from }
 import ./ids { CommentId, Site }
 import ./order { above, comes_before, is_in_order }
@@ -19,13 +19,16 @@ pub proof fn same_activities_give_the_same_answers(
   require is_built_from(a, first) and is_built_from(b, second)
   require has_same_activities(first, second)
 
-  // **Any order.** A thread has the same lines in the same order, and each has the same comment.
+  // **Any order.** A thread or a branch has the same lines in the same order, and each has the same
+  // comment.
   claim has_same_comments(a, b)
 
   spec rulings_agree = has_same_rulings(a, b) or (has_no_restrictions(a) and has_no_restrictions(b))
   claim if rulings_agree {
     thread.outline(a, id) == thread.outline(b, id) and removes_the_same(a, b)
   }
+
+  claim if rulings_agree { thread.branch(a, id) == thread.branch(b, id) }
 
   // Statuses and wants are the same, whatever the rulings.
   claim thread.standing(a, id) == thread.standing(b, id)
@@ -34,9 +37,11 @@ pub proof fn same_activities_give_the_same_answers(
   }
 
   history.same_activities_store_the_same(a, first, b, second)
+  same_loop(a, b, id)
   if rulings_agree
-      and thread.outline(a, id) is some(lines)
-      and thread.outline(b, id) is some(other_lines) {
+      and not is_in_loop(a, id)
+      and thread.branch(a, id) is some(lines)
+      and thread.branch(b, id) is some(other_lines) {
     same_thread(a, b, id, lines)
     has_one_thread(b, id, lines, other_lines)
   }
@@ -127,17 +132,15 @@ proof fn ends_at_post(
   depth: Int,
   standing: Standing,
 ) {
-  require is_under(state, post, id, depth) and state.place_of(post) is not none
+  require is_under(state, post, id, depth) and state.is_post(post)
   require is_standing(state, id, standing)
   claim standing is :placed(found, found_depth) and found == post and found_depth == depth
 
+  ancestry.is_under_ancestor(state, post, id, depth)
   ends_at(state, id, depth, post)
-  if standing is :placed(found, found_depth) { climbs_to_post(state, found, id, found_depth) }
-}
-
-proof fn climbs_to_post(state: State, post: CommentId, id: CommentId, depth: Int) {
-  require is_under(state, post, id, depth)
-  claim ancestor(state, id, depth) == post and state.parent_of(post) is none
+  if standing is :placed(found, found_depth) {
+    ancestry.is_under_ancestor(state, found, id, found_depth)
+  }
 }
 
 // A chain of parents has at most one end.
@@ -185,6 +188,15 @@ proof fn same_standing(a: State, b: State, id: CommentId, standing: Standing) {
   claim is_standing(b, id, standing)
 
   if standing is :placed(post, depth) { same_depth(a, b, post, id, depth) }
+  prove every steps: Steps { ancestor(a, id, steps.count) == ancestor(b, id, steps.count) } by {
+    same_ancestor(a, b, id, steps.count)
+  }
+}
+
+proof fn same_loop(a: State, b: State, id: CommentId) {
+  require has_same_comments(a, b)
+  claim is_in_loop(a, id) == is_in_loop(b, id)
+
   prove every steps: Steps { ancestor(a, id, steps.count) == ancestor(b, id, steps.count) } by {
     same_ancestor(a, b, id, steps.count)
   }

@@ -1,17 +1,14 @@
-// Defines what it means to be in a post's thread, and proves that such a comment isn't its own
+// Defines what it means to be in a thread or a branch, and proves that such a comment isn't its own
 // ancestor. Nothing here runs.
 import ./ids { CommentId }
 import ./state { State }
 
-// Whether `depth` steps from child to parent lead from a comment to the post, which has no parent.
-pub spec fn is_under(state: State, post: CommentId, id: CommentId, depth: Int) -> Bool {
+// Whether `depth` steps from child to parent lead from a comment to `top`.
+pub spec fn is_under(state: State, top: CommentId, id: CommentId, depth: Int) -> Bool {
   claim if result { depth >= 0 }
 
-  if depth <= 0 {
-    return depth == 0 and id == post and state.parent_of(post) is none
-  }
-
-  state.parent_of(id) is some(parent) and is_under(state, post, parent, depth - 1)
+  if depth <= 0 { return depth == 0 and id == top }
+  state.parent_of(id) is some(parent) and is_under(state, top, parent, depth - 1)
 }
 
 pub spec fn ancestor(state: State, id: CommentId, steps: Int) -> CommentId? {
@@ -31,6 +28,19 @@ pub spec fn leads_to(state: State, id: CommentId, top: CommentId) -> Bool {
 // Whether the chain of parents above a comment goes on forever.
 pub spec fn has_no_top(state: State, id: CommentId) -> Bool {
   every steps: Steps { ancestor(state, id, steps.count) is not none }
+}
+
+// Whether a comment is its own ancestor. One that's only below a loop isn't.
+pub spec fn is_in_loop(state: State, id: CommentId) -> Bool {
+  any steps: Steps { steps.count >= 1 and ancestor(state, id, steps.count) == id }
+}
+
+pub proof fn is_under_ancestor(state: State, top: CommentId, id: CommentId, depth: Int) {
+  claim is_under(state, top, id, depth) == (depth >= 0 and ancestor(state, id, depth) == top)
+
+  if depth > 0 and state.parent_of(id) is some(parent) {
+    is_under_ancestor(state, top, parent, depth - 1)
+  }
 }
 
 pub proof fn ancestors_add_up(state: State, id: CommentId, first: Int, then: Int) {
@@ -71,34 +81,49 @@ pub proof fn goes_round(state: State, id: CommentId, first: Int, again: Int, ste
 
 pub proof fn is_not_own_ancestor(
   state: State,
-  post: CommentId,
+  top: CommentId,
   id: CommentId,
   depth: Int,
   steps: Int,
 ) {
-  require is_under(state, post, id, depth) and steps >= 1
+  require not is_in_loop(state, top) and is_under(state, top, id, depth) and steps >= 1
 
-  // **Loops.** No chain of parents leads from a comment in a thread back to itself.
+  // **Loops.** No chain of parents leads from a comment in a thread or a branch back to itself.
   claim ancestor(state, id, steps) != id
 
-  ancestor_is_higher(state, post, id, depth, steps)
-  has_one_depth(state, post, id, depth, depth - steps)
+  is_under_ancestor(state, top, id, depth)
+  ancestors_add_up(state, id, steps, depth)
+  ancestors_add_up(state, id, depth, steps)
+  comes_back(state, top, steps)
 }
 
-pub proof fn has_one_depth(state: State, post: CommentId, id: CommentId, a: Int, b: Int) {
+pub proof fn is_below_no_loop(state: State, top: CommentId, id: CommentId, depth: Int) {
+  require not is_in_loop(state, top) and is_under(state, top, id, depth)
+  claim not is_in_loop(state, id)
+
+  prove every steps: Steps { steps.count < 1 or ancestor(state, id, steps.count) != id } by {
+    if steps.count >= 1 { is_not_own_ancestor(state, top, id, depth, steps.count) }
+  }
+}
+
+pub proof fn has_one_depth(state: State, top: CommentId, id: CommentId, a: Int, b: Int) {
+  require not is_in_loop(state, top)
+
   // Nor can a comment be indented below itself.
-  claim if is_under(state, post, id, a) and is_under(state, post, id, b) { a == b }
+  claim if is_under(state, top, id, a) and is_under(state, top, id, b) { a == b }
 
-  if a > 0 and state.parent_of(id) is some(parent) {
-    has_one_depth(state, post, parent, a - 1, b - 1)
+  if a > 0 and b > 0 {
+    if state.parent_of(id) is some(parent) { has_one_depth(state, top, parent, a - 1, b - 1) }
+  } else {
+    comes_back(state, top, max(a, b))
   }
 }
 
-proof fn ancestor_is_higher(state: State, post: CommentId, id: CommentId, depth: Int, steps: Int) {
-  require is_under(state, post, id, depth) and steps >= 0
-  claim if ancestor(state, id, steps) is some(found) { is_under(state, post, found, depth - steps) }
-
-  if steps > 0 and state.parent_of(id) is some(parent) {
-    ancestor_is_higher(state, post, parent, depth - 1, steps - 1)
+pub proof fn comes_back(state: State, id: CommentId, steps: Int) {
+  claim if steps >= 1 and (is_under(state, id, id, steps) or ancestor(state, id, steps) == id) {
+    is_in_loop(state, id)
   }
+
+  is_under_ancestor(state, id, id, steps)
+  prove Steps { count: steps }.count == steps
 }

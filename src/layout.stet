@@ -1,7 +1,7 @@
 // Says what a theme relies on when it draws a thread by indenting each line to its depth, and
 // proves that of the outline. These rules don't mention how the order is defined, so they'd catch a
 // slip in that definition. Nothing here runs.
-import ./ancestry { is_under }
+import ./ancestry { is_in_loop, is_under }
 import ./ids { CommentId }
 import ./order { above, comes_before, is_in_order }
 import ./placeholders { is_shown }
@@ -14,10 +14,10 @@ pub spec fn has_no_repeats(entries: [Entry]) -> Bool {
   }
 }
 
-// The post is first. For each other line, the nearest earlier one that's less deep is its parent,
+// The top is first. For each other line, the nearest earlier one that's less deep is its parent,
 // and is one level up.
-pub spec fn is_nested(state: State, post: CommentId, entries: [Entry]) -> Bool {
-  (entries.size == 0 or entries[0] == Entry { id: post, depth: 0 }) and every j in 1..entries.size {
+pub spec fn is_nested(state: State, top: CommentId, entries: [Entry]) -> Bool {
+  (entries.size == 0 or entries[0] == Entry { id: top, depth: 0 }) and every j in 1..entries.size {
     any i in 0..j { sits_beneath(state, entries, j, i) }
   }
 }
@@ -39,10 +39,10 @@ pub spec fn has_oldest_answers_first(state: State, entries: [Entry]) -> Bool {
   }
 }
 
-pub proof fn is_drawn_right(state: State, post: CommentId, entries: [Entry]) {
-  require is_thread(state, post, entries)
+pub proof fn is_drawn_right(state: State, top: CommentId, entries: [Entry]) {
+  require is_thread(state, top, entries) and not is_in_loop(state, top)
   claim has_no_repeats(entries)
-  claim is_nested(state, post, entries)
+  claim is_nested(state, top, entries)
   claim has_oldest_answers_first(state, entries)
 
   prove every j in 0..entries.size {
@@ -53,28 +53,28 @@ pub proof fn is_drawn_right(state: State, post: CommentId, entries: [Entry]) {
         }
     }
   } by {
-    compare(state, post, entries[i], entries[j])
+    compare(state, top, entries[i], entries[j])
   }
 
   prove every j in 0..entries.size {
     entries[j].depth == 0 or any i in 0..j { sits_beneath(state, entries, j, i) }
   } by {
-    finds_parent(state, post, entries, j)
+    finds_parent(state, top, entries, j)
   }
 }
 
-proof fn compare(state: State, post: CommentId, a: Entry, b: Entry) {
-  require is_under(state, post, a.id, a.depth) and is_under(state, post, b.id, b.depth)
-  require comes_before(state, a, b)
+proof fn compare(state: State, top: CommentId, a: Entry, b: Entry) {
+  require is_under(state, top, a.id, a.depth) and is_under(state, top, b.id, b.depth)
+  require comes_before(state, a, b) and not is_in_loop(state, top)
   claim a.id != b.id and b.depth > 0
   claim if state.parent_of(a.id) == state.parent_of(b.id) { state.is_older(a.id, b.id) }
 
   order.is_not_before_itself(state, a)
-  ancestry.has_one_depth(state, post, a.id, a.depth, b.depth)
+  ancestry.has_one_depth(state, top, a.id, a.depth, b.depth)
 }
 
-proof fn finds_parent(state: State, post: CommentId, entries: [Entry], j: Int) {
-  require is_thread(state, post, entries) and 0 <= j < entries.size
+proof fn finds_parent(state: State, top: CommentId, entries: [Entry], j: Int) {
+  require is_thread(state, top, entries) and 0 <= j < entries.size
   claim entries[j].depth == 0 or any i in 0..j { sits_beneath(state, entries, j, i) }
 
   answer = entries[j]

@@ -3,7 +3,7 @@
 // is filled.
 part walk_lemmas
 
-import ./ancestry { Steps, ancestor, has_no_top, is_under, leads_to }
+import ./ancestry { Steps, ancestor, has_no_top, is_in_loop, is_under, leads_to }
 import ./ids { CommentId }
 import ./layout { has_no_repeats, has_oldest_answers_first, is_nested }
 import ./order { above, comes_before, is_in_order }
@@ -16,6 +16,7 @@ pub data Entry { id: CommentId, depth: Int }
 // Lists a thread, which is its post's branch. Returns none if there's no such post.
 pub fn outline(state: State, post: CommentId) -> List<Entry>? {
   claim (result is not none) == state.is_post(post)
+  claim if state.is_post(post) { result == branch(state, post) }
 
   // **Threads.** Everything that's listed is under the post, at its true depth.
   claim if result is some(entries) {
@@ -47,20 +48,53 @@ pub fn outline(state: State, post: CommentId) -> List<Entry>? {
 // comment, which is one that's deleted or withheld, is listed only if it has a visible answer
 // somewhere below it. Returns none if the comment's place isn't known.
 pub fn branch(state: State, top: CommentId) -> List<Entry>? {
+  claim (result is not none) == (state.place_of(top) is not none)
+
+  // **Branches.** It has the lines of a thread with this comment at its top, laid out as one is.
+  claim if result is some(entries) { is_branch(state, top, entries) }
+  claim if result is some(entries) { has_no_bare_placeholder(state, entries) }
+  claim if result is some(entries) { has_no_repeats(entries) and is_nested(state, top, entries) }
+  claim if result is some(entries) { has_oldest_answers_first(state, entries) }
+
+  // Everything that's under the top is listed, unless it's removed or the top is in a loop.
+  claim if result is some(entries) and not is_in_loop(state, top) {
+    every entry: Entry {
+      if is_under(state, top, entry.id, entry.depth) and not state.is_removed(entry.id) {
+        entries.has(entry)
+      }
+    }
+  }
+
+  // **Loops.** Nothing that's listed is its own ancestor, and the page never links up into itself.
+  claim if result is some(entries) {
+    every entry in entries {
+      not is_in_loop(state, entry.id) and state.parent_of(top) != entry.id
+    }
+  }
+
   if state.comments.get(top)?.place() is none { return none }
 
   // A comment that's in a loop would be shown as its own ancestor.
   tree = whole_tree(state, top) else return []
   lines = without_unanswered_removals(state, tree)
   proof layout.is_drawn_right(state, top, lines)
+  prove every e in lines { not is_in_loop(state, e.id) and state.parent_of(top) != e.id } by {
+    ancestry.is_below_no_loop(state, top, e.id, e.depth)
+    ancestry.comes_back(state, top, e.depth + 1)
+  }
+
   lines
 }
 
-// A thread has each comment under its post that isn't removed, or has one below it that isn't.
-pub spec fn is_thread(state: State, post: CommentId, entries: [Entry]) -> Bool {
+// A thread has each comment under its top that isn't removed, or has one below it that isn't.
+pub spec fn is_thread(state: State, top: CommentId, entries: [Entry]) -> Bool {
   is_in_order(state, entries) and every entry: Entry {
-    entries.has(entry) == (is_under(state, post, entry.id, entry.depth) and is_shown(state, entry))
+    entries.has(entry) == (is_under(state, top, entry.id, entry.depth) and is_shown(state, entry))
   }
+}
+
+pub spec fn is_branch(state: State, top: CommentId, entries: [Entry]) -> Bool {
+  if is_in_loop(state, top) { entries.size == 0 } else { is_thread(state, top, entries) }
 }
 
 // Each removed comment is followed by a deeper one.
@@ -74,6 +108,7 @@ spec fn has_no_bare_placeholder(state: State, entries: [Entry]) -> Bool {
 
 // Returns none if the comment is its own ancestor.
 fn whole_tree(state: State, top: CommentId) -> List<Entry>? {
+  claim (result is none) == is_in_loop(state, top)
   claim if result is some(tree) {
     every entry: Entry {
       tree.has(entry) == is_under(state, top, entry.id, entry.depth)
@@ -88,6 +123,7 @@ fn whole_tree(state: State, top: CommentId) -> List<Entry>? {
   while to_visit.pop() is some(entry) {
     invariant every e in to_visit { is_under(state, top, e.id, e.depth) }
     invariant entries.has(Entry { id: top, depth: 0 }) or to_visit.has(Entry { id: top, depth: 0 })
+    invariant every e in entries { e.depth == 0 or e.id != top }
     invariant every e in entries { has_answers_of(state, e, entries, to_visit) }
 
     // What's listed is in order, and so is what's left if it's read from the top of the stack.
@@ -98,6 +134,7 @@ fn whole_tree(state: State, top: CommentId) -> List<Entry>? {
       every later in to_visit { comes_before(state, e, later) }
     }
 
+    proof ancestry.comes_back(state, top, entry.depth)
     if entry.depth > 0 and entry.id == top { return none }
 
     spec waiting = to_visit
@@ -128,6 +165,11 @@ fn whole_tree(state: State, top: CommentId) -> List<Entry>? {
     if is_under(state, top, e.id, e.depth) { entries.has(e) }
   } by {
     has_all_descendants(state, top, entries, e.id, e.depth)
+  }
+
+  prove every steps: Steps { steps.count < 1 or ancestor(state, top, steps.count) != top } by {
+    ancestry.is_under_ancestor(state, top, top, steps.count)
+    has_all_descendants(state, top, entries, top, steps.count)
   }
 
   entries
@@ -174,7 +216,9 @@ pub type Standing = placed(post: CommentId, depth: Int) | parked(missing: Commen
 // A chain of parents ends at a post, ends at a gap or never ends, so only one standing is right.
 pub spec fn is_standing(state: State, id: CommentId, standing: Standing) -> Bool {
   match standing {
-    :placed(post, depth) => state.place_of(post) is not none and is_under(state, post, id, depth)
+    :placed(post, depth) => state.place_of(post) is not none
+      and state.parent_of(post) is none
+      and is_under(state, post, id, depth)
     :parked(missing) => state.place_of(missing) is none and leads_to(state, id, missing)
     :looped => has_no_top(state, id)
   }

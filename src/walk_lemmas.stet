@@ -27,19 +27,19 @@ proof fn keeps_answers(
 
 proof fn has_all_descendants(
   state: State,
-  post: CommentId,
+  top: CommentId,
   tree: [Entry],
   id: CommentId,
   depth: Int,
 ) {
-  require any e in tree { e.id == post and e.depth == 0 }
+  require any e in tree { e.id == top and e.depth == 0 }
   require every entry in tree { has_answers_of(state, entry, tree, []) }
-  claim if is_under(state, post, id, depth) {
+  claim if is_under(state, top, id, depth) {
     any e in tree { e.id == id and e.depth == depth }
   }
 
   if depth > 0 and state.parent_of(id) is some(parent) {
-    has_all_descendants(state, post, tree, parent, depth - 1)
+    has_all_descendants(state, top, tree, parent, depth - 1)
   }
 }
 
