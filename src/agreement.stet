@@ -77,7 +77,7 @@ spec fn removes_the_same(a: State, b: State) -> Bool {
 
 // ## Only one answer is right
 
-proof fn has_one_thread(state: State, post: CommentId, one: [Entry], other: [Entry]) {
+pub proof fn has_one_thread(state: State, post: CommentId, one: [Entry], other: [Entry]) {
   require is_thread(state, post, one) and is_thread(state, post, other)
   claim one == other
 

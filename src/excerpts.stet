@@ -1,0 +1,161 @@
+// Proves that a comment's branch is an excerpt of its thread. Nothing here runs.
+import ./agreement
+import ./ancestry { is_under }
+import ./ids { CommentId }
+import ./layout { is_nested }
+import ./order { above, comes_before, is_in_order }
+import ./placeholders { is_shown, is_within }
+import ./state { State }
+import ./thread { Entry, is_thread }
+
+// `top` is any line of the post's thread.
+pub proof fn branch_is_part_of_thread(state: State, post: CommentId, top: Entry) {
+  // **Branches.** It has just the thread's lines for that comment and all that's below it, in the
+  // same order. Only the depths differ.
+  claim if thread.outline(state, post) is some(lines) and lines.has(top) {
+    thread.branch(state, top.id) is some(branch) and branch == excerpt(state, lines, top)
+  }
+
+  lines = thread.outline(state, post) else return
+  if not lines.has(top) { return }
+  branch = thread.branch(state, top.id) else return
+  ancestry.is_below_no_loop(state, post, top.id, top.depth)
+  is_shallow(state, post, lines)
+  is_shallow(state, top.id, branch)
+
+  part = excerpt(state, lines, top)
+  prove every entry in part { branch.has(entry) } by { is_in_branch(state, lines, top, entry) }
+  prove every entry in branch { part.has(entry) } by {
+    is_in_thread(state, post, lines, top, branch, entry)
+  }
+
+  keeps_order(state, lines, top)
+  agreement.has_one_thread(state, top.id, branch, part)
+}
+
+// The lines for `top` and all that's below it, with their depths counted from it.
+pub spec fn excerpt(state: State, lines: [Entry], top: Entry) -> [Entry] {
+  lines.filter(line => is_within(state, line, top)).map(line => counted_from(top, line))
+}
+
+spec fn counted_from(top: Entry, line: Entry) -> Entry {
+  if 0 <= top.depth <= line.depth { Entry { ..line, depth: line.depth - top.depth } } else { line }
+}
+
+proof fn is_in_branch(state: State, lines: [Entry], top: Entry, entry: Entry) {
+  require top.depth >= 0 and excerpt(state, lines, top).has(entry)
+  require every line in lines { is_shown(state, line) }
+  claim is_under(state, top.id, entry.id, entry.depth) and is_shown(state, entry)
+
+  prove every line in lines {
+    if is_within(state, line, top) and counted_from(top, line) == entry {
+      is_under(state, top.id, entry.id, entry.depth) and is_shown(state, entry)
+    }
+  } by {
+    within_is_under(state, line, top)
+    prove every visible: Entry {
+      if is_within(state, visible, line) and not state.is_removed(visible.id) {
+        is_shown(state, entry)
+      }
+    } by {
+      within_is_under(state, visible, line)
+      within_is_under(state, counted_from(top, visible), entry)
+    }
+  }
+}
+
+proof fn is_in_thread(
+  state: State,
+  post: CommentId,
+  lines: [Entry],
+  top: Entry,
+  branch: [Entry],
+  entry: Entry,
+) {
+  require is_thread(state, post, lines) and lines.has(top)
+  require is_thread(state, top.id, branch) and branch.has(entry)
+  require every e in branch { e.depth + top.depth <= Int.max_value() }
+  claim excerpt(state, lines, top).has(entry)
+
+  line = Entry { ..entry, depth: entry.depth + top.depth }
+  depths_add_up(state, post, top, entry.id, entry.depth)
+  within_is_under(state, line, top)
+  prove every visible: Entry {
+    if is_within(state, visible, entry) and not state.is_removed(visible.id) {
+      is_shown(state, line)
+    }
+  } by {
+    within_is_under(state, visible, entry)
+    depths_add_up(state, top.id, entry, visible.id, visible.depth - entry.depth)
+    prove is_within(state, visible, visible) and branch.has(visible)
+    within_is_under(state, Entry { ..visible, depth: visible.depth + top.depth }, line)
+  }
+
+  prove lines.has(line) and counted_from(top, line) == entry
+}
+
+proof fn keeps_order(state: State, lines: [Entry], top: Entry) {
+  require top.depth >= 0 and is_in_order(state, lines)
+  claim is_in_order(state, excerpt(state, lines, top))
+
+  below = lines.filter(line => is_within(state, line, top))
+  prove is_in_order(state, below)
+  prove every j in 0..below.size {
+    every i in 0..j {
+      comes_before(state, counted_from(top, below[i]), counted_from(top, below[j]))
+    }
+  } by {
+    same_order(state, top, below[i], below[j])
+  }
+}
+
+proof fn same_order(state: State, top: Entry, a: Entry, b: Entry) {
+  require top.depth >= 0 and is_within(state, a, top) and is_within(state, b, top)
+  claim comes_before(state, a, b) == comes_before(state, counted_from(top, a), counted_from(top, b))
+  decreases max(a.depth, 0) + max(b.depth, 0)
+
+  within_is_under(state, a, top)
+  within_is_under(state, b, top)
+  if b != top and above(state, b) is some(over_b) { same_order(state, top, a, over_b) }
+  if a != top and above(state, a) is some(over_a) {
+    same_order(state, top, over_a, b)
+    if b != top and above(state, b) is some(over_b) { same_order(state, top, over_a, over_b) }
+  }
+}
+
+proof fn within_is_under(state: State, entry: Entry, top: Entry) {
+  require top.depth >= 0
+  claim is_within(state, entry, top) == is_under(state, top.id, entry.id, entry.depth - top.depth)
+  decreases max(entry.depth, 0)
+
+  if above(state, entry) is some(parent) { within_is_under(state, parent, top) }
+}
+
+proof fn depths_add_up(state: State, top: CommentId, middle: Entry, id: CommentId, depth: Int) {
+  require is_under(state, top, middle.id, middle.depth) and is_under(state, middle.id, id, depth)
+  claim is_under(state, top, id, depth + middle.depth)
+
+  if depth > 0 and state.parent_of(id) is some(parent) {
+    depths_add_up(state, top, middle, parent, depth - 1)
+  }
+}
+
+// This is why the sum of two depths fits in an Int.
+proof fn is_shallow(state: State, top: CommentId, entries: [Entry]) {
+  require is_nested(state, top, entries)
+  claim every j in 0..entries.size { entries[j].depth <= j }
+
+  prove every j in 0..entries.size { entries[j].depth <= j } by {
+    is_no_deeper_than_its_position(state, top, entries, j)
+  }
+}
+
+proof fn is_no_deeper_than_its_position(state: State, top: CommentId, entries: [Entry], at: Int) {
+  require is_nested(state, top, entries) and 0 <= at < entries.size
+  claim entries[at].depth <= at
+  decreases at
+
+  prove every i in 0..at { entries[i].depth <= i } by {
+    is_no_deeper_than_its_position(state, top, entries, i)
+  }
+}
