@@ -46,6 +46,7 @@ pub proof fn same_activities_give_the_same_answers(
     has_one_thread(b, id, lines, other_lines)
   }
 
+  // The first server's standing is right for the second too, and only one is.
   same_standing(a, b, id, thread.standing(a, id))
   has_one_standing(b, id, thread.standing(a, id), thread.standing(b, id))
   prove every other: CommentId { a.parent_of(other) == b.parent_of(other) }
@@ -81,11 +82,10 @@ pub proof fn has_one_thread(state: State, post: CommentId, one: [Entry], other: 
   require is_thread(state, post, one) and is_thread(state, post, other)
   claim one == other
 
-  // Both are in order, and they have the same entries.
   is_strictly_sorted(state, one)
-  is_strictly_sorted(state, other)
-  prove every entry in one { other.has(entry) }
-  prove every entry in other { one.has(entry) }
+  is_strictly_sorted(state, other)               // Both are in order.
+  prove every entry in one { other.has(entry) }  // They have the same entries,
+  prove every entry in other { one.has(entry) }  // whichever is looked at first.
 
   // A set can be put in a strict order in only one way.
   same_members_sorted(one, other, (x, y) => comes_before(state, x, y))
@@ -136,7 +136,6 @@ proof fn ends_at_post(
   require is_standing(state, id, standing)
   claim standing is :placed(found, found_depth) and found == post and found_depth == depth
 
-  ancestry.is_under_ancestor(state, post, id, depth)
   ends_at(state, id, depth, post)
   if standing is :placed(found, found_depth) {
     ancestry.is_under_ancestor(state, found, id, found_depth)

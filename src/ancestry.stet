@@ -94,7 +94,6 @@ pub proof fn is_not_own_ancestor(
   is_under_ancestor(state, top, id, depth)
   ancestors_add_up(state, id, steps, depth)
   ancestors_add_up(state, id, depth, steps)
-  comes_back(state, top, steps)
 }
 
 pub proof fn is_below_no_loop(state: State, top: CommentId, id: CommentId, depth: Int) {
@@ -125,5 +124,4 @@ pub proof fn comes_back(state: State, id: CommentId, steps: Int) {
   }
 
   is_under_ancestor(state, id, id, steps)
-  prove Steps { count: steps }.count == steps
 }

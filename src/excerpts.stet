@@ -79,15 +79,15 @@ proof fn is_in_thread(
 
   line = Entry { ..entry, depth: entry.depth + top.depth }
   depths_add_up(state, post, top, entry.id, entry.depth)
-  within_is_under(state, line, top)
   prove every visible: Entry {
     if is_within(state, visible, entry) and not state.is_removed(visible.id) {
       is_shown(state, line)
     }
   } by {
     within_is_under(state, visible, entry)
+
+    // What keeps the entry in the branch is listed there too, so its depth in the thread fits.
     depths_add_up(state, top.id, entry, visible.id, visible.depth - entry.depth)
-    prove is_within(state, visible, visible) and branch.has(visible)
     within_is_under(state, Entry { ..visible, depth: visible.depth + top.depth }, line)
   }
 
@@ -99,7 +99,6 @@ proof fn keeps_order(state: State, lines: [Entry], top: Entry) {
   claim is_in_order(state, excerpt(state, lines, top))
 
   below = lines.filter(line => is_within(state, line, top))
-  prove is_in_order(state, below)
   prove every j in 0..below.size {
     every i in 0..j {
       comes_before(state, counted_from(top, below[i]), counted_from(top, below[j]))
@@ -144,18 +143,4 @@ proof fn depths_add_up(state: State, top: CommentId, middle: Entry, id: CommentI
 proof fn is_shallow(state: State, top: CommentId, entries: [Entry]) {
   require is_nested(state, top, entries)
   claim every j in 0..entries.size { entries[j].depth <= j }
-
-  prove every j in 0..entries.size { entries[j].depth <= j } by {
-    is_no_deeper_than_its_position(state, top, entries, j)
-  }
-}
-
-proof fn is_no_deeper_than_its_position(state: State, top: CommentId, entries: [Entry], at: Int) {
-  require is_nested(state, top, entries) and 0 <= at < entries.size
-  claim entries[at].depth <= at
-  decreases at
-
-  prove every i in 0..at { entries[i].depth <= i } by {
-    is_no_deeper_than_its_position(state, top, entries, i)
-  }
 }

@@ -148,8 +148,6 @@ fn whole_tree(state: State, top: CommentId) -> List<Entry>? {
           and to_visit[i].depth == entry.depth + 1
       }
 
-      invariant every e in waiting { to_visit.has(e) }
-
       to_visit.push(Entry { id, depth: entry.depth + 1 })
     }
 
