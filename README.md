@@ -1,6 +1,6 @@
 # Federated comment threads
 
-A blog's federation peer. Other sites send it posts, replies, edits and deletions, late or in any order. It parks replies whose parents are missing, says which pieces it wants, and gives a theme each thread in a stable order, with placeholders where a removed comment still has visible answers. The blog's moderators choose what's shown.
+A blog's federation peer. Other sites send it posts, replies, edits and deletions, late or in any order. It parks replies whose parents are missing, says which pieces it wants, and gives a theme each thread, or any comment's branch of one, in a stable order, with placeholders where a removed comment still has visible answers. The blog's moderators choose what's shown.
 
 ## Running it
 
@@ -48,6 +48,22 @@ call example-token-of-the-theme '{"type":"thread","id":"blog.example/tea"}'
 {"type":"comment","id":"blog.example/tea","depth":0,"published":"2027-01-05T09:00:00.000Z","author":"Bea","body":"On tea"}
 {"type":"comment","id":"ann.example/7","parent":"blog.example/tea","depth":1,"published":"2027-01-05T10:00:00.000Z","author":"Ann","body":"Milk first?"}
 ```
+
+## A page for one comment
+
+To show one comment with its answers, ask for its `branch`. The answer has a thread's form, so the code that draws a thread can draw it. It's quick however many comments are beside it, and works even while something above the comment is late.
+
+```bash
+call example-token-of-the-theme '{"type":"branch","id":"ann.example/7"}'
+```
+
+```json
+{"type":"welcome","name":"theme"}
+{"type":"thread","entries":1}
+{"type":"comment","id":"ann.example/7","parent":"blog.example/tea","depth":0,"published":"2027-01-05T10:00:00.000Z","author":"Ann","body":"Milk first?"}
+```
+
+Link upward to the page of the first line's `parent`, which may not have arrived yet. To link to the post, ask for the comment's `status`. Show "not found" for `no_such_comment`, and for 0 entries, which means that there's nothing to show.
 
 ## Dealing with spam
 
@@ -97,6 +113,7 @@ Each message is a line of JSON over TCP, with a `type`. Requests may be pipeline
 | `wants` | `after?` | `wants`: `wants`, `more` |
 | `status` | `id` | `placed`: `post`, `depth`; `parked`: `missing`; or `looped` |
 | `thread` | `id` of a post | `thread`: `entries`, and then that many lines |
+| `branch` | `id` of any comment | `thread`, in the same way |
 | `hide`, `unhide` | `id` | `ruled`: `changed` |
 | `policy` | `site`, `policy` | `ruled` |
 | `approve` | `id`, `version` | `ruled` |
@@ -116,7 +133,9 @@ An id is `site/name`. The site is a host name in lower case, and is the comment'
 
 **For a theme**
 - A thread starts with its post, at depth 0. Each comment is followed by its answers, oldest first, with ties in the order of their sites and then their names. It all comes from one moment.
-- If memory runs out before any of a thread is sent, you get `try_later`. One that's cut off partway just ends, so count its lines against `entries`.
+- A branch starts with its comment, at depth 0 and still with its `parent`. Its answers follow as in a thread, with their depths counted from it, so a post's branch is its thread. The comment's place has to be known, from its original or a deletion, but it needn't be connected to a post.
+- A branch has 0 entries if nothing in it is visible, or if its comment is in a loop of replies, where it would be its own ancestor. It counts as a thread toward the limits on sending them.
+- If memory runs out before any of a thread or a branch is sent, you get `try_later`. One that's cut off partway just ends, so count its lines against `entries`.
 - A `comment` line has `id`, `parent?`, `depth`, `published`, `author` and `body`, and `revision` if it was edited. A `placeholder` line has only the first four, and doesn't say whether the comment was deleted or is withheld.
 - Ids, authors and bodies are plain text from other sites, so **escape them**. Show the id's site beside the author, since that's the only part that was checked.
 
@@ -136,6 +155,7 @@ An id is `site/name`. The site is a host name in lower case, and is the comment'
 | `invalid` | A field is missing, unknown or out of range. |
 | `forbidden` | You aren't that comment's home site, you asked for `wants` and aren't a site, or you sent a moderator's request and aren't one. |
 | `no_such_post` | That id hasn't arrived, or is a reply. |
+| `no_such_comment` | That id's place isn't known, so it has no branch. |
 | `over_quota` | Your site has no room, and the activity wasn't saved. |
 | `stale` | Nothing was approved, since that isn't the comment's current version, or it's deleted or has no original. |
 | `try_later` | The server is busy or can't save. Send it again, on a new connection if this one closes. |
@@ -147,12 +167,13 @@ The proofs take the store's word for what its tables do. They begin once a calle
 
 **Proved**
 - **Home sites.** Only activities and rulings change the store, and an activity only does so for the home site of the comment that's named. An activity changes no other comment, and is `accepted` only after the store has confirmed it.
-- **Any order.** Two servers that accepted the same activities, in any order and with any repeats, store the same comments, and work out the same statuses and wants. They work out the same threads if the same rulings stand, or if both have nothing hidden and every site open, when only deleted comments are left out. Near a quota, which activities are accepted can depend on their order.
+- **Any order.** Two servers that accepted the same activities, in any order and with any repeats, store the same comments, and work out the same statuses and wants. They work out the same threads and branches if the same rulings stand, or if both have nothing hidden and every site open, when only deleted comments are left out. Near a quota, which activities are accepted can depend on their order.
 - **Deletions.** A deleted comment stays deleted, whatever arrives before or after, and its line is a placeholder with no author or body. Only a deletion deletes it.
 - **Places.** Once a comment's original has arrived, a deletion changes the parent and time of no comment, whether it came before or after.
 - **Versions.** An original's place beats a deletion's. Otherwise the earliest `published` and the highest `revision` win, and no change to the store removes a comment or goes back to a version that lost. A line has that original's author, and the edit's body if there is one.
 - **What a thread has.** It has each comment under its post that isn't deleted or withheld, a placeholder for each other one that has a visible answer somewhere below it, and nothing else. Each is there once, at its true depth, and none is its own ancestor.
 - **A thread's order.** The post is first. Each comment sits beneath its own parent, and is followed by its answers, oldest first and then by id.
+- **Branches.** A comment has a branch just if its place is known. What's said above of a thread holds of a branch too, with that comment in place of the post, except that the branch of a comment in a loop is empty. If a comment is in a thread, its branch has just the thread's lines for it and all that's below it, in the same order, with the depths counted from it. Working out and sending a branch changes nothing in the store, so it makes nothing wanted.
 - **Statuses.** A status names the comment's true post and depth, or the gap above it. It's `looped` just if the chain of parents never ends.
 - **Wants.** After every change, the wants are just the missing pieces that an answer or an edit is waiting for. `accepted` lists those of the comment and its parent. A page has only that site's wants, in order, and the first page skips none.
 - **Quotas.** An activity is over its quota just if it needs more room than its site has left, so a repeat or the deletion of a stored comment never is. A deletion has a quarter of the quota more, which nothing else can use, so a site that's within its quota is never refused one for that. These go by the store's total for the site, which is only tested. A refusal changes nothing, and `changed` is true just if the stored comment is now different.
@@ -164,16 +185,16 @@ The proofs take the store's word for what its tables do. They begin once a calle
 That a deleted comment stays deleted is also checked at run time, on every change.
 
 **Only tested**
-- The code between the connection and the core: reading and writing JSON, turning each request into the right activity or ruling, handing it to the core, and sending all of its answer. The whole server is compared with a slow model, on random activities, forgeries and rulings, before and after a power cut.
+- The code between the connection and the core: reading and writing JSON, turning each request into the right activity, ruling or read, handing it to the core, and sending all of its answer. The whole server is compared with a slow model, on random activities, forgeries and rulings, before and after a power cut.
 - Which of two versions wins a tie, the total that a site has used, that later pages of wants and of withheld comments start in the right place and skip none, `more`, and the list of policies.
-- That working out a thread or a status finishes, even if replies form a loop.
+- That working out a thread, a branch or a status finishes, even if replies form a loop.
 - Checking a caller's token and role, the limit on wrong ones, and TLS. A refused `hello`, the log and the saved data don't give a token away.
 - That a site is signed in on at most 64 connections, even if its hellos race, and that one stops counting when it ends.
-- The limits on threads that are being sent (4 for a caller, 32 in all, and 2 minutes each), and on idle connections and slow lines.
-- That the server stops working out statuses and threads for a caller who has hung up. It's proved only that the waiting answers are sent first.
+- The limits on threads and branches that are being sent (4 for a caller, 32 in all, and 2 minutes each), and on idle connections and slow lines.
+- That the server stops working out statuses, threads and branches for a caller who has hung up. It's proved only that the waiting answers are sent first.
 - That confirmed activities and rulings survive crashes, power cuts and a failing disk, that racing callers get the same thread, and that an edit which races an approval isn't shown. These are simulated.
 - That data from before originals beat deletions still opens, with no rulings, and can be repaired.
-- On the built server, threads that are 40,000 deep and 40,000 wide, and deleting a comment, hiding, blocking and asking for threads when the memory is full. Also that a ruling or a page takes under a second with 100,000 comments stored.
+- On the built server, threads and branches that are 40,000 deep and 40,000 wide, and deleting a comment, hiding, blocking and asking for threads when the memory is full. Also that a ruling or a page takes under a second with 100,000 comments stored, and a small branch under a tenth of one with 100,000 beside it.
 
 ## The files in src/
 
@@ -182,8 +203,9 @@ That a deleted comment stays deleted is also checked at run time, on every chang
 | comment.stet | What's known of one comment, and how an activity is merged into it |
 | state.stet | The stored comments, the wants and the quota |
 | moderation.stet, versions.stet | The rulings, what they withhold, and the version that a moderator approves |
-| thread.stet, walk_lemmas.stet | A post's outline, and where a comment stands |
+| thread.stet, walk_lemmas.stet | The outline of a thread or a branch, and where a comment stands |
 | ancestry.stet, placeholders.stet, order.stet, layout.stet | What a right thread is, for the proofs: its comments, its placeholders, its order and its nesting |
+| excerpts.stet | The proof that a comment's branch is just its part of the thread |
 | convergence.stet, history.stet, agreement.stet | The proofs that the order of arrival doesn't matter: to one comment, to the stored state and to the answers |
 | ids.stet, access.stet | Ids, signing in and permission |
 | protocol.stet, talk.stet, main.stet | The messages, one connection, and starting up |
