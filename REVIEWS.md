@@ -14,7 +14,7 @@ Two bugs, both about memory. No wrong thread, branch, status or permission was f
   4. She repeats step 3 with revisions 2 to 4. Every edit is `accepted`, and it all takes 3 seconds.
   5. The blog sends a post with the body "Hi".
 - **The right answer** is `accepted`. The sites have used 83 MiB of their quotas, on a server with 256. Quotas and README.md's rule for sizing them are there so that one site can't fill the memory.
-- **What it did.** The post got `try_later`. So did the theme's `thread` of blog/p, and the moderator's `hide` of a stored comment. The process had grown to 244 MiB. Blocking ann was `ruled`, and the post was `accepted` once she had hung up. Nothing was lost.
+- **What it did.** The post got `try_later`. So did the theme's `thread` of blog/p, and the moderator's `hide` of a stored comment. The process had grown to 244 MiB. Blocking ann was `ruled`, but didn't help. The post was `accepted` once she had hung up. This happened in three runs of four, and in those her own fourth thread got `try_later` too.
 - The post was also refused with README.md's own `STET_MEMORY=2G` and the default quota. That run had three sites: bob had 7,680 comments of 32 KiB, the blog had 3,000, and ann edited 7,680 five times, with four threads unread. It took 17 seconds. In a run with the blog's 3,000 left out, the post still fitted.
 
 **2. With memory full, the deletion of a stored comment can be refused, if it gives its `place`.**
