@@ -163,37 +163,40 @@ An id is `site/name`. The site is a host name in lower case, and is the comment'
 
 ## What's proved, and what's tested
 
-The proofs take the store's word for what its tables do. They begin once a caller has signed in and a request's fields have been copied into an activity or a ruling, and end at the answers that the core works out, before those are sent. They cover the calls that finish, and assume that the data folder was written only by this server. In data from before originals beat deletions, a deleted comment counts as if its original hadn't arrived.
+The proofs are about the server's core. They start once a caller has signed in and a request has been read, and end when its answer has been worked out. Reading requests and sending answers are only tested. The proofs trust the store, and assume that only this server has written to the data folder.
+
+They say that an answer is right, and not that you'll get one. Any request may get `try_later` instead, and an activity or a ruling that does may still have been saved. No limit on time or memory is proved.
 
 **Proved**
-- **Home sites.** Only activities and rulings change the store, and an activity only does so for the home site of the comment that's named. An activity changes no other comment, and is `accepted` only after the store has confirmed it.
-- **Any order.** Two servers that accepted the same activities, in any order and with any repeats, store the same comments, and work out the same statuses and wants. They work out the same threads and branches if the same rulings stand, or if both have nothing hidden and every site open, when only deleted comments are left out. Near a quota, which activities are accepted can depend on their order.
-- **Deletions.** A deleted comment stays deleted, whatever arrives before or after, and its line is a placeholder with no author or body. Only a deletion deletes it.
-- **Places.** Once a comment's original has arrived, a deletion changes the parent and time of no comment, whether it came before or after.
-- **Versions.** An original's place beats a deletion's. Otherwise the earliest `published` and the highest `revision` win, and no change to the store removes a comment or goes back to a version that lost. A line has that original's author, and the edit's body if there is one.
+- **Home sites.** Only activities and rulings change what's stored. An activity changes only the comment that it names, and only if that comment's home site sent it. It's `accepted` only after the store has confirmed it.
+- **Any order.** Two servers that saved the same activities, in any order and with any repeats, have the same comments, statuses and wants. They also have the same threads and branches, if the same rulings stand. With nothing hidden and every site open, nothing is withheld. Near a quota, the order can decide which activities are saved.
+- **Deletions.** Only a deletion deletes a comment. It then stays deleted, whatever arrives before or after, and no thread or branch shows its author or body.
+- **Places.** Once a comment's original has arrived, deleting it moves neither it nor any other comment, whichever of the two came first. If an early build saved the deletion, the original has to be sent again (see NOTES.md).
+- **Which one wins.** An original's place beats a deletion's. Otherwise the earliest `published` wins, and of edits, the highest `revision`. A comment is shown with the winning original's author, and the winning edit's body if it has one. The server never forgets a comment, or goes back to an original or an edit that lost.
 - **What a thread has.** It has each comment under its post that isn't deleted or withheld, a placeholder for each other one that has a visible answer somewhere below it, and nothing else. Each is there once, at its true depth, and none is its own ancestor.
 - **A thread's order.** The post is first. Each comment sits beneath its own parent, and is followed by its answers, oldest first and then by id.
-- **Branches.** A comment has a branch just if its place is known. What's said above of a thread holds of a branch too, with that comment in place of the post, except that the branch of a comment in a loop is empty. If a comment is in a thread, its branch has just the thread's lines for it and all that's below it, in the same order, with the depths counted from it. Working out and sending a branch changes nothing in the store, so it makes nothing wanted.
+- **Branches.** A comment has a branch just if its place is known. The branch follows a thread's rules, with that comment at the top, but is empty if the comment is in a loop. If the comment is in a thread, its branch has just the thread's lines for it and all that's below it, in the same order. Only the depths differ. Asking for a branch changes nothing, and makes nothing wanted.
 - **Statuses.** A status names the comment's true post and depth, or the gap above it. It's `looped` just if the chain of parents never ends.
 - **Wants.** After every change, the wants are just the missing pieces that an answer or an edit is waiting for. `accepted` lists those of the comment and its parent. A page has only that site's wants, in order, and the first page skips none.
-- **Quotas.** An activity is over its quota just if it needs more room than its site has left, so a repeat or the deletion of a stored comment never is. A deletion has a quarter of the quota more, which nothing else can use, so a site that's within its quota is never refused one for that. These go by the store's total for the site, which is only tested. A refusal changes nothing, and `changed` is true just if the stored comment is now different.
-- **Rulings.** Only a moderator can rule or read the lists. A ruling does just what it names, changes no comment or want, and is `ruled` only after the store has confirmed it. No activity hides or unhides a comment, approves one or changes a policy.
-- **What's withheld.** A comment's line is a placeholder, just like a deleted one's, if it's hidden, its site is blocked, or its site is held and it isn't approved. Otherwise only a deletion makes it one.
-- **Approvals.** An approval is refused just if its version isn't that of the comment as it would be shown, and a listed version is that of the text beside it. An approval lasts just until the comment is deleted, or its parent, time, author, shown body or revision changes. That different comments get different versions rests on SHA-256, and is only tested.
+- **Quotas.** An activity gets `over_quota` just if it needs more room than its site has left, and then it changes nothing. So a repeat never gets it, nor does the deletion of a stored comment. Deletions alone may go a quarter past the quota, so a site that's within its quota never gets it for a deletion. Adding up how much a site has used is only tested. A quota limits what a site stores, and not how much memory it can make the server use.
+- **`changed`.** In `accepted`, it's true just if the stored comment is now different.
+- **Rulings.** Only a moderator can rule or read the lists. A ruling does just what it names, changes no comment or want, and is `ruled` only after the store has confirmed it. No activity hides, unhides or approves a comment, or changes a policy.
+- **What's withheld.** A comment is withheld just if it's hidden, its site is blocked, or its site is held and it isn't approved. Threads and branches treat it as they do a deleted one, and never show its author or body. Its placeholder does show its id, parent and time, which its site chose.
+- **Approvals.** An approval lasts just until the comment is deleted, or its parent, time, author, shown body or revision changes. A list gives each comment's current `version`, and `approve` gets `stale` just if it gives any other, or the comment is deleted or has no original. That the `version` changes whenever the comment does is only tested. That's what stops you from approving an edit that arrived after you read the list.
 - **The lists.** A page of `withheld` has only comments that are withheld for that reason, so none that's deleted. They're in order, and the first page skips none.
 
 That a deleted comment stays deleted is also checked at run time, on every change.
 
 **Only tested**
 - The code between the connection and the core: reading and writing JSON, turning each request into the right activity, ruling or read, handing it to the core, and sending all of its answer. The whole server is compared with a slow model, on random activities, forgeries and rulings, before and after a power cut.
-- Which of two versions wins a tie, the total that a site has used, that later pages of wants and of withheld comments start in the right place and skip none, `more`, and the list of policies.
+- Which of two originals, edits or deletions wins a tie, that later pages of wants and of withheld comments start in the right place and skip none, `more`, and the list of policies.
 - That working out a thread, a branch or a status finishes, even if replies form a loop.
 - Checking a caller's token and role, the limit on wrong ones, and TLS. A refused `hello`, the log and the saved data don't give a token away.
 - That a site is signed in on at most 64 connections, even if its hellos race, and that one stops counting when it ends.
 - The limits on threads and branches that are being sent (4 for a caller, 32 in all, and 2 minutes each), and on idle connections and slow lines.
 - That the server stops working out statuses, threads and branches for a caller who has hung up. It's proved only that the waiting answers are sent first.
 - That confirmed activities and rulings survive crashes, power cuts and a failing disk, that racing callers get the same thread, and that an edit which races an approval isn't shown. These are simulated.
-- That data from before originals beat deletions still opens, with no rulings, and can be repaired.
+- That an early build's data still opens, with no rulings, and that sending a deleted comment's original again repairs its place.
 - On the built server, threads and branches that are 40,000 deep and 40,000 wide, and deleting a comment, hiding, blocking and asking for threads when the memory is full. Also that a ruling or a page takes under a second with 100,000 comments stored, and a small branch under a tenth of one with 100,000 beside it.
 
 ## The files in src/
