@@ -1,5 +1,39 @@
 # Reviews
 
+## 2027-01-07, a second review, of 176f8ce
+
+One more bug, also about memory. The code is the same as in the review below, so that review's two bugs still stand. This one looked where that one didn't, and found no wrong answer and no lost data.
+
+### The bug
+
+**Sites that keep within their quotas can fill the memory for good, by using long ids.** Unlike the first bug below, this needs no edits or unread threads, and doesn't end when the sites hang up.
+- **Input.** Start with `STET_MEMORY=256M` and `--site-quota 10`, and ten sites: the blog, and s0.example to s8.example. That follows README.md: 10 × 10 × 1.25 is 125 MiB, which is under half.
+  1. Each of the nine sends 5,000 replies with empty bodies. Each reply has a name of 256 characters, and a different missing parent, whose site has 253 characters and whose name has 256.
+  2. Each then deletes 1,250 ids that aren't stored. These have names as long, and a `place` with another such parent.
+  3. They all hang up. The blog, which has stored nothing, sends a post with the body "Hi".
+- **The right answer** is `accepted`, for the post and for every deletion. Nothing is `over_quota`, and README.md's rule for sizing quotas is there so that the sites can't fill the memory.
+- **What it did.** About 4,100 of the 11,250 deletions got `try_later`, and so did the post. It did again 15 seconds later, and after all nine were blocked. The sites had used 102 MiB of their quotas, and the process had grown to 200 MiB. It took 8 seconds.
+- The same happened with README.md's `STET_MEMORY=2G`, with `--site-quota 81`, and 41,000 replies and 10,000 deletions from each site. That took 75 seconds.
+- It takes most of the sites, or most of their tokens. Comments of the same kind with short ids took about a tenth of the memory.
+
+### For the owner to decide
+Each of these was tried. They're as README.md or NOTES.md says, or are how the server library works, but could hurt a user.
+- **A blocked site can still flood a thread, with placeholders.** bob/1 answers ann/1, and ann is blocked, so the thread has 3 lines. She sends a chain of 130,000 replies under the post, and then an earlier original of ann/1 that puts it at the end of the chain. The thread now has 130,003 lines and takes 80 MB, and Bob is at depth 130,002. Hiding ann/1 doesn't help. Hiding Bob's comment does. Should a blocked site's comments be able to move?
+- **Blocking doesn't undo a flood's cost, and nothing else does.** At 64 MiB with the default quota, which is more than README.md advises, ann filled the memory with 109,000 replies to one post. Once she was blocked, its thread should have had 2 lines, but it got `try_later` every time. It still did after her token was taken away and the server was restarted. With memory to spare, a thread of 3 lines with 130,000 blocked replies took 0.7 s. Should the owner be able to purge a site?
+- **A stranger with no token can cut off callers who are signed in.** At 256 MiB, two sites had nearly used their quotas of 50. A stranger opened 6,500 connections, and sent `{` on each and then 60,000 more bytes. For about 2 seconds the theme's connections were reset before it got a branch, and in most runs the blog or the moderator was cut off too. It can be repeated, but nothing confirmed was lost. It didn't happen with 3,200 connections, which is about what one public address may hold, or at 1,280 MiB with a limit of 20,000 open files. Behind a TCP proxy, there's no limit for each address.
+
+### What else was tried
+All but the second of these were on the built server.
+- TLS: a thread of 1.2 GB, a request sent a byte at a time, closing the sending side after a pipeline, refusals before a close, and thousands of stalled handshakes and half-sent records.
+- In simulation, deleted text was gone from the files within a day, even with restarts or power cuts every 1 to 23 hours, or a disk that was full for 20 of them.
+- A full disk, imitated by a limit on file size. Replies got `try_later`, a deletion and a block still worked, and it recovered without a restart. Nothing that was confirmed was lost.
+- Six kills and shutdowns during or just after a rewrite of the log, with 16 writers at work. A rewrite with memory full, which erased a deleted comment's text.
+- 24 callers at once who post, hide, unhide and delete, each reading the result straight away on another connection. All 28,800 branches were up to date.
+- 3,000 comments with odd ids and text, random times and offsets, and sites such as a, a.b and a-b. The thread, every page of `withheld` and the versions were the same after a kill, and the order was right. Made-up values of `after` worked too.
+- Tokens files with a shared token, two tokens or two roles for a name, CRLF, a byte order mark, hashes and comments. Numbers, times and ids in the wrong JSON form.
+- One site rewriting 48 MiB of edits 24 times, or changing their sizes to fragment the memory. Posts and threads stayed quick while 192 connections asked for statuses 130,000 deep.
+- Not tried: a disk that's really full, backups, and callers from public addresses.
+
 ## 2027-01-07, of fb653db
 
 Two bugs, both about memory. No wrong thread, branch, status or permission was found.
