@@ -37,7 +37,7 @@ pub fn sign_in(connection: Str, name: Str) {
     """
 }
 
-fn hello(token: Str) -> Text { `{"type":"hello","token":"` + token + `"}` }
+pub fn hello(token: Str) -> Text { `{"type":"hello","token":"` + token + `"}` }
 
 // Sends a request on the named connection, which stays open. Returns the reply, which is empty if
 // there wasn't one.
@@ -45,7 +45,7 @@ pub fn send(connection: Str, request: Str) -> Text {
   write_bytes(connection, "{request}\n", 10s).bytes().utf8_lossy().trim_end()
 }
 
-fn post(id: Str, body: Str = "Hello") -> Text {
+pub fn post(id: Str, body: Str = "Hello") -> Text {
   """
     \{"type":"post","id":"{id}","published":"2027-01-01T00:00:00Z","author":"Pat","body":"{body}"}
     """
@@ -495,7 +495,7 @@ test "a site at its quota can delete comments that haven't arrived, up to a quar
 }
 
 // Makes the thread of blog/1 larger than the network's buffers.
-fn post_large_thread() {
+pub fn post_large_thread() {
   expect send("blog", post("blog/1")) == changed
   for i in 0..8 {
     expect send("ann", reply_to("blog/1", "ann/{i}", "x".repeat(32_768))) == changed
