@@ -193,7 +193,7 @@ That a deleted comment stays deleted is also checked at run time, on every chang
 - That working out a thread, a branch or a status finishes, even if replies form a loop.
 - Checking a caller's token and role, the limit on wrong ones, and TLS. A refused `hello`, the log and the saved data don't give a token away.
 - That a site is signed in on at most 64 connections, even if its hellos race, and that one stops counting when it ends.
-- The limits on threads and branches that are being sent (4 for a caller, 32 in all, and 2 minutes each), and on idle connections and slow lines.
+- The limits on threads and branches that are being sent (4 for a caller, 16 for all sites, 32 in all, and 2 minutes each), and on idle connections and slow lines. Also that a waiting site holds up no theme or moderator.
 - That the server stops working out statuses, threads and branches for a caller who has hung up. It's proved only that the waiting answers are sent first.
 - That confirmed activities and rulings survive crashes, power cuts and a failing disk, that racing callers get the same thread, and that an edit which races an approval isn't shown. These are simulated.
 - That an early build's data still opens, with no rulings, and that sending a deleted comment's original again repairs its place.

@@ -32,8 +32,10 @@ const connections_per_site = slots.Limit { name: "connections", max_per_key: 64 
 // Sending a thread holds its outline and a snapshot in memory, so slow readers have to be limited.
 // A branch counts as a thread.
 const max_threads_per_caller = 4
+const max_threads_for_sites = 16
 const max_threads_in_all = 32
 const max_wait_for_turn = 10s
+const time_between_tries_for_turn = 50ms
 const max_time_to_send_thread = 2m
 
 pub data Settings { callers: Callers, site_quota: Size, identity: tls.Identity? }
@@ -224,7 +226,7 @@ fn send_thread_in_turn(edit connection: listener.Connection, caller: Caller, ext
 
   connection.flush()
   in_turn("threads for {caller.name}", max_threads_per_caller, () => {
-    in_turn("threads", max_threads_in_all, () => {
+    in_shared_turn(caller, () => {
       tasks.limit_waits(max_time_to_send_thread, () => send_thread(edit connection, extent))
     })
   })
@@ -232,6 +234,19 @@ fn send_thread_in_turn(edit connection: listener.Connection, caller: Caller, ext
 
 fn in_turn(line: Str, max_at_once: Int, work: fn() fails Refusal | listener.EndReason) {
   slots.run_when_free(line, () => max_at_once, max_wait_for_turn, work) else fail busy
+}
+
+fn in_shared_turn(caller: Caller, work: fn() fails Refusal | listener.EndReason) {
+  if caller.role is not :site { return in_turn("threads", max_threads_in_all, work) }
+
+  // A site only takes a turn that's free. If it stood in line, a theme could be behind it.
+  give_up_at = Clock.monotonic() + max_wait_for_turn
+  in_turn("threads of sites", max_threads_for_sites, () => {
+    while slots.run_when_free("threads", () => max_threads_in_all, 0s, work) is none {
+      if Clock.monotonic() >= give_up_at { fail busy }
+      if tasks.sleep(time_between_tries_for_turn) is not :woke { fail busy }
+    }
+  })
 }
 
 // The whole thread comes from one snapshot, whatever arrives while it's being sent.
@@ -244,8 +259,7 @@ fn send_thread(edit connection: listener.Connection, extent: Extent) {
   send_lines(edit connection, head, entries, it => Response.for_entry(state, it.id, it.depth))
 }
 
-// A page comes from one snapshot too. It takes no turn, so that sites can't keep a moderator
-// waiting.
+// A page comes from one snapshot too. It takes no turn, so that no thread keeps it waiting.
 fn send_withheld(edit connection: listener.Connection, caller: Caller, query: WithheldQuery) {
   claim if caller.role is not :moderator { saved_state.Database.state never called }
 
