@@ -1,4 +1,7 @@
-import ./examples { delete, id_of, post, reply, state_after }
+import random
+import tasks
+import ./access
+import ./examples { delete, deliver, id_of, post, reply, state_after }
 import ./history { Activity }
 
 // Writes a > for each level.
@@ -111,4 +114,70 @@ test "a comment in a loop has an empty branch, and one that's below a loop has i
   for i in 0..tail {
     expect drawn_branch(chain, "ann/{i}") == ["ann/0", "ann/1 >ann/0", "ann/2 >ann/1 >>ann/0"][i]
   }
+}
+
+// ## Floods
+
+type Shape = wide | pairs | bushy | chain | comb | caterpillar | random
+
+// Which earlier reply of a flood the one with this number answers, or none for the post.
+fn Shape.parent(self, at: Size, edit rng: random.Rng) -> Int? {
+  parent = match self {
+    :wide => -1
+    :pairs => if at % 2 == 1 { at - 1 } else { -1 }
+    :bushy => at / 2 - 1
+    :chain => at - 1
+    :comb => at - at % 2 - 2
+    :caterpillar => if at % 3 == 2 { at - 1 } else { at - at % 3 - 3 }
+    :random => at - 1 - rng.below(40)
+  }
+
+  if parent >= 0 { parent } else { none }
+}
+
+type Removal = deleted | hidden | blocked | held
+
+fn remove_all(edit state: State, ids: [Text], removal: Removal) {
+  for id in ids {
+    _ = match removal {
+      :deleted => deliver(edit state, delete(id))
+      :hidden => state.rule(access.as_moderator(), :hide(id_of(id)))
+      :blocked => state.rule(access.as_moderator(), :policy("ann", :blocked))
+      :held => state.rule(access.as_moderator(), :policy("ann", :held))
+    }
+  }
+}
+
+// The flood's ids alone take 800 KB.
+const flood_ids = List.filled_by(3_000, i => "ann/{i.zero_pad(256)}")
+
+// The test fails if this takes more than a little memory.
+fn drawn_in_little_memory(state: State, top: Str) -> Text {
+  limits = tasks.Limits { memory: 128 << 10 }
+  tasks.isolated(limits: limits, () => draw(branch(state, id_of(top)) else return "no comment"))
+}
+
+test "removed comments that give no line don't make a branch need memory, however they're arranged" {
+  shape = each(Shape.all)
+  var rng = random.new(1)
+  var state = state_after([post("blog/1"), reply("bob/1", "blog/1", second: 9)])
+  for at, id in flood_ids {
+    parent = shape.parent(at, edit rng).map(it => flood_ids[it]) else "blog/1"
+    _ = deliver(edit state, reply(id, parent))
+  }
+
+  remove_all(edit state, flood_ids, each(Removal.all))
+  expect drawn_in_little_memory(state, "blog/1") == "blog/1 >bob/1"
+  expect drawn_in_little_memory(state, flood_ids[0]) == ""
+
+  // Now one of them gives a line, and the rest are still beside it and below it.
+  _ = deliver(edit state, reply("bob/2", flood_ids[0]))
+  expect drawn_in_little_memory(state, "blog/1") == "blog/1 >{flood_ids[0]} >>bob/2 >bob/1"
+}
+
+test "nor do removed comments that form a loop" {
+  var state =
+    state_after(List.filled_by(3_000, i => reply(flood_ids[i], flood_ids[(i + 1) % 3_000])))
+  remove_all(edit state, flood_ids, each(Removal.all))
+  expect drawn_in_little_memory(state, flood_ids[0]) == ""
 }
