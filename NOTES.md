@@ -51,6 +51,6 @@
 - A site's connection counts toward its 64 until the server sees that it has ended, which is at its next read or write. So if a site hangs up while a thread waits for its turn, that takes until the wait is over.
 - Statuses have no limit, so one site can keep every core busy with them. Other callers are still served.
 - A caller is sent up to 4 threads at once, all sites together 16, and all callers 32. A turn that comes free goes to a waiting theme or moderator before any site. A request gets `try_later` if it waits 10 seconds for one of its caller's turns, or 10 more for one that's shared. A thread has to be read within 2 minutes, and may be cut off partway, with no error, if memory runs short. So count its lines against `entries`. A branch counts as a thread, here and in every other limit on sending one.
-- If memory runs out before any of a thread is sent, or during any other request, the caller gets `try_later`, and the connection is closed. Once memory is full, that happens each time to a thread of some thousands of comments.
+- If memory runs out before any of a thread is sent, or during any other request, the caller gets `try_later`, and the connection is closed. Once memory is full, that happens each time to a thread of some thousands of lines.
 - A caller has to read while it sends, since only the network's buffers hold its unread answers.
 - A connection is closed after 5 idle minutes, if a line takes over 30 seconds to arrive, or if the caller reads nothing of a waiting answer for a minute. Requests that a caller sent before hanging up may not be carried out.

@@ -136,6 +136,7 @@ An id is `site/name`. The site is a host name in lower case, and is the comment'
 - A branch starts with its comment, at depth 0 and still with its `parent`. Its answers follow as in a thread, with their depths counted from it, so a post's branch is its thread. The comment's place has to be known, from its original or a deletion, but it needn't be connected to a post.
 - A branch has 0 entries if nothing in it is visible, or if its comment is in a loop of replies, where it would be its own ancestor. It counts as a thread toward the limits on sending them.
 - If memory runs out before any of a thread or a branch is sent, you get `try_later`. One that's cut off partway just ends, so count its lines against `entries`.
+- Deleted and withheld comments that give no line don't keep a small thread or branch from being sent when memory is full, however many there are. Only a chain of them that's over 50,000 deep can.
 - A `comment` line has `id`, `parent?`, `depth`, `published`, `author` and `body`, and `revision` if it was edited. A `placeholder` line has only the first four, and doesn't say whether the comment was deleted or is withheld.
 - Ids, authors and bodies are plain text from other sites, so **escape them**. Show the id's site beside the author, since that's the only part that was checked.
 
@@ -191,6 +192,7 @@ That a deleted comment stays deleted is also checked at run time, on every chang
 - The code between the connection and the core: reading and writing JSON, turning each request into the right activity, ruling or read, handing it to the core, and sending all of its answer. The whole server is compared with a slow model, on random activities, forgeries and rulings, before and after a power cut.
 - Which of two originals, edits or deletions wins a tie, that later pages of wants and of withheld comments start in the right place and skip none, `more`, and the list of policies.
 - That working out a thread, a branch or a status finishes, even if replies form a loop.
+- That comments which give no line need next to no memory, however they're arranged.
 - Checking a caller's token and role, the limit on wrong ones, and TLS. A refused `hello`, the log and the saved data don't give a token away.
 - That a site is signed in on at most 64 connections, even if its hellos race, and that one stops counting when it ends.
 - The limits on threads and branches that are being sent (4 for a caller, 16 for all sites, 32 in all, and 2 minutes each), and on idle connections and slow lines. Also that a waiting site holds up no theme or moderator.
@@ -207,6 +209,7 @@ That a deleted comment stays deleted is also checked at run time, on every chang
 | state.stet | The stored comments, the wants and the quota |
 | moderation.stet, versions.stet | The rulings, what they withhold, and the version that a moderator approves |
 | thread.stet, walk_lemmas.stet | The outline of a thread or a branch, and where a comment stands |
+| search.stet, search_lemmas.stet | Whether a deleted or withheld comment has a visible answer below it |
 | ancestry.stet, placeholders.stet, order.stet, layout.stet | What a right thread is, for the proofs: its comments, its placeholders, its order and its nesting |
 | excerpts.stet | The proof that a comment's branch is just its part of the thread |
 | convergence.stet, history.stet, agreement.stet | The proofs that the order of arrival doesn't matter: to one comment, to the stored state and to the answers |

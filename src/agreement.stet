@@ -24,11 +24,14 @@ pub proof fn same_activities_give_the_same_answers(
   claim has_same_comments(a, b)
 
   spec rulings_agree = has_same_rulings(a, b) or (has_no_restrictions(a) and has_no_restrictions(b))
-  claim if rulings_agree {
-    thread.outline(a, id) == thread.outline(b, id) and removes_the_same(a, b)
+  claim if rulings_agree { removes_the_same(a, b) }
+  claim if thread.outline(a, id) returns one and thread.outline(b, id) returns other {
+    if rulings_agree { one == other }
   }
 
-  claim if rulings_agree { thread.branch(a, id) == thread.branch(b, id) }
+  claim if thread.branch(a, id) returns one and thread.branch(b, id) returns other {
+    if rulings_agree { one == other }
+  }
 
   // Statuses and wants are the same, whatever the rulings.
   claim thread.standing(a, id) == thread.standing(b, id)
@@ -40,8 +43,8 @@ pub proof fn same_activities_give_the_same_answers(
   same_loop(a, b, id)
   if rulings_agree
       and not is_in_loop(a, id)
-      and thread.branch(a, id) is some(lines)
-      and thread.branch(b, id) is some(other_lines) {
+      and thread.branch(a, id) returns some(lines)
+      and thread.branch(b, id) returns some(other_lines) {
     same_thread(a, b, id, lines)
     has_one_thread(b, id, lines, other_lines)
   }

@@ -4,21 +4,32 @@ import ./ancestry { is_under }
 import ./ids { CommentId }
 import ./layout { is_nested }
 import ./order { above, comes_before, is_in_order }
-import ./placeholders { is_shown, is_within }
+import ./placeholders { is_shown, is_within, within_is_under }
 import ./state { State }
-import ./thread { Entry, is_thread }
+import ./thread { Entry, is_branch, is_thread }
 
 // `top` is any line of the post's thread.
 pub proof fn branch_is_part_of_thread(state: State, post: CommentId, top: Entry) {
   // **Branches.** It has just the thread's lines for that comment and all that's below it, in the
   // same order. Only the depths differ.
-  claim if thread.outline(state, post) is some(lines) and lines.has(top) {
-    thread.branch(state, top.id) is some(branch) and branch == excerpt(state, lines, top)
+  claim if thread.outline(state, post) returns some(lines) and lines.has(top) {
+    if thread.branch(state, top.id) returns found {
+      found is some(branch) and branch == excerpt(state, lines, top)
+    }
   }
 
-  lines = thread.outline(state, post) else return
-  if not lines.has(top) { return }
-  branch = thread.branch(state, top.id) else return
+  if thread.outline(state, post) returns some(lines)
+      and lines.has(top)
+      and thread.branch(state, top.id) returns some(branch) {
+    is_excerpt(state, post, lines, top, branch)
+  }
+}
+
+proof fn is_excerpt(state: State, post: CommentId, lines: [Entry], top: Entry, branch: [Entry]) {
+  require state.is_post(post) and is_thread(state, post, lines) and is_nested(state, post, lines)
+  require lines.has(top) and is_branch(state, top.id, branch) and is_nested(state, top.id, branch)
+  claim branch == excerpt(state, lines, top)
+
   ancestry.is_below_no_loop(state, post, top.id, top.depth)
   is_shallow(state, post, lines)
   is_shallow(state, top.id, branch)
@@ -120,14 +131,6 @@ proof fn same_order(state: State, top: Entry, a: Entry, b: Entry) {
     same_order(state, top, over_a, b)
     if b != top and above(state, b) is some(over_b) { same_order(state, top, over_a, over_b) }
   }
-}
-
-proof fn within_is_under(state: State, entry: Entry, top: Entry) {
-  require top.depth >= 0
-  claim is_within(state, entry, top) == is_under(state, top.id, entry.id, entry.depth - top.depth)
-  decreases max(entry.depth, 0)
-
-  if above(state, entry) is some(parent) { within_is_under(state, parent, top) }
 }
 
 proof fn depths_add_up(state: State, top: CommentId, middle: Entry, id: CommentId, depth: Int) {

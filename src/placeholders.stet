@@ -1,8 +1,10 @@
-// Defines which comments a thread shows, and proves that the outline's quick test for a placeholder
-// agrees with that. Nothing here runs.
+// Defines which comments a thread shows, and proves that every placeholder has a line beneath it.
+// Nothing here runs.
+import ./ancestry { is_under }
+import ./ids { CommentId }
 import ./order { above, comes_before, is_in_order }
 import ./state { State }
-import ./thread { Entry }
+import ./thread { Entry, is_thread }
 
 // Whether an entry is `top`, or is somewhere below it.
 pub spec fn is_within(state: State, entry: Entry, top: Entry) -> Bool {
@@ -18,11 +20,21 @@ pub spec fn is_shown(state: State, entry: Entry) -> Bool {
   }
 }
 
-// Whether each comment is there just if its parent is.
-pub spec fn is_whole(state: State, tree: [Entry]) -> Bool {
-  every entry: Entry {
-    if above(state, entry) is some(parent) { tree.has(entry) == tree.has(parent) }
+// Each removed comment is followed by a deeper one.
+pub spec fn has_no_bare_placeholder(state: State, entries: [Entry]) -> Bool {
+  every i in 0..entries.size {
+    if state.is_removed(entries[i].id) {
+      i + 1 < entries.size and entries[i + 1].depth > entries[i].depth
+    }
   }
+}
+
+pub proof fn within_is_under(state: State, entry: Entry, top: Entry) {
+  require top.depth >= 0
+  claim is_within(state, entry, top) == is_under(state, top.id, entry.id, entry.depth - top.depth)
+  decreases max(entry.depth, 0)
+
+  if above(state, entry) is some(parent) { within_is_under(state, parent, top) }
 }
 
 pub proof fn shows_parent(state: State, answer: Entry, parent: Entry) {
@@ -33,6 +45,16 @@ pub proof fn shows_parent(state: State, answer: Entry, parent: Entry) {
     if is_within(state, e, answer) { is_within(state, e, parent) }
   } by {
     is_within_parent(state, e, answer, parent)
+  }
+}
+
+pub proof fn shows_ancestor(state: State, entry: Entry, top: Entry) {
+  claim if is_within(state, entry, top) and is_shown(state, entry) { is_shown(state, top) }
+  decreases max(entry.depth, 0)
+
+  if above(state, entry) is some(parent) {
+    shows_parent(state, entry, parent)
+    shows_ancestor(state, parent, top)
   }
 }
 
@@ -59,50 +81,32 @@ spec fn branch_of(state: State, entry: Entry, top: Entry) -> Entry {
   }
 }
 
-// `kept` has the entries after `at` that are shown, from the last to the first.
-pub proof fn last_kept_decides(state: State, tree: [Entry], at: Int, kept: [Entry]) {
-  require is_whole(state, tree) and is_in_order(state, tree) and 0 <= at < tree.size
-  require every e in kept {
-    tree.has(e) and is_shown(state, e) and comes_before(state, tree[at], e)
-  }
+pub proof fn are_answered(state: State, top: CommentId, lines: [Entry]) {
+  require is_thread(state, top, lines)
+  claim has_no_bare_placeholder(state, lines)
 
-  require every i in at + 1..tree.size {
-    if is_shown(state, tree[i]) { kept.has(tree[i]) }
-  }
-
-  require every j in 0..kept.size {
-    every i in 0..j { comes_before(state, kept[j], kept[i]) }
-  }
-
-  claim is_shown(state, tree[at])
-    == (not state.is_removed(tree[at].id)
-      or (kept.last() is some(next) and next.depth > tree[at].depth))
-
-  entry = tree[at]
-  prove every e in tree {
-    if comes_before(state, entry, e) and is_shown(state, e) {
-      kept.last() is some(next) and (next == e or comes_before(state, next, e))
-    }
+  prove every i in 0..lines.size {
+    if state.is_removed(lines[i].id) { i + 1 < lines.size and lines[i + 1].depth > lines[i].depth }
   } by {
-    order.is_one_way(state, entry, e)
+    is_answered(state, top, lines, i)
   }
+}
 
-  // If the next line is deeper, its parent is shown, and can only be this entry.
-  if kept.last() is some(next) and next.depth > entry.depth and above(state, next) is some(parent) {
-    shows_parent(state, next, parent)
-    order.is_one_way(state, next, parent)
-    prove comes_before(state, parent, next) and tree.has(parent)
-    prove parent == entry
-  }
+proof fn is_answered(state: State, top: CommentId, lines: [Entry], at: Int) {
+  require is_thread(state, top, lines) and 0 <= at < lines.size and state.is_removed(lines[at].id)
+  claim at + 1 < lines.size and lines[at + 1].depth > lines[at].depth
 
-  // If an answer is shown, the next line is no later than that answer, and so is deeper.
+  // An answer is shown, and the next line is no later than that answer, so it's deeper.
+  entry = lines[at]
+  prove lines.has(entry) and is_shown(state, entry)
   prove every visible: Entry {
-    if is_within(state, visible, entry) and visible != entry and not state.is_removed(visible.id) {
-      kept.last() is some(next) and next.depth > entry.depth
+    if is_within(state, visible, entry) and not state.is_removed(visible.id) {
+      at + 1 < lines.size and lines[at + 1].depth > entry.depth
     }
   } by {
     answer = branch_of(state, visible, entry)
-    prove is_shown(state, answer) and tree.has(answer) and comes_before(state, entry, answer)
-    if kept.last() is some(next) { order.is_deeper_between(state, entry, next, answer) }
+    prove is_shown(state, answer) and lines.has(answer) and comes_before(state, entry, answer)
+    order.is_one_way(state, entry, answer)
+    if at + 1 < lines.size { order.is_deeper_between(state, entry, lines[at + 1], answer) }
   }
 }

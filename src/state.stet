@@ -289,34 +289,37 @@ pub spec fn State.is_older(self, a: CommentId, b: CommentId) -> Bool {
     and (x.published < y.published or (x.published == y.published and a < b))
 }
 
-// Returns the direct answers to a comment, oldest first.
-pub fn State.answers_to(self, id: CommentId) -> List<CommentId> {
+// The direct answers to a comment.
+pub spec fn State.answers_to(self, id: CommentId) -> [CommentId] {
   claim every other: CommentId { result.has(other) == (@parent_of(other) == id) }
-  claim every j in 0..result.size {
-    every i in 0..j { @is_older(result[i], result[j]) }
-  }
 
-  answers = @comments.all_with_key(it => it.parent, id).keys()
-  prove every other: CommentId { answers.has(other) == (@parent_of(other) == id) }
-  dated = answers.map(answer => (@published(answer), answer))
-
-  prove every pair in dated {
-    @place_of(pair.1) is some(place) and place.published == pair.0
-  }
-
-  in_order = dated.sorted()
-  prove every j in 0..in_order.size {
-    every i in 0..j { in_order[i].1 != in_order[j].1 }
-  }
-
-  prove every other in answers {
-    any pair in in_order { pair.1 == other }
-  }
-
-  in_order.map(((_, answer)) => answer)
+  @comments.contents().filter((other, _) => @parent_of(other) == id).keys()
 }
 
-fn State.published(self, answer: CommentId) -> Moment {
+pub fn State.count_answers(self, id: CommentId) -> u32 {
+  claim result == @answers_to(id).size
+
+  count = u32(@comments.count_by(it => it.parent, id))
+  spec indexed = @comments.rows_with(it => it.parent, id)
+  spec answers = @comments.contents().filter((other, _) => @parent_of(other) == id)
+  prove every other: CommentId { indexed.has(other) == answers.has(other) }
+  prove indexed.size() == answers.size()
+  count
+}
+
+// Returns the answer that follows `last` in the order of the ids, or else the first. There has to
+// be one.
+pub fn State.next_answer(self, id: CommentId, last: CommentId?) -> CommentId {
+  claim @parent_of(result) == id
+  claim if last is some(earlier) { earlier < result }
+
+  rest = @comments.all_with_key(it => it.parent, id).after(last)
+  [next] = rest.limit(1).keys() else panic("an answer is left")
+  if last is some(earlier) and next <= earlier { panic("the store's cursor moves forward") }
+  next
+}
+
+pub fn State.published(self, answer: CommentId) -> Moment {
   claim if @place_of(answer) is some(place) { result == place.published }
 
   @comments.get(answer)?.place()?.published else panic("a comment that has a parent has a place")

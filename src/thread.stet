@@ -7,7 +7,8 @@ import ./ancestry { Steps, ancestor, has_no_top, is_in_loop, is_under, leads_to 
 import ./ids { CommentId }
 import ./layout { has_no_repeats, has_oldest_answers_first, is_nested }
 import ./order { above, comes_before, is_in_order }
-import ./placeholders { is_shown, is_whole }
+import ./placeholders { has_no_bare_placeholder, is_shown, is_within }
+import ./search { InLoop, are_shown, is_barren }
 import ./state { State }
 
 // One line of a thread or a branch. The comment at its top has depth 0.
@@ -75,8 +76,8 @@ pub fn branch(state: State, top: CommentId) -> List<Entry>? {
   if state.comments.get(top)?.place() is none { return none }
 
   // A comment that's in a loop would be shown as its own ancestor.
-  tree = whole_tree(state, top) else return []
-  lines = without_unanswered_removals(state, tree)
+  lines = walk(state, top) else return []
+  proof placeholders.are_answered(state, top, lines)
   proof layout.is_drawn_right(state, top, lines)
   prove every e in lines { not is_in_loop(state, e.id) and state.parent_of(top) != e.id } by {
     ancestry.is_below_no_loop(state, top, e.id, e.depth)
@@ -97,34 +98,20 @@ pub spec fn is_branch(state: State, top: CommentId, entries: [Entry]) -> Bool {
   if is_in_loop(state, top) { entries.size == 0 } else { is_thread(state, top, entries) }
 }
 
-// Each removed comment is followed by a deeper one.
-spec fn has_no_bare_placeholder(state: State, entries: [Entry]) -> Bool {
-  every i in 0..entries.size {
-    if state.is_removed(entries[i].id) {
-      i + 1 < entries.size and entries[i + 1].depth > entries[i].depth
-    }
-  }
-}
-
 // Returns none if the comment is its own ancestor.
-fn whole_tree(state: State, top: CommentId) -> List<Entry>? {
+fn walk(state: State, top: CommentId) -> List<Entry>? {
   claim (result is none) == is_in_loop(state, top)
-  claim if result is some(tree) {
-    every entry: Entry {
-      tree.has(entry) == is_under(state, top, entry.id, entry.depth)
-    }
-  }
+  claim if result is some(entries) { is_thread(state, top, entries) }
 
-  claim if result is some(tree) { is_in_order(state, tree) }
-
-  // A thread may be too deep to recurse over. Each comment has just one parent, so the only loop
-  // that this can reach is one that leads back to the top.
+  // A thread may be too deep to recurse over.
   var entries = List<Entry>(), to_visit: List<Entry> = [Entry { id: top, depth: 0 }]
+  var known = Set<Entry>()
   while to_visit.pop() is some(entry) {
-    invariant every e in to_visit { is_under(state, top, e.id, e.depth) }
+    invariant are_shown(state, known)
+    invariant every e in to_visit { belongs(state, top, e) }
+    invariant every e in entries { belongs(state, top, e) }
     invariant entries.has(Entry { id: top, depth: 0 }) or to_visit.has(Entry { id: top, depth: 0 })
-    invariant every e in entries { e.depth == 0 or e.id != top }
-    invariant every e in entries { has_answers_of(state, e, entries, to_visit) }
+    invariant every e in entries { has_answers_of(state, top, e, entries, to_visit) }
 
     // What's listed is in order, and so is what's left if it's read from the top of the stack.
     invariant is_in_order(state, entries) and is_stacked(state, to_visit)
@@ -134,13 +121,10 @@ fn whole_tree(state: State, top: CommentId) -> List<Entry>? {
       every later in to_visit { comes_before(state, e, later) }
     }
 
-    proof ancestry.comes_back(state, top, entry.depth)
-    if entry.depth > 0 and entry.id == top { return none }
-
     spec waiting = to_visit
     spec done = entries
     spec visited = entry
-    answers = state.answers_to(entry.id)
+    answers = shown_answers(state, top, entry, edit known) catch InLoop(_) { return none }
     for at, id in reverse answers {
       invariant to_visit.size == waiting.size + answers.size - at
       invariant every i in waiting.size..to_visit.size {
@@ -153,58 +137,76 @@ fn whole_tree(state: State, top: CommentId) -> List<Entry>? {
 
     proof stays_in_order(state, done, visited, waiting, to_visit)
     entries.push(entry)
-    prove has_answers_of(state, visited, entries, to_visit)
-    prove every e in done { has_answers_of(state, e, entries, to_visit) } by {
-      keeps_answers(state, e, done, waiting + [visited], entries, to_visit)
+    prove has_answers_of(state, top, visited, entries, to_visit)
+    prove every e in done { has_answers_of(state, top, e, entries, to_visit) } by {
+      keeps_answers(state, top, e, done, waiting + [visited], entries, to_visit)
     }
   }
 
-  prove every e: Entry {
-    if is_under(state, top, e.id, e.depth) { entries.has(e) }
-  } by {
-    has_all_descendants(state, top, entries, e.id, e.depth)
-  }
-
-  prove every steps: Steps { steps.count < 1 or ancestor(state, top, steps.count) != top } by {
-    ancestry.is_under_ancestor(state, top, top, steps.count)
-    has_all_descendants(state, top, entries, top, steps.count)
-  }
-
-  entries
+  proof has_all_lines(state, top, entries)
+  if entries.size == 1 and state.is_removed(top) { [] } else { entries }
 }
 
-// Going from the bottom up, a removed comment has a visible answer just when the entry that was
-// last kept is deeper than it.
-fn without_unanswered_removals(state: State, tree: [Entry]) -> List<Entry> {
-  proved require is_whole(state, tree) and is_in_order(state, tree)
-  claim every entry: Entry {
-    result.has(entry) == (tree.has(entry) and is_shown(state, entry))
+// Returns the direct answers to an entry that give a line, oldest first. It keeps none of the
+// others, of which there may be too many to fit in memory.
+fn shown_answers(
+  state: State,
+  top: CommentId,
+  entry: Entry,
+  edit known: Set<Entry>,
+) -> List<CommentId> {
+  proved require is_under(state, top, entry.id, entry.depth) and are_shown(state, known)
+  claim are_shown(state, known)
+  claim if fails { is_in_loop(state, top) }
+  claim if succeeds {
+    every id in result { is_shown_answer(state, top, entry, id) }
   }
 
-  claim every entry in tree { state.is_removed(entry.id) or result.has(entry) }
-  claim has_no_bare_placeholder(state, result)
-  claim is_in_order(state, result)
-
-  var kept = List<Entry>()
-  for at, entry in reverse tree {
-    invariant every e in kept { tree.has(e) and is_shown(state, e) }
-
-    // So far, nothing that should be shown has been left out.
-    invariant every i in at..tree.size {
-      if is_shown(state, tree[i]) { kept.has(tree[i]) }
+  claim if succeeds {
+    every id: CommentId {
+      if state.parent_of(id) == entry.id { result.has(id) or is_barren(state, top, id) }
     }
-
-    invariant every e in kept {
-      every i in 0..at { comes_before(state, tree[i], e) }
-    }
-
-    proof placeholders.last_kept_decides(state, tree, at, kept)
-    is_answered = kept.last() is some(below) and below.depth > entry.depth
-    if is_answered or not state.is_removed(entry.id) { kept.push(entry) }
   }
 
-  kept.reverse()
-  kept
+  claim if succeeds {
+    every j in 0..result.size {
+      every i in 0..j { state.is_older(result[i], result[j]) }
+    }
+  }
+
+  var dated = List<(Moment, CommentId)>()
+  for row in state.comments.all_with_key(it => it.parent, entry.id) {
+    invariant are_shown(state, known)
+    invariant every pair in dated {
+      is_shown_answer(state, top, entry, pair.1)
+        and state.place_of(pair.1)?.published == pair.0
+        and not _rest.rows_left().has(pair.1)
+    }
+
+    invariant every j in 0..dated.size {
+      every i in 0..j { dated[i].1 != dated[j].1 }
+    }
+
+    invariant every id: CommentId {
+      if state.parent_of(id) == entry.id {
+        _rest.rows_left().has(id) or is_barren(state, top, id) or any pair in dated { pair.1 == id }
+      }
+    }
+
+    answer = Entry { id: row.key(), depth: entry.depth + 1 }
+    if search.gives_line(state, top, answer, edit known) {
+      dated.push((state.published(answer.id), answer.id))
+    }
+  }
+
+  spec found = dated
+  dated.sort()
+  prove every j in 0..dated.size {
+    every i in 0..j { dated[i].1 != dated[j].1 }
+  }
+
+  prove every pair in found { dated.has(pair) }
+  dated.map(((_, id)) => id)
 }
 
 // Where a comment's chain of parents leads. The missing comment may be the one that was asked

@@ -1,10 +1,29 @@
-// The lemmas that `whole_tree`'s proof uses. Nothing here runs.
+// The lemmas that `walk`'s proof uses. Nothing here runs.
 part of thread
 
-// Each direct answer to the entry has been reached, and is one level deeper.
-spec fn has_answers_of(state: State, entry: Entry, done: [Entry], to_do: [Entry]) -> Bool {
+// The top is listed until it's known whether anything below it is shown.
+spec fn belongs(state: State, top: CommentId, entry: Entry) -> Bool {
+  is_under(state, top, entry.id, entry.depth)
+    and (entry.depth == 0 or (is_shown(state, entry) and entry.id != top))
+}
+
+spec fn is_shown_answer(state: State, top: CommentId, entry: Entry, id: CommentId) -> Bool {
+  state.parent_of(id) == entry.id
+    and id != top
+    and entry.depth < Int.max_value()
+    and is_shown(state, Entry { id, depth: entry.depth + 1 })
+}
+
+// Each direct answer to the entry that isn't barren has been reached, and is one level deeper.
+spec fn has_answers_of(
+  state: State,
+  top: CommentId,
+  entry: Entry,
+  done: [Entry],
+  to_do: [Entry],
+) -> Bool {
   every id: CommentId {
-    if state.parent_of(id) == entry.id {
+    if state.parent_of(id) == entry.id and not is_barren(state, top, id) {
       (any e in done { e.id == id and e.depth == entry.depth + 1 })
         or (any e in to_do { e.id == id and e.depth == entry.depth + 1 })
     }
@@ -13,16 +32,17 @@ spec fn has_answers_of(state: State, entry: Entry, done: [Entry], to_do: [Entry]
 
 proof fn keeps_answers(
   state: State,
+  top: CommentId,
   entry: Entry,
   done: [Entry],
   to_do: [Entry],
   new_done: [Entry],
   new_to_do: [Entry],
 ) {
-  require has_answers_of(state, entry, done, to_do)
+  require has_answers_of(state, top, entry, done, to_do)
   require every e in done { new_done.has(e) }
   require every e in to_do { new_done.has(e) or new_to_do.has(e) }
-  claim has_answers_of(state, entry, new_done, new_to_do)
+  claim has_answers_of(state, top, entry, new_done, new_to_do)
 }
 
 proof fn has_all_descendants(
@@ -33,13 +53,65 @@ proof fn has_all_descendants(
   depth: Int,
 ) {
   require any e in tree { e.id == top and e.depth == 0 }
-  require every entry in tree { has_answers_of(state, entry, tree, []) }
-  claim if is_under(state, top, id, depth) {
+  require every entry in tree { has_answers_of(state, top, entry, tree, []) }
+  claim if is_under(state, top, id, depth) and not is_barren(state, top, id) {
     any e in tree { e.id == id and e.depth == depth }
   }
 
   if depth > 0 and state.parent_of(id) is some(parent) {
     has_all_descendants(state, top, tree, parent, depth - 1)
+    if is_barren(state, top, parent) { search.has_barren_answer(state, top, parent, id) }
+  }
+}
+
+// What a walk has listed when nothing is left to visit.
+proof fn has_all_lines(state: State, top: CommentId, tree: [Entry]) {
+  require tree.has(Entry { id: top, depth: 0 }) and is_in_order(state, tree)
+  require every e in tree {
+    belongs(state, top, e) and has_answers_of(state, top, e, tree, [])
+  }
+
+  claim not is_in_loop(state, top)
+  claim if tree.size == 1 and state.is_removed(top) {
+    is_thread(state, top, [])
+  } else {
+    is_thread(state, top, tree)
+  }
+
+  // The top isn't barren, so it would be listed again if it were below itself.
+  prove every steps: Steps { steps.count < 1 or ancestor(state, top, steps.count) != top } by {
+    ancestry.is_under_ancestor(state, top, top, steps.count)
+    search.is_below_barren(state, top, top, top, 0)
+    has_all_descendants(state, top, tree, top, steps.count)
+  }
+
+  prove every e: Entry {
+    if is_under(state, top, e.id, e.depth) and is_shown(state, e) { tree.has(e) }
+  } by {
+    has_all_descendants(state, top, tree, e.id, e.depth)
+    search.barren_is_not_shown(state, top, e)
+  }
+
+  first = Entry { id: top, depth: 0 }
+  if tree.size > 1 {
+    order.is_not_before_itself(state, first)
+    second = if tree[0] == first { tree[1] } else { tree[0] }
+    prove tree.has(second) and second.depth > 0
+    placeholders.within_is_under(state, second, first)
+    placeholders.shows_ancestor(state, second, first)
+    prove is_shown(state, first)
+  } else if state.is_removed(top) {
+    prove every visible: Entry {
+      if is_within(state, visible, first) { state.is_removed(visible.id) }
+    } by {
+      placeholders.within_is_under(state, visible, first)
+      prove if not state.is_removed(visible.id) { is_shown(state, visible) }
+    }
+
+    prove not is_shown(state, first)
+  } else {
+    prove is_within(state, first, first)
+    prove is_shown(state, first)
   }
 }
 

@@ -24,3 +24,14 @@ with server(SITES, "64M"):
 
 with server(SITES, "64M", keep_data=True):
     expect_small_thread()
+
+# This is the deepest chain that README.md promises to pass over, with a second answer at each level.
+with server(SITES, "64M"):
+    deliver("blog.example", [original(POST), original("blog.example/other")])
+    deliver("bob.example", [original("bob.example/1", POST)])
+    chain = [POST] + [f"ann.example/{i}" for i in range(50_000)]
+    for suffix in ["", "-beside"]:
+        deliver("ann.example", [original(id + suffix, parent) for parent, id in zip(chain, chain[1:])])
+    fill("bob.example", lambda i: original(f"bob.example/n{i}", "blog.example/other", "x" * 8_000), "try_later")
+    assert Client("moderator").ask(type="policy", site="ann.example", policy="blocked") == RULED
+    expect_small_thread()
