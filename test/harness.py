@@ -1,5 +1,5 @@
 """What the scripts about memory share: a built server, and clients that speak its protocol."""
-import contextlib, itertools, json, os, shutil, socket, subprocess
+import contextlib, json, os, random, shutil, socket, subprocess
 from concurrent.futures import ThreadPoolExecutor
 
 ADDRESS = ("127.0.0.1", int(os.environ["PORT"]))
@@ -110,11 +110,21 @@ def fill(site, activity, until):
     """Sends activity(0), activity(1) and so on until they get that error, and no other. Returns
     those that were accepted.
     """
-    accepted = []
-    for first in itertools.count(0, 800):
-        batch = [activity(i) for i in range(first, first + 800)]
+    accepted, first = [], 0
+    while True:
+        batch = [activity(i) for i in range(first, first + min(max(first, 64), 800))]
+        first += len(batch)
         outcomes = send_all(site, batch)
         assert set(outcomes) <= {"accepted", until}, set(outcomes)
         accepted += [each for each, result in zip(batch, outcomes) if result == "accepted"]
         if outcomes[-1] == until:
             return accepted
+
+
+def noise(size):
+    """The store shares the beginnings of keys, so random ids take the most memory."""
+    return random.randbytes(size).hex()[:size]
+
+
+def longest_id():
+    return f"{noise(253)}/{noise(256)}"
