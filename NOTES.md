@@ -35,7 +35,7 @@
 - A parked comment can be read in a branch, by anyone who has a token. So a branch's `parent` may name an id that has no branch yet, or one with 0 entries.
 - The `status` of an id that hasn't arrived is `parked`, with that id as `missing`.
 - Parked replies, wants and the record of a deletion never expire, and a want can't be declined. A parent stays wanted even if the replies to it are deleted.
-- A comment counts for 2 KiB of its site's quota, plus its author, its original body and its latest edit. Deleting it frees all but the 2 KiB. An activity that needs no more room is never `over_quota`, even if the quota has been lowered.
+- A comment counts for 2 KiB of its site's quota, 3 bytes for each character of its id past the 100th, and its text: its author, its original body and its latest edit. Deleting it frees just the text. An activity that needs no more room is never `over_quota`, even if the quota has been lowered, or an earlier build let the site store more long ids than now fit.
 - When the server's memory is full, an activity that adds data gets `try_later`, but a stored comment can still be deleted. When its disk is full, a deletion may get `try_later` too.
 - A deleted comment's text may stay in the store's files for up to a day.
 - A withheld comment's placeholder has its id, parent and time, as a deleted one's does, even if nobody approved those.

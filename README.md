@@ -23,7 +23,7 @@ tmp/main --listen 127.0.0.1:7700 --tokens tokens.txt
 | `--site-quota MIB` | How much each site may store. The default is 256, or about 130,000 short comments. Deletions may take it a quarter further. |
 | `--cert FILE --key FILE` | Speak TLS. Use it whenever other machines connect, or tokens travel in the clear. |
 
-The server may use all of the machine's memory, unless you set a limit, as in `STET_MEMORY=2G`. Keep the sites' quotas together, with that extra quarter, under half of it. At three quarters, new comments are refused and the largest threads get `try_later`.
+The server may use all of the machine's memory, unless you set a limit, as in `STET_MEMORY=2G`. Keep the sites' quotas together, with that extra quarter, under half of it. The sites then can't fill it, whatever the sizes of their comments. At three quarters, new comments are refused and the largest threads get `try_later`.
 
 Then, in bash, send a reply before its post, and read the thread:
 
@@ -127,7 +127,8 @@ An id is `site/name`. The site is a host name in lower case, and is the comment'
 - `accepted` means that the activity is on disk. It's always safe to send one again, and `changed` is false if it added nothing.
 - Number a comment's edits from 1. The highest `revision` is shown. An edit needs room and doesn't erase the first text, so delete a comment to erase it.
 - A deletion is final. Give it the comment's `place`, so that the answers can be shown even if the original never arrives. Leave `parent` out only for a post. That `place` counts only while no original has arrived, so sending the original repairs a wrong one.
-- Deleting a comment that isn't stored takes 2 KiB of your quota. Those deletions, and nothing else, may take your total up to a quarter past the quota. Beyond that they get `over_quota` and aren't saved, so **send them again** as soon as you've made room, or the comment is shown if its original arrives.
+- A comment counts for 2 KiB of your quota, plus its text, plus **3 bytes for each character of its id past the 100th**. Its parent's length doesn't matter.
+- Deleting a comment that isn't stored counts in the same way, with no text. Those deletions, and nothing else, may take your total up to a quarter past the quota. Beyond that they get `over_quota` and aren't saved, so **send them again** as soon as you've made room, or the comment is shown if its original arrives.
 - A want is an `id` and a `need`: its `original`, or just its `place` if it's deleted. `accepted` lists what's wanted of that comment and its parent, and `status` finds a gap further up. `wants` lists all that's wanted from your site, 500 at a time. While `more` is true, ask again with the last id as `after`.
 - Any site can make an id wanted by replying to it, and a want can't be declined. **Pass over wanted ids that you don't know.** Don't answer them with deletions, which use up your quota for good and leave the ids wanted.
 
@@ -178,7 +179,7 @@ They say that an answer is right, and not that you'll get one. Any request may g
 - **A thread's order.** The post is first. Each comment sits beneath its own parent, and is followed by its answers, oldest first and then by id.
 - **Branches.** A comment has a branch just if its place is known. The branch follows a thread's rules, with that comment at the top, but is empty if the comment is in a loop. If the comment is in a thread, its branch has just the thread's lines for it and all that's below it, in the same order. Only the depths differ. Asking for a branch changes nothing, and makes nothing wanted.
 - **Statuses.** A status names the comment's true post and depth, or the gap above it. It's `looped` just if the chain of parents never ends.
-- **Wants.** After every change, the wants are just the missing pieces that an answer or an edit is waiting for. `accepted` lists those of the comment and its parent. A page has only that site's wants, in order, and the first page skips none.
+- **Wants.** After every change, the wants are just the missing pieces that an answer or an edit is waiting for. `accepted` lists those of the comment and its parent. A page has only that site's wants, in order, and skips none.
 - **Quotas.** An activity gets `over_quota` just if it needs more room than its site has left, and then it changes nothing. So a repeat never gets it, nor does the deletion of a stored comment. Deletions alone may go a quarter past the quota, so a site that's within its quota never gets it for a deletion. Adding up how much a site has used is only tested. A quota limits what a site stores, and not how much memory it can make the server use.
 - **`changed`.** In `accepted`, it's true just if the stored comment is now different.
 - **Rulings.** Only a moderator can rule or read the lists. A ruling does just what it names, changes no comment or want, and is `ruled` only after the store has confirmed it. No activity hides, unhides or approves a comment, or changes a policy.
@@ -190,7 +191,7 @@ That a deleted comment stays deleted is also checked at run time, on every chang
 
 **Only tested**
 - The code between the connection and the core: reading and writing JSON, turning each request into the right activity, ruling or read, handing it to the core, and sending all of its answer. The whole server is compared with a slow model, on random activities, forgeries and rulings, before and after a power cut.
-- Which of two originals, edits or deletions wins a tie, that later pages of wants and of withheld comments start in the right place and skip none, `more`, and the list of policies.
+- Which of two originals, edits or deletions wins a tie, that later pages of wants and of withheld comments start in the right place, that those of withheld comments skip none, `more`, and the list of policies.
 - That working out a thread, a branch or a status finishes, even if replies form a loop.
 - That comments which give no line need next to no memory, however they're arranged.
 - Checking a caller's token and role, the limit on wrong ones, and TLS. A refused `hello`, the log and the saved data don't give a token away.

@@ -24,6 +24,19 @@ pub CommentId is FromText {
   }
 }
 
+// How many characters it has.
+pub fn CommentId.size(self) -> Size { @site.size + 1 + @name.size }
+
+// The lowest id that a site can have.
+pub fn CommentId.first_of(site: Site) -> CommentId {
+  claim result.site == site
+  claim every id: CommentId {
+    if id.site == site { result <= id }
+  }
+
+  CommentId { site, name: "!" }
+}
+
 fn is_site(text: Str) -> Bool {
   1 <= text.size <= 253
     and text.bytes.all(c => c is 'a'..='z' | '0'..='9' | '-' | '.')

@@ -11,7 +11,15 @@ import ./state { OverQuota, State }
 import ./thread
 
 // There are few of everything, so that random activities often clash, tie and form loops.
-const names: List<Text> = ["ann/1", "ann/2", "blog/1", "bob/1", "bob/2", "bob/3"]
+// The last is long enough to count for more of a quota, and the one before it just isn't.
+const names: List<Text> = [
+  "ann/1",
+  "ann/2",
+  "blog/1",
+  "bob/1",
+  "bob/2".pad_end(100, 'x'),
+  "bob/3".pad_end(102, 'x'),
+]
 
 // A parent of "" stands for a post.
 data Spot { second: u8, parent: Text }
@@ -178,9 +186,10 @@ fn Model.standing(self, name: Str) -> thread.Standing {
 fn Model.used_by(self, site: Str) -> Int {
   names.filter(name => name.starts_with("{site}/")).sum(name => {
     if not @sent.any(sent => sent.id() == name) { return 0 }
-    if @is_deleted(name) { return 2_048 }
+    fixed = if name.size > 100 { 2_048 + 3 * (name.size - 100) } else { 2_048 }
+    if @is_deleted(name) { return fixed }
     (author, body) = @original(name) else ("", "")
-    2_048 + author.size + body.size + (@latest_edit(name)?.1.size else 0)
+    fixed + author.size + body.size + (@latest_edit(name)?.1.size else 0)
   })
 }
 

@@ -147,7 +147,7 @@ pub fn State.withheld(self, why: Reason, after: CommentId?, limit: Size) -> List
     every i in 0..j { result[i] < result[j] }
   }
 
-  // The first page skips none. As with wants, that the later pages skip none is only tested.
+  // The first page skips none. That the later pages skip none is only tested.
   claim every id: CommentId {
     if after is none and @is_withheld_for(id, why) {
       result.has(id) or (result.size == limit and every listed in result { listed < id })

@@ -10,16 +10,18 @@ import ./ids { CommentId, Site }
 import ./versions { version_of }
 
 // What a comment counts for against its site's quota, besides its text. It stands for its ids, its
-// index keys and the piece that it may make the server want.
-const comment_overhead = 2 << 10
+// index keys and the piece that it may make the server want. It allows for the longest parent,
+// since a deletion may bring one later, and a quota can't refuse that. test/within_quota.py
+// compares it with the memory that's really used.
+fn overhead_for(id: CommentId) -> Size { (2 << 10) + 3 * max(id.size() - 100, 0) }
 
-fn charge_for(comment: Comment) -> Size { comment_overhead + comment.text_size() }
+fn charge_for(id: CommentId, comment: Comment) -> Size { overhead_for(id) + comment.text_size() }
 
 pub data CommentIndexes { parent: store.Index<CommentId>, charges: store.Index<Site> }
 
 pub CommentIndexes is store.Indexes<CommentId, Comment> {
   fn add_keys(edit self, id: CommentId, comment: Comment) {
-    @charges.add_amount(id.site, charge_for(comment))
+    @charges.add_amount(id.site, charge_for(id, comment))
     if comment.parent() is some(parent) { @parent.add(parent) }
   }
 }
@@ -27,18 +29,12 @@ pub CommentIndexes is store.Indexes<CommentId, Comment> {
 // What the server is waiting for about a comment. If it's deleted, its place is enough.
 pub type Need = original | place
 
-pub data WantedIndexes { site: store.Index<Site> }
-
-pub WantedIndexes is store.Indexes<CommentId, Need> {
-  fn add_keys(edit self, id: CommentId, _need: Need) { @site.add(id.site) }
-}
-
 pub type State {
   pub readonly comments: store.Table<CommentId, Comment, store.InMemory, CommentIndexes> =
     store.Table(),
 
   // This follows from `comments`, and is kept so that a site's wants can be listed without a scan.
-  pub readonly wanted: store.Table<CommentId, Need, store.InMemory, WantedIndexes> = store.Table(),
+  pub readonly wanted: store.Table<CommentId, Need> = store.Table(),
 
   // The rulings that stand. A hidden id needn't be among the comments, and an open site needn't
   // have a row.
@@ -112,13 +108,15 @@ pub proof fn new_state_wants_nothing() { claim State.new().wants_what_is_missing
 pub spec fn State.known(self, id: CommentId) -> Comment { @comments.row(id) else :live(none, none) }
 
 // What a row counts for, as NOTES.md puts it. It's kept apart from `charge_for`, which it checks.
-spec fn due_for(row: Comment?) -> Int {
+spec fn due_for(id: CommentId, row: Comment?) -> Int {
+  characters = id.site.size + 1 + id.name.size
+  fixed = if characters > 100 { 2_048 + 3 * (characters - 100) } else { 2_048 }
   match row {
     none => 0
-    some(:deleted(_)) => 2_048
+    some(:deleted(_)) => fixed
     some(:live(original, revision)) => {
       written = if original is some(it) { it.author.size + it.body.size } else { 0 }
-      2_048 + written + if revision is some(it) { it.body.size } else { 0 }
+      fixed + written + if revision is some(it) { it.body.size } else { 0 }
     }
   }
 }
@@ -160,7 +158,7 @@ pub fn State.receive(edit self, permission: MayWrite, news: Comment, quota: Size
 
   // **Quota.** An activity is refused just if it needs more room than its site has left. For a
   // deletion, that includes a quarter past the quota.
-  spec needed = due_for(with_news) - due_for(was)
+  spec needed = due_for(permission.id, with_news) - due_for(permission.id, was)
   spec used = (old self).used_by(permission.id.site)
   spec extra = if news is :deleted(_) { quota / 4 } else { 0 }
   claim fails == (needed > max(quota + extra - used, 0))
@@ -191,7 +189,7 @@ pub fn State.receive(edit self, permission: MayWrite, news: Comment, quota: Size
   merged = if known is some(comment) { merge(comment, news) } else { news }
   if known == merged { return false }
 
-  growth = charge_for(merged) - (known.map(comment => charge_for(comment)) else 0)
+  growth = charge_for(id, merged) - (known.map(comment => charge_for(id, comment)) else 0)
   if growth > 0 and @used_by(id.site) + growth > limit_for(news, quota) { fail OverQuota {} }
 
   if known is none { @make_room_for_policy(id.site) }
@@ -252,17 +250,32 @@ pub fn State.wanted_from(
     every i in 0..j { result[i].0 < result[j].0 }
   }
 
-  // The first page skips no want. The prover can't see where the store puts a cursor, so that the
-  // later pages skip none is only tested.
+  // No page skips a want.
   claim every id: CommentId {
-    if after is none and id.site == site and @wanted.row(id) is some(need) {
+    if is_after(id, after) and id.site == site and @wanted.row(id) is some(need) {
       result.has((id, need)) or (result.size >= limit and every want in result { want.0 < id })
     }
   }
 
-  of_site = @wanted.all_with_key(it => it.site, site)
-  rest = if after is some(last) { of_site.after(last) } else { of_site }
-  rest.limit(limit).to_list()
+  // A site's wants are next to each other, so they need no index, which would hold each id again.
+  var found = List<(CommentId, Need)>()
+  for row in @wanted.all().from(CommentId.first_of(site)).after(after) {
+    invariant every id: CommentId {
+      if is_after(id, after) and id.site == site and @wanted.row(id) is some(need) {
+        found.has((id, need)) or _rest.rows_left().has(id)
+      }
+    }
+
+    id = row.key()
+    if found.size >= limit or id.site != site { break }
+    found.push((id, row.value()))
+  }
+
+  found
+}
+
+spec fn is_after(id: CommentId, last: CommentId?) -> Bool {
+  if last is some(earlier) { earlier < id } else { true }
 }
 
 pub fn State.is_post(self, id: CommentId) -> Bool {

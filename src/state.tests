@@ -43,6 +43,12 @@ test "a site's wants come in pages, and have no other site's" {
   expect listed(state.wanted_from("ann", id_of("anna/0"), 1)) == ""
 }
 
+test "a site's wants include those for the lowest and the highest name" {
+  ids: List<Text> = ["ann/!", "ann/{"~".repeat(256)}"]
+  state = state_after((ids + ["anm/~", "ann-/!"]).map(id => revise(id, 1, "x")))
+  expect state.wanted_from("ann", none, 9).map(((id, _)) => id.text()) == ids
+}
+
 test "a site that has used its quota can still repeat and delete, and doesn't hold up another" {
   var state = state_after([post("ann/1", body: "x".repeat(3_000))])
   quota = 2 * 2_048 + 3_003 + 5

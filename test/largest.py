@@ -3,7 +3,7 @@
 very wide one, and the longest line. Then kills the server, and reads them again. Last, it turns the
 deep one into a loop.
 
-COMMENTS sets each thread's size. 130000 nearly fills a site's default quota.
+COMMENTS sets each thread's size. 80000 of the longest ids nearly fill a site's default quota.
 """
 import json, os, socket, subprocess, time
 from concurrent.futures import ThreadPoolExecutor

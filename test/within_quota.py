@@ -12,9 +12,10 @@ Sizes = collections.namedtuple("Sizes", "site name parent author body edit")
 
 COSTLIEST = [
     Sizes(site=1, name=98, parent=(253, 256), author=1, body=0, edit=None),
+    Sizes(site=1, name=256, parent=(253, 256), author=1, body=0, edit=None),
     Sizes(site=253, name=256, parent=(253, 256), author=1, body=0, edit=None),
     Sizes(site=253, name=256, parent=None, author=1, body=0, edit=None),
-    Sizes(site=1, name=98, parent=None, author=1, body=None, edit=0),
+    Sizes(site=1, name=256, parent=(253, 256), author=1, body=None, edit=0),
     Sizes(site=1, name=98, parent=(253, 256), author=256, body=10_300, edit=12_300),
 ]
 
