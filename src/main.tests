@@ -51,11 +51,11 @@ pub fn post(id: Str, body: Str = "Hello") -> Text {
     """
 }
 
-fn reply_to(parent: Str, id: Str, body: Str = "Hello") -> Text {
+pub fn reply_to(parent: Str, id: Str, body: Str = "Hello") -> Text {
   post(id, body).replace(`"type":"post"`, `"type":"reply","parent":"` + parent + `"`)
 }
 
-fn revise(id: Str, revision: Int, body: Str) -> Text {
+pub fn revise(id: Str, revision: Int, body: Str) -> Text {
   """
     \{"type":"edit","id":"{id}","revision":{revision},"body":"{body}"}
     """
