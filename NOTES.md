@@ -19,6 +19,7 @@
 13. If a comment is in a thread, its branch has just the lines that the thread has for it and for everything below it, in the same order. Only the depths differ.
 14. Asking for a branch changes nothing, and makes nothing wanted.
 15. Sites can't take the turns that are kept for themes and moderators.
+16. With memory full, a stored comment can be deleted, with or without its `place`.
 
 ## Other rules
 - The protocol is our own, and isn't ActivityPub. A site joins by a token from the blog's owner, so one site can't relay another's comments.
@@ -36,14 +37,15 @@
 - The `status` of an id that hasn't arrived is `parked`, with that id as `missing`.
 - Parked replies, wants and the record of a deletion never expire, and a want can't be declined. A parent stays wanted even if the replies to it are deleted.
 - A comment counts for 2 KiB of its site's quota, 3 bytes for each character of its id past the 100th, and its text: its author, its original body and its latest edit. Deleting it frees just the text. An activity that needs no more room is never `over_quota`, even if the quota has been lowered, or an earlier build let the site store more long ids than now fit.
-- When the server's memory is full, an activity that adds data gets `try_later`, but a stored comment can still be deleted. When its disk is full, a deletion may get `try_later` too.
+- When the server's memory is full, an activity that adds data gets `try_later`, but a stored comment can still be deleted. A further deletion that only corrects an earlier one's `place` counts as adding data. When its disk is full, a deletion may get `try_later` too.
+- A stored comment whose place isn't known takes about 2 KB of memory and of disk, which is kept for that place. For comments that an earlier build saved, that's set aside at startup, as far as the memory allows. An earlier build won't start on the data once any has been.
 - A deleted comment's text may stay in the store's files for up to a day.
 - A withheld comment's placeholder has its id, parent and time, as a deleted one's does, even if nobody approved those.
 - A thread that's already being sent when a ruling is made is finished as it was.
 - A comment may be approved whatever its site's policy, and even while it's hidden. The approval counts whenever the site is held. No request takes one back, so hide the comment instead.
 - Any text is a valid `version`, so a made-up one is `stale`, and so is another comment's. A request's fields are checked before its caller, so a malformed ruling is `invalid` to everyone.
 - When memory is full, hiding a stored comment, unhiding and setting a policy still work, while the room that's kept back lasts. A site's policy needs none of it, once a new comment of that site has been stored by a build that moderates. Approving, or hiding an id that isn't stored, may get `try_later`. When the disk is full, any ruling may.
-- Hides need only work while the room that's kept back lasts, and no deletion is refused to save that room. At 64 MiB it takes about 75,000 short ids, or 2,000 of the longest. Deletions that bring a `place` use it too, and many large requests can fill it for a moment. `hide` then gets `try_later`.
+- Hides need only work while the room that's kept back lasts, and no deletion is refused to save that room. At 64 MiB it takes about 75,000 short ids, or 2,000 of the longest. Deletions that correct a `place` use it too, and many large requests can fill it for a moment. `hide` then gets `try_later`.
 - Rulings never expire, count toward no quota, and don't record which moderator made them. An earlier build won't start on the data once a ruling or a new comment has been saved.
 - A page of `withheld` doesn't wait for a turn, as a thread does. Like one, it may be cut off partway if memory runs short, so count its lines against `entries`.
 - Every caller who has a token may read any thread, branch or status. The tokens file is read only at startup.

@@ -170,7 +170,7 @@ The proofs are about the server's core. They start once a caller has signed in a
 They say that an answer is right, and not that you'll get one. Any request may get `try_later` instead, and an activity or a ruling that does may still have been saved. No limit on time or memory is proved.
 
 **Proved**
-- **Home sites.** Only activities and rulings change what's stored. An activity changes only the comment that it names, and only if that comment's home site sent it. It's `accepted` only after the store has confirmed it.
+- **Home sites.** Only activities and rulings change what's stored, apart from a step at startup that keeps room for places. An activity changes only the comment that it names, and only if that comment's home site sent it. It's `accepted` only after the store has confirmed it.
 - **Any order.** Two servers that saved the same activities, in any order and with any repeats, have the same comments, statuses and wants. They also have the same threads and branches, if the same rulings stand. With nothing hidden and every site open, nothing is withheld. Near a quota, the order can decide which activities are saved.
 - **Deletions.** Only a deletion deletes a comment. It then stays deleted, whatever arrives before or after, and no thread or branch shows its author or body.
 - **Places.** Once a comment's original has arrived, deleting it moves neither it nor any other comment, whichever of the two came first. If an early build saved the deletion, the original has to be sent again (see NOTES.md).
@@ -199,6 +199,7 @@ That a deleted comment stays deleted is also checked at run time, on every chang
 - The limits on threads and branches that are being sent (4 for a caller, 16 for all sites, 32 in all, and 2 minutes each), and on idle connections and slow lines. Also that a waiting site holds up no theme or moderator.
 - That the server stops working out statuses, threads and branches for a caller who has hung up. It's proved only that the waiting answers are sent first.
 - That confirmed activities and rulings survive crashes, power cuts and a failing disk, that racing callers get the same thread, and that an edit which races an approval isn't shown. These are simulated.
+- That any stored comment can be deleted with its place when memory is full, even in an earlier build's data.
 - That an early build's data still opens, with no rulings, and that sending a deleted comment's original again repairs its place.
 - On the built server, threads and branches that are 40,000 deep and 40,000 wide, and deleting a comment, hiding, blocking and asking for threads when the memory is full. Also that a ruling or a page takes under a second with 100,000 comments stored, and a small branch under a tenth of one with 100,000 beside it.
 
@@ -208,6 +209,7 @@ That a deleted comment stays deleted is also checked at run time, on every chang
 |-|-|
 | comment.stet | What's known of one comment, and how an activity is merged into it |
 | state.stet | The stored comments, the wants and the quota |
+| spare_room.stet | The room that's kept so that a deletion's place fits when memory is full |
 | moderation.stet, versions.stet | The rulings, what they withhold, and the version that a moderator approves |
 | thread.stet, walk_lemmas.stet | The outline of a thread or a branch, and where a comment stands |
 | search.stet, search_lemmas.stet | Whether a deleted or withheld comment has a visible answer below it |

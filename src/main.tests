@@ -392,11 +392,11 @@ test "a deletion's place counts only until the original arrives" {
 // of ann/1 as a post, which took ann/1 and bob/1 out of the thread.
 const old_data = embed "../test/old-data/"
 
-fn with_old_data(scenario: fn()) {
+pub fn with_old_data(saved: [(Str, [u8])] = old_data, scenario: fn()) {
   settings = ["--listen", "127.0.0.1:8090", "--tokens", "tokens"]
-  paths = old_data.map(((name, _)) => "data/{name}")
+  paths = saved.map(((name, _)) => "data/{name}")
   var files: List<(Str, [u8])> = [("tokens", tokens.bytes)]
-  for i, (_, bytes) in old_data { files.push((paths[i], bytes)) }
+  for i, (_, bytes) in saved { files.push((paths[i], bytes)) }
   scenarios.run(main, settings: settings, files: files, () => {
     for name in ["ann", "theme", "moderator"] { sign_in(name, name) }
     scenario()

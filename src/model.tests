@@ -232,6 +232,8 @@ fn real_lines(state: State, outline: List<thread.Entry>?) -> List<Text>? {
 }
 
 fn expect_to_agree(state: State, model: Model) {
+  expect state.room_for_places()
+    == names.count(name => model.sent.any(sent => sent.id() == name) and model.spot(name) is none)
   for name in names {
     expect real_lines(state, thread.outline(state, id_of(name))) == model.thread(name)
     expect real_lines(state, thread.branch(state, id_of(name))) == model.branch(name)

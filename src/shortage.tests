@@ -2,14 +2,13 @@
 import random
 import runtime
 import server/scenarios
-import ./main { about, is_error, post, reply_to, revise, send, sign_in, with_server }
+import ./main { about, is_error, post, reply_to, revise, send, sign_in, with_old_data, with_server }
 
 with scenarios
 
-// Returns a text of 1 to that many letters, which is often the shortest or the longest.
-fn draw_letters(edit rng: random.Rng, most: Size) -> Text {
-  size = [1, most, 1 + rng.below(most)][rng.below(3)]
-  ["x", "y", "z"][rng.below(3)].repeat(size)
+// Returns 1 to that many of a letter, and often the fewest or the most.
+fn draw_name(edit rng: random.Rng, letter: Str, most: Size) -> Text {
+  letter.repeat([1, most, 1 + rng.below(most)][rng.below(3)])
 }
 
 fn is_accepted(reply: Str) -> Bool { reply.starts_with(`{"type":"accepted",`) }
@@ -21,9 +20,9 @@ fn deletion_under(parent: Str, id: Str) -> Text {
 
 test "with memory full, any stored comment can be deleted, with or without its place" (seed: u32) {
   var rng = random.new(seed)
-  site = draw_letters(edit rng, 253)
-  id = "{site}/{draw_letters(edit rng, 256)}"
-  parent = "{draw_letters(edit rng, 253).replace("x", "p").replace("y", "q").replace("z", "r")}/{draw_letters(edit rng, 256)}"
+  site = draw_name(edit rng, "s", 253)
+  id = "{site}/{draw_name(edit rng, "n", 256)}"
+  parent = "{draw_name(edit rng, "p", 253)}/{draw_name(edit rng, "n", 256)}"
   earlier = [revise(id, 1, ""), about("delete", id), reply_to(parent, id, "")]
   chosen = 1 + rng.below(7)
   (is_answered, gives_place_later) = (rng.below(2) == 0, rng.below(2) == 0)
@@ -43,5 +42,38 @@ test "with memory full, any stored comment can be deleted, with or without its p
     if gives_place_later { expect is_accepted(send("home", about("delete", id))) }
     expect is_accepted(send("home", deletion_under(parent, id)))
     expect send("home", about("status", id)) == `{"type":"parked","missing":"` + parent + `"}`
+  })
+}
+
+const longest_parent = "{"p".repeat(253)}/{"n".repeat(256)}"
+
+// An id that has just been deleted has the least to give up, and the room for a place depends on
+// the id.
+test "the longest place fits, whatever the length of the comment's id" {
+  site = "s".repeat(253)
+  ids = List.filled_by(256, i => "ann/{"n".repeat(i + 1)}")
+    + List.filled_by(256, i => "{site}/{"n".repeat(i + 1)}")
+  with_server("{site} 1 secret-token-of-{site}", () => {
+    sign_in(site, site)
+    for id in ids { expect is_accepted(send(id.cut('/').0, about("delete", id))) }
+
+    runtime.simulate_memory_shortage(true)
+    for i, id in ids {
+      parent = longest_parent[..507] + i.zero_pad(3)
+      expect is_accepted(send(id.cut('/').0, deletion_under(parent, id)))
+    }
+  })
+}
+
+// This was saved by a build that kept no room for places. It was sent an edit of ann/early, and a
+// deletion of ann/gone with no place.
+const old_unplaced = embed "../test/old-unplaced/"
+
+test "with memory full, the comments in old data can be deleted with their places too" {
+  with_old_data(old_unplaced, () => {
+    runtime.simulate_memory_shortage(true)
+    for id in ["ann/early", "ann/gone"] {
+      expect is_accepted(send("ann", deletion_under(longest_parent, id)))
+    }
   })
 }

@@ -1,5 +1,5 @@
 // The stored data, and the rules that every change to it has to follow.
-part moderation
+part moderation, spare_room
 
 import server/saved_state
 import server/store
@@ -43,6 +43,10 @@ pub type State {
 
   // These are approved as they now appear, since `receive` removes one whose appearance changes.
   pub readonly approved: store.Table<CommentId, ()> = store.Table(),
+
+  // These keep room for places. Their keys count up from 0.
+  large_filler: Filler = store.Table(),
+  small_filler: Filler = store.Table(),
 }
 
 pub State is store.Tables
@@ -194,6 +198,7 @@ pub fn State.receive(edit self, permission: MayWrite, news: Comment, quota: Size
 
   if known is none { @make_room_for_policy(id.site) }
   if @approved.has(id) and known?.appearance() != merged.appearance() { @approved.remove(id) }
+  @add_room_for_places(Int(is_unplaced(merged)) - Int(is_unplaced(known)))
   @comments.put(id, merged)
   @update_wanted(id)
   if merged.parent() is some(parent) { @update_wanted(parent) }

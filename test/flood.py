@@ -82,7 +82,7 @@ try:
 finally:
     server.kill()
 
-# Deletions of stored comments share the room that's kept back, and one that brings a place adds
+# Deletions of stored comments share the room that's kept back, and one that corrects a place adds
 # data. So a site can use all of that room, and has to be blocked all the same.
 server.wait()
 shutil.rmtree("data")
@@ -90,7 +90,7 @@ server = start_server(STET_MEMORY="64M")
 try:
     spammer, early = Client("spam.example"), [f"spam.example/early-{i}" for i in range(10_000)]
     for id in early:
-        assert spammer.ask(type="edit", id=id, revision=1, body="")["changed"]
+        assert spammer.ask(type="delete", id=id, place={"published": "2027-01-05T10:00:00Z"})["changed"]
     flood(30_000)
 
     def delete(id):

@@ -2,7 +2,8 @@
 """Fills the built server's memory, and the room that's kept back too. A stored comment can still be
 deleted with its place, and that place counts.
 """
-from harness import Client, deletion, deliver, edit, fill, longest_id, original, send_all, server
+import random
+from harness import Client, deletion, deliver, edit, fill, longest_id, noise, original, send_all, server
 
 SITES = ["blog.example", "ann.example", "bob.example"]
 POST = "blog.example/p"
@@ -27,3 +28,15 @@ with server(SITES, "64M"):
 
     # One deletion may fit by luck.
     deliver("ann.example", [deletion(id, longest_id()) for id in others])
+
+# The room that's kept for places is really there, in any order and after a crash.
+random.seed(1)
+ids = [f"ann.example/{noise(random.choice([16, 88, 256]))}" for _ in range(10_000)]
+with server(SITES, "64M"):
+    deliver("ann.example", [random.choice([edit(id, 1, ""), deletion(id)]) for id in ids])
+    use_up_memory()
+    random.shuffle(ids)
+    deliver("ann.example", [deletion(id, longest_id()) for id in ids[:8_000]])
+
+with server(SITES, "64M", keep_data=True):
+    deliver("ann.example", [deletion(id, longest_id()) for id in ids[8_000:]])
