@@ -20,6 +20,7 @@
 14. Asking for a branch changes nothing, and makes nothing wanted.
 15. Sites can't take the turns that are kept for themes and moderators.
 16. With memory full, a stored comment can be deleted, with or without its `place`.
+17. On a server sized as README.md says, nothing that sites store or leave unread gets another caller's request refused for lack of memory.
 
 ## Other rules
 - The protocol is our own, and isn't ActivityPub. A site joins by a token from the blog's owner, so one site can't relay another's comments.
@@ -50,9 +51,10 @@
 - A page of `withheld` doesn't wait for a turn, as a thread does. Like one, it may be cut off partway if memory runs short, so count its lines against `entries`.
 - Every caller who has a token may read any thread, branch or status. The tokens file is read only at startup.
 - A public address may try 30 wrong tokens, and then one every 2 seconds. Until then it gets `try_later`, unless the token that it sends has 16 bytes or more. A private address has no such limit, so neither does anyone behind a TCP proxy.
-- A site's connection counts toward its 64 until the server sees that it has ended, which is at its next read or write. So if a site hangs up while a thread waits for its turn, that takes until the wait is over.
+- A site's connection counts toward its 64 until the server sees that it has ended, which is at its next read or write. So if a site hangs up while a thread or a page of wants waits for its turn, that takes until the wait is over.
 - Statuses have no limit, so one site can keep every core busy with them. Other callers are still served.
 - A caller is sent up to 4 threads at once, all sites together 16, and all callers 32. A turn that comes free goes to a waiting theme or moderator before any site. A request gets `try_later` if it waits 10 seconds for one of its caller's turns, or 10 more for one that's shared. A thread has to be read within 2 minutes, and may be cut off partway, with no error, if memory runs short. So count its lines against `entries`. A branch counts as a thread, here and in every other limit on sending one.
 - If memory runs out before any of a thread is sent, or during any other request, the caller gets `try_later`, and the connection is closed. Once memory is full, that happens each time to a thread of some thousands of lines.
+- A theme's or a moderator's thread doesn't give way to other callers, as a site's does. Until it's read, it keeps all the text that's been replaced since it began.
 - A caller has to read while it sends, since only the network's buffers hold its unread answers.
 - A connection is closed after 5 idle minutes, if a line takes over 30 seconds to arrive, or if the caller reads nothing of a waiting answer for a minute. Requests that a caller sent before hanging up may not be carried out.

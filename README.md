@@ -129,7 +129,8 @@ An id is `site/name`. The site is a host name in lower case, and is the comment'
 - A deletion is final. Give it the comment's `place`, so that the answers can be shown even if the original never arrives. Leave `parent` out only for a post. That `place` counts only while no original has arrived, so sending the original repairs a wrong one.
 - A comment counts for 2 KiB of your quota, plus its text, plus **3 bytes for each character of its id past the 100th**. Its parent's length doesn't matter.
 - Deleting a comment that isn't stored counts in the same way, with no text. Those deletions, and nothing else, may take your total up to a quarter past the quota. Beyond that they get `over_quota` and aren't saved, so **send them again** as soon as you've made room, or the comment is shown if its original arrives.
-- A want is an `id` and a `need`: its `original`, or just its `place` if it's deleted. `accepted` lists what's wanted of that comment and its parent, and `status` finds a gap further up. `wants` lists all that's wanted from your site, 500 at a time. While `more` is true, ask again with the last id as `after`.
+- Read threads and branches promptly, since yours give way when others need the memory. One gets `try_later`, or is cut off if it has begun, when the server's memory is 66% full and has grown by 2% of its limit since the thread got its turn. If you've read none of it for a tenth of a second, 60% is enough. A slow `status` gets `try_later` in the same way.
+- A want is an `id` and a `need`: its `original`, or just its `place` if it's deleted. `accepted` lists what's wanted of that comment and its parent, and `status` finds a gap further up. `wants` lists all that's wanted from your site, 500 at a time. While `more` is true, ask again with the last id as `after`. You're sent one page at a time, so while one is unread, another waits, and gets `try_later` after 10 seconds.
 - Any site can make an id wanted by replying to it, and a want can't be declined. **Pass over wanted ids that you don't know.** Don't answer them with deletions, which use up your quota for good and leave the ids wanted.
 
 **For a theme**
@@ -200,6 +201,7 @@ That a deleted comment stays deleted is also checked at run time, on every chang
 - That the server stops working out statuses, threads and branches for a caller who has hung up. It's proved only that the waiting answers are sent first.
 - That confirmed activities and rulings survive crashes, power cuts and a failing disk, that racing callers get the same thread, and that an edit which races an approval isn't shown. These are simulated.
 - That any stored comment can be deleted with its place when memory is full, even in an earlier build's data.
+- On a built server that's sized as above, that nobody else is refused when sites use up their quotas, or leave threads, branches, wants and errors unread.
 - That an early build's data still opens, with no rulings, and that sending a deleted comment's original again repairs its place.
 - On the built server, threads and branches that are 40,000 deep and 40,000 wide, and deleting a comment, hiding, blocking and asking for threads when the memory is full. Also that a ruling or a page takes under a second with 100,000 comments stored, and a small branch under a tenth of one with 100,000 beside it.
 
@@ -218,4 +220,5 @@ That a deleted comment stays deleted is also checked at run time, on every chang
 | convergence.stet, history.stet, agreement.stet | The proofs that the order of arrival doesn't matter: to one comment, to the stored state and to the answers |
 | ids.stet, access.stet | Ids, signing in and permission |
 | protocol.stet, talk.stet, main.stet | The messages, one connection, and starting up |
+| pressure.stet | When a site's read has to give its memory back |
 | sending.stet | Which connections are partway through a thread or a list, in case memory runs out |

@@ -503,7 +503,7 @@ pub fn post_large_thread() {
 }
 
 // Asks for that thread, or its post's branch, on a new connection, and doesn't read it.
-fn ask_and_stall(connection: Str, name: Str, kind: Str = "thread") {
+pub fn ask_and_stall(connection: Str, name: Str, kind: Str = "thread") {
   sign_in(connection, name)
   expect write_bytes(connection, "{about(kind, "blog/1")}\n", 0s).bytes().is_empty()
   wait(1s)
@@ -512,7 +512,7 @@ fn ask_and_stall(connection: Str, name: Str, kind: Str = "thread") {
 test "a slow reader gets the thread as it was when they asked" {
   with_server(() => {
     post_large_thread()
-    ask_and_stall("slow", "theme", each("thread", "branch"))
+    ask_and_stall("slow", each("theme", "bob"), each("thread", "branch"))
     expect send("ann", about("delete", "ann/7")) == changed
     expect send("bob", reply_to("ann/6", "bob/1")) == changed
     received = write_bytes("slow", "", 10s).bytes().utf8_lossy()

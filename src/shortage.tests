@@ -1,8 +1,11 @@
 // These tests run the real main, with the runtime reporting that its memory is full.
 import random
 import runtime
-import server/scenarios
-import ./main { about, is_error, post, reply_to, revise, send, sign_in, with_old_data, with_server }
+import server/scenarios { close, wait, write_bytes }
+import ./main {
+  about, ask_and_stall, is_error, post, post_large_thread, reply_to, revise, send, sign_in,
+  with_old_data, with_server,
+}
 
 with scenarios
 
@@ -75,5 +78,53 @@ test "with memory full, the comments in old data can be deleted with their place
     for id in ["ann/early", "ann/gone"] {
       expect is_accepted(send("ann", deletion_under(longest_parent, id)))
     }
+  })
+}
+
+// ## Unread answers
+
+// Returns how many whole lines arrive on a connection that had stopped reading.
+fn count_lines_left(connection: Str) -> Int {
+  write_bytes(connection, "", 10s).bytes().count(byte => byte == '\n')
+}
+
+test "when memory runs short, the sites' unread threads are cut off, and nobody else's" {
+  with_server(() => {
+    post_large_thread()
+    kind = each("thread", "branch")
+    for name in ["ann", "bob", "theme", "moderator"] { ask_and_stall("slow-{name}", name, kind) }
+
+    runtime.simulate_memory_shortage(true)
+    wait(1s)
+    for name in ["ann", "bob"] { expect count_lines_left("slow-{name}") < 10 }
+    for name in ["theme", "moderator"] { expect count_lines_left("slow-{name}") == 10 }
+  })
+}
+
+test "a site's thread isn't cut off if the memory was just as full before it asked" {
+  with_server(() => {
+    post_large_thread()
+    runtime.simulate_memory_shortage(true)
+    ask_and_stall("slow", "bob")
+    expect count_lines_left("slow") == 10
+  })
+}
+
+test "a site that leaves a page of wants unread holds up only its own next page" {
+  with_server(() => {
+    for i in 0..400 {
+      expect is_accepted(send("bob", reply_to("ann/{i.zero_pad(256)}", "bob/{i}")))
+    }
+
+    wants = `{"type":"wants"}`
+    sign_in("slow", "ann")
+    expect write_bytes("slow", "{wants}\n".repeat(3), 0s).bytes().is_empty()
+    wait(1s)
+    expect send("bob", wants).starts_with(`{"type":"wants",`)
+    expect is_accepted(send("ann", post("ann/1")))
+    expect is_error(write_bytes("ann", "{wants}\n", 11s).bytes().utf8_lossy(), "try_later")
+
+    close("slow")
+    expect send("ann", wants).starts_with(`{"type":"wants",`)
   })
 }

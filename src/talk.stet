@@ -12,6 +12,7 @@ import server/slots
 import ./access { Caller, Callers, MayModerate, SignInError }
 import ./comment { Comment }
 import ./ids { CommentId }
+import ./pressure
 import ./protocol {
   Accepted, Greeting, Policies, Refusal, Request, Response, Ruled, SitePolicy, ThreadHead,
   WantsPage, Welcome, WithheldHead, WithheldQuery,
@@ -37,6 +38,9 @@ const max_threads_in_all = 32
 const max_wait_for_turn = 10s
 const time_between_tries_for_turn = 50ms
 const max_time_to_send_thread = 2m
+
+// A caller who doesn't read leaves the server holding these, on each of their connections.
+const max_answers_held_back = 8
 
 pub data Settings { callers: Callers, site_quota: Size, identity: tls.Identity? }
 
@@ -69,12 +73,15 @@ pub fn handle_connection(edit connection: listener.Connection, settings: Setting
 fn serve(edit connection: listener.Connection, caller: Caller, quota: Size) {
   connection.send(Response.welcome(Welcome { name: caller.name }).line())
   loop {
-    connection.mark_idle()  // A shutdown doesn't wait for a connection that is between requests.
-    line = connection.read_line(protocol.max_line_size)
-    respond(edit connection, caller, quota, line) catch Refusal(refusal) {
-      connection.send(Response.error(refusal).line())
-      if refusal.code.closes { return }
+    for _ in 0..max_answers_held_back {
+      connection.mark_idle()  // A shutdown doesn't wait for a connection that is between requests.
+      answer_next_request(edit connection, caller, quota) catch Refusal(refusal) {
+        connection.send(Response.error(refusal).line())
+        if refusal.code.closes { return }
+      }
     }
+
+    connection.flush()
   }
 }
 
@@ -93,7 +100,7 @@ fn greet(edit connection: listener.Connection, callers: Callers) -> Caller {
   }
 }
 
-fn respond(edit connection: listener.Connection, caller: Caller, quota: Size, line: [u8]) {
+fn answer_next_request(edit connection: listener.Connection, caller: Caller, quota: Size) {
   // `send` holds replies back while more requests are waiting. A walk through the comments may be
   // long, so those replies go out first. That's also how a caller who has hung up is noticed.
   claim before thread.standing(_, _) { listener.Connection.flush returned _ }
@@ -101,13 +108,14 @@ fn respond(edit connection: listener.Connection, caller: Caller, quota: Size, li
   claim before thread.branch(_, _) { listener.Connection.flush returned _ }
   claim before State.withheld(_, _, _, _) { listener.Connection.flush returned _ }
 
-  response = match protocol.parse<Request>(line) {
+  // Neither the line nor the request is kept while its answer waits to be read.
+  response = match read_request(edit connection) {
     :post(post) => save(caller, post.id, post.news(), quota)
     :reply(reply) => save(caller, reply.id, reply.news(), quota)
     :edit(change) => save(caller, change.id, change.news(), quota)
     :delete(deletion) => save(caller, deletion.id, deletion.news(), quota)
-    :wants(query) => list_wants(caller, query.after)
-    :status(about) => find_status(edit connection, about.id)
+    :wants(query) => return send_wants_in_turn(edit connection, caller, query.after)
+    :status(about) => find_status(edit connection, caller, about.id)
     :thread(about) => return send_thread_in_turn(edit connection, caller, :thread(about.id))
     :branch(about) => return send_thread_in_turn(edit connection, caller, :branch(about.id))
     :hide(about) => rule(caller, :hide(about.id))
@@ -119,6 +127,10 @@ fn respond(edit connection: listener.Connection, caller: Caller, quota: Size, li
   }
 
   connection.send(response.line())
+}
+
+fn read_request(edit connection: listener.Connection) -> Request {
+  protocol.parse<Request>(connection.read_line(protocol.max_line_size))
 }
 
 fn save(caller: Caller, id: CommentId, news: Comment, quota: Size) -> Response {
@@ -189,6 +201,16 @@ fn list_policies(caller: Caller) -> Response {
   :policies(Policies { policies: rows.map(((site, policy)) => SitePolicy { site, policy }) })
 }
 
+// A page can take some 300 KB until it's read, which is too much for each of a site's connections.
+fn send_wants_in_turn(edit connection: listener.Connection, caller: Caller, after: CommentId?) {
+  connection.flush()
+  in_turn("wants for {caller.name}", 1, () => {
+    line = list_wants(caller, after).line()
+    connection.send(line)
+    connection.flush()
+  })
+}
+
 fn list_wants(caller: Caller, after: CommentId?) -> Response {
   site = caller.site()
     else fail Refusal { code: :forbidden, message: "only a site has pieces to send" }
@@ -197,10 +219,14 @@ fn list_wants(caller: Caller, after: CommentId?) -> Response {
   :wants(WantsPage { wants: protocol.wants_of(page), more: found.size > page.size })
 }
 
-fn find_status(edit connection: listener.Connection, id: CommentId) -> Response {
+fn find_status(edit connection: listener.Connection, caller: Caller, id: CommentId) -> Response {
   connection.flush()
   state = database.state()
-  Response.for_standing(cores.compute(() => thread.standing(state, id)) else fail busy)
+  standing = pressure.while_memory_lasts(caller, connection.socket, () => {
+    cores.compute(() => thread.standing(state, id))
+  })
+
+  Response.for_standing(standing else fail busy)
 }
 
 // What a reader asked for. A branch is sent just as a thread is.
@@ -225,9 +251,12 @@ fn send_thread_in_turn(edit connection: listener.Connection, caller: Caller, ext
   claim never uses saved_state.Database.change
 
   connection.flush()
+  socket = connection.socket
   in_turn("threads for {caller.name}", max_threads_per_caller, () => {
     in_shared_turn(caller, () => {
-      tasks.limit_waits(max_time_to_send_thread, () => send_thread(edit connection, extent))
+      pressure.while_memory_lasts(caller, socket, () => {
+        tasks.limit_waits(max_time_to_send_thread, () => send_thread(edit connection, extent))
+      })
     })
   })
 }

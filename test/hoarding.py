@@ -5,9 +5,8 @@ throughout.
 
 SEED and STEPS choose what the sites do.
 """
-import itertools, json, os, random, threading
-from harness import (
-    Client, RULED, deliver, edit, noise, original, outcome, send_all, server)
+import itertools, json, os, random, socket, threading
+from harness import ADDRESS, Client, RULED, deliver, edit, noise, original, outcome, server
 
 BLOG = "blog.example"
 SITES = [letter * 253 for letter in "rstuvwxyz"]
@@ -16,45 +15,44 @@ revisions = itertools.count(1)
 
 
 def leave_unread(site, requests, connections):
-    """Sends as much of the requests as the server takes, on new connections. Reads nothing."""
-    data = "".join(json.dumps(each) + "\n" for each in requests).encode()
-    clients = [Client(site) for _ in range(connections)]
-    for client in clients:
-        client.socket.setblocking(False)
-        client.socket.send(data)
-    stalled[site] += clients
+    """Sends as much of the requests as the server takes, on new connections, and reads nothing. A
+    site hangs up its oldest ones first, and some may count toward its 64 for a while yet.
+    """
+    while len(stalled[site]) + connections > 48:
+        stalled[site].pop(0).close()
 
-
-def make_room(site, connections):
-    """Hangs up a site's oldest connections, so that it stays well within its 64."""
-    while len(stalled[site]) + connections > 44:
-        stalled[site].pop(0).hang_up()
-    return connections
+    lines = [{"type": "hello", "token": f"secret-token-of-{site}"}] + requests
+    data = "".join(json.dumps(each) + "\n" for each in lines).encode()
+    for _ in range(connections):
+        connection = socket.create_connection(ADDRESS)
+        connection.setblocking(False)
+        connection.send(data)
+        stalled[site].append(connection)
 
 
 def ask_and_rewrite():
     """An unread thread holds on to all the text that's replaced after it was asked for."""
     for site in random.sample(SITES, 3):
-        leave_unread(site, [{"type": random.choice(["thread", "branch"]), "id": LARGE}], make_room(site, 1))
+        leave_unread(site, [{"type": random.choice(["thread", "branch"]), "id": LARGE}], 1)
         revision = next(revisions)
-        for other in SITES:
-            edits = [edit(id, revision, "x" * 32_768) for id in large[other]]
-            assert set(send_all(other, edits, 4)) == {"accepted"}
+        for other, editor in editors.items():
+            answers = editor.ask_all([edit(id, revision, "x" * 32_768) for id in large[other]])
+            assert {outcome(answer) for answer in answers} == {"accepted"}
 
 
 def ask_for_outlines():
     for site in SITES:
-        leave_unread(site, [{"type": "thread", "id": WIDE}], make_room(site, 2))
+        leave_unread(site, [{"type": "thread", "id": WIDE}], 2)
 
 
 def ask_for_wants():
     for site in SITES:
-        leave_unread(site, [{"type": "wants"}] * 50, make_room(site, 40))
+        leave_unread(site, [{"type": "wants"}] * 50, 40)
 
 
 def ask_for_errors():
     for site in SITES:
-        leave_unread(site, [{}] * 10_000, make_room(site, 40))
+        leave_unread(site, [{}] * 10_000, 40)
 
 
 def expect_service():
@@ -68,9 +66,9 @@ def read_a_little(stop):
     """A few of the connections are read very slowly, so they never look silent."""
     while not stop.wait(0.02):
         for site in SITES[:2]:
-            for client in stalled[site][:2]:
+            for connection in stalled[site][:2]:
                 try:
-                    client.socket.recv(20_000)
+                    connection.recv(20_000)
                 except OSError:
                     pass  # There's nothing to read, or it was cut off.
 
@@ -87,10 +85,11 @@ with server([BLOG] + SITES, "128M", quota=5):
         deliver(site, [original(f"{site}/{noise(256)}", WIDE) for _ in range(500)])
         deliver(site, [original(f"{site}/{noise(256)}", f"{site}/{noise(256)}") for _ in range(500)])
 
+    editors = {site: Client(site) for site in SITES}
     stop = threading.Event()
     threading.Thread(target=read_a_little, args=[stop], daemon=True).start()
     kinds = [ask_and_rewrite, ask_and_rewrite, ask_for_outlines, ask_for_wants, ask_for_errors]
-    for step in kinds + random.choices(kinds, k=int(os.environ.get("STEPS", 5))):
+    for step in kinds + random.choices(kinds, k=int(os.environ.get("STEPS", 4))):
         print(step.__name__, flush=True)
         step()
         for _ in range(3):
