@@ -1,7 +1,10 @@
 # Notes
 
 ## Open questions
-- What should the branch of a comment in a loop be? `branch` is to work for any comment whose place is known, but this one's parent is also among its answers, or is itself, so its page would show it as its own ancestor. Rule 4 forbids that, so it has 0 entries. A comment that's only below a loop has its branch as usual.
+Rule 17 doesn't hold in these three cases. Are they worth a larger change?
+- Sites can fragment the memory, by editing thousands of comments through many sizes and leaving a few at each. Two sites with quotas of 50 MiB filled 256 MiB that way. A restart frees it. Ruling it out would mean storing bodies in pieces of one size.
+- Requests that are still arriving or being saved count toward no quota. Hundreds of the largest at once can get a large thread `try_later`, for as long as they last.
+- A theme's or a moderator's thread keeps all the text that's replaced until it has been read, and doesn't give way as a site's does. So a slow one can fill the memory while sites rewrite their comments.
 
 ## Rules that must always hold
 1. Only my comment's home site can write, edit or delete it.
@@ -25,6 +28,8 @@
 ## Other rules
 - The protocol is our own, and isn't ActivityPub. A site joins by a token from the blog's owner, so one site can't relay another's comments.
 - Not even the blog or a moderator can delete another site's comment. A withheld one stays stored, and counts toward its site's quota. Taking a site's token away stops new activities, and leaves its comments.
+- Nothing purges a site. Its comments stay stored until it deletes them, even if it's blocked or has no token.
+- A blocked site can still move its comment and the answers to it, even into a loop or below many placeholders. Only taking its token away stops that.
 - A thread is sent whole, with no pages. One site's quota of replies can make it 1.5 GB.
 - An edit needs room in the quota, and doesn't erase the first text. That's never shown again, but stays in the store and its backups until the comment is deleted. Deleting is how to erase.
 - Of two originals under one id, the earlier `published` wins, and then the lower parent (a post's is lowest), author and body. So a site can move its own comment, with the answers to it, by sending an earlier original, even after deleting it. Of two deletions' places, the winner is chosen in the same way.
@@ -32,9 +37,9 @@
 - In data that was saved before originals beat deletions, a deleted comment's place counts as a deletion's until its original is sent again. An earlier build won't start on the data once it records an original's place for a deleted comment.
 - Of two edits with the same revision, the one whose body sorts last is shown.
 - `published` is the home site's word. It may be in the future or before its parent's, but must be in the years 0 to 9999 in UTC. It's kept to the microsecond.
-- Replies that form a loop are accepted, since refusing the last one would depend on the order. They're never shown, and their branches have 0 entries. Their other answers are in no thread, but each has its own branch.
+- Replies that form a loop are accepted, since refusing the last one would depend on the order. They're never shown. The branch of a comment in a loop has 0 entries. Its other answers are in no thread, but each has its own branch.
 - A deleted or withheld post with no visible answers has a thread of 0 entries.
-- A parked comment can be read in a branch, by anyone who has a token. So a branch's `parent` may name an id that has no branch yet, or one with 0 entries.
+- A parked comment keeps its page: it can be read in a branch, by anyone who has a token. So a branch's `parent` may name an id that has no branch yet, or one with 0 entries.
 - The `status` of an id that hasn't arrived is `parked`, with that id as `missing`.
 - Parked replies, wants and the record of a deletion never expire, and a want can't be declined. A parent stays wanted even if the replies to it are deleted.
 - A comment counts for 2 KiB of its site's quota, 3 bytes for each character of its id past the 100th, and its text: its author, its original body and its latest edit. Deleting it frees just the text. An activity that needs no more room is never `over_quota`, even if the quota has been lowered, or an earlier build let the site store more long ids than now fit.
@@ -46,15 +51,16 @@
 - A comment may be approved whatever its site's policy, and even while it's hidden. The approval counts whenever the site is held. No request takes one back, so hide the comment instead.
 - Any text is a valid `version`, so a made-up one is `stale`, and so is another comment's. A request's fields are checked before its caller, so a malformed ruling is `invalid` to everyone.
 - When memory is full, hiding a stored comment, unhiding and setting a policy still work, while the room that's kept back lasts. A site's policy needs none of it, once a new comment of that site has been stored by a build that moderates. Approving, or hiding an id that isn't stored, may get `try_later`. When the disk is full, any ruling may.
-- Hides need only work while the room that's kept back lasts, and no deletion is refused to save that room. At 64 MiB it takes about 75,000 short ids, or 2,000 of the longest. Deletions that correct a `place` use it too, and many large requests can fill it for a moment. `hide` then gets `try_later`.
+- Hides need only work while the room that's kept back lasts, and no deletion is refused to save that room. At 64 MiB it takes about 75,000 short ids, or 2,000 of the longest. Deletions that correct a `place` use it too, and many large requests can fill it for a moment. `hide` then gets `try_later`. So may a deletion, for a moment, among thousands at once that bring the longest places.
 - Rulings never expire, count toward no quota, and don't record which moderator made them. An earlier build won't start on the data once a ruling or a new comment has been saved.
 - A page of `withheld` doesn't wait for a turn, as a thread does. Like one, it may be cut off partway if memory runs short, so count its lines against `entries`.
 - Every caller who has a token may read any thread, branch or status. The tokens file is read only at startup.
 - A public address may try 30 wrong tokens, and then one every 2 seconds. Until then it gets `try_later`, unless the token that it sends has 16 bytes or more. A private address has no such limit, so neither does anyone behind a TCP proxy.
 - A site's connection counts toward its 64 until the server sees that it has ended, which is at its next read or write. So if a site hangs up while a thread or a page of wants waits for its turn, that takes until the wait is over.
 - Statuses have no limit, so one site can keep every core busy with them. Other callers are still served.
-- A caller is sent up to 4 threads at once, all sites together 16, and all callers 32. A turn that comes free goes to a waiting theme or moderator before any site. A request gets `try_later` if it waits 10 seconds for one of its caller's turns, or 10 more for one that's shared. A thread has to be read within 2 minutes, and may be cut off partway, with no error, if memory runs short. So count its lines against `entries`. A branch counts as a thread, here and in every other limit on sending one.
+- A caller is sent up to 4 threads at once, all sites together 16, and all callers 32. A turn that comes free goes to a waiting theme or moderator before any site. A request gets `try_later` if it waits 10 seconds for one of its caller's turns, or 10 more for one that's shared. A thread has to be read within 2 minutes, and may be cut off partway, with no error, if memory runs short. So count its lines against `entries`. A branch counts as a thread, here and in every other limit on sending one, so even a small one waits for its caller's turn.
 - If memory runs out before any of a thread is sent, or during any other request, the caller gets `try_later`, and the connection is closed. Once memory is full, that happens each time to a thread of some thousands of lines.
-- A theme's or a moderator's thread doesn't give way to other callers, as a site's does. Until it's read, it keeps all the text that's been replaced since it began.
 - A caller has to read while it sends, since only the network's buffers hold its unread answers.
+- Thousands of strangers' connections may briefly cut off callers who are signed in.
+- Data that's damaged by hand may lose activities, even confirmed ones.
 - A connection is closed after 5 idle minutes, if a line takes over 30 seconds to arrive, or if the caller reads nothing of a waiting answer for a minute. Requests that a caller sent before hanging up may not be carried out.

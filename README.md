@@ -23,7 +23,7 @@ tmp/main --listen 127.0.0.1:7700 --tokens tokens.txt
 | `--site-quota MIB` | How much each site may store. The default is 256, or about 130,000 short comments. Deletions may take it a quarter further. |
 | `--cert FILE --key FILE` | Speak TLS. Use it whenever other machines connect, or tokens travel in the clear. |
 
-The server may use all of the machine's memory, unless you set a limit, as in `STET_MEMORY=2G`. Keep the sites' quotas together, with that extra quarter, under half of it. The sites then can't fill it, whatever the sizes of their comments. At three quarters, new comments are refused and the largest threads get `try_later`.
+The server may use all of the machine's memory, unless you set a limit, as in `STET_MEMORY=2G`. Keep the sites' quotas together, with that extra quarter, under half of it. Their comments then fit, whatever their sizes, and what they leave unread gets nobody else refused. NOTES.md has three ways in which it can still run short. At three quarters, new comments are refused and the largest threads get `try_later`.
 
 Then, in bash, send a reply before its post, and read the thread:
 
@@ -97,7 +97,7 @@ moderate '{"type":"policy","site":"ann.example","policy":"open"}'
 moderate '{"type":"policies"}'
 ```
 
-A blocked site's comments still take up memory, up to its quota. To stop it sending, take its token away and restart the server.
+A blocked site's comments still take up memory, up to its quota. It can also still move them, with other sites' answers, even into a loop or below many placeholders. **To stop that, take its token away** and restart the server.
 
 ## The protocol
 
