@@ -98,14 +98,12 @@ proof fn is_answered(state: State, top: CommentId, lines: [Entry], at: Int) {
 
   // An answer is shown, and the next line is no later than that answer, so it's deeper.
   entry = lines[at]
-  prove lines.has(entry) and is_shown(state, entry)
   prove every visible: Entry {
     if is_within(state, visible, entry) and not state.is_removed(visible.id) {
       at + 1 < lines.size and lines[at + 1].depth > entry.depth
     }
   } by {
     answer = branch_of(state, visible, entry)
-    prove is_shown(state, answer) and lines.has(answer) and comes_before(state, entry, answer)
     order.is_one_way(state, entry, answer)
     if at + 1 < lines.size { order.is_deeper_between(state, entry, lines[at + 1], answer) }
   }

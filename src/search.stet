@@ -38,7 +38,6 @@ pub fn gives_line(state: State, top: CommentId, entry: Entry, edit known: Set<En
   var shown = find_visible_below(state, top, entry) else return false
   while shown.depth > entry.depth {
     invariant is_within(state, shown, entry) and is_shown(state, shown)
-    invariant are_shown(state, known)
 
     parent = parent_entry(state, shown)
     proof placeholders.shows_parent(state, shown, parent)
@@ -46,7 +45,6 @@ pub fn gives_line(state: State, top: CommentId, entry: Entry, edit known: Set<En
     shown = parent
   }
 
-  proof placeholders.within_is_under(state, shown, entry)
   true
 }
 
@@ -75,6 +73,8 @@ fn find_visible_below(state: State, top: CommentId, start: Entry) -> Entry? {
     invariant is_within(state, current, start)
     invariant is_on_path(state, top, start, current, left_above)
     invariant count_unsettled(state, top, current.id, last_tried) <= left
+
+    // The search only moves on from an answer that it has ruled out.
     invariant if last_tried is some(last) { is_barren(state, top, last) }
 
     if left == 0 {

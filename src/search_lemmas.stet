@@ -32,35 +32,12 @@ proof fn moves_on(state: State, top: CommentId, id: CommentId, last: CommentId?,
   require state.parent_of(next) == id
   require if last is some(tried) { tried < next and is_barren(state, top, tried) }
   claim count_unsettled(state, top, id, next) < count_unsettled(state, top, id, last)
-
-  counts_fewer(state, top, state.answers_to(id), last, next)
-}
-
-proof fn counts_fewer(
-  state: State,
-  top: CommentId,
-  answers: [CommentId],
-  last: CommentId?,
-  next: CommentId,
-) {
-  require if last is some(tried) { tried < next and is_barren(state, top, tried) }
-  claim answers.count(answer => is_unsettled(state, top, answer, next)) + Int(answers.has(next))
-    <= answers.count(answer => is_unsettled(state, top, answer, last))
-
-  if answers.size > 0 {
-    counts_fewer(state, top, answers[..answers.size - 1], last, next)
-  }
 }
 
 proof fn is_settled(state: State, top: CommentId, id: CommentId, last: CommentId?) {
   require state.is_removed(id) and id != top and count_unsettled(state, top, id, last) <= 0
   require if last is some(tried) { is_barren(state, top, tried) }
   claim is_barren(state, top, id)
-
-  count_range(state.answers_to(id), answer => is_unsettled(state, top, answer, last))
-  prove every answer: CommentId {
-    if state.parent_of(answer) == id { is_barren(state, top, answer) }
-  }
 
   prove every other: CommentId {
     every steps: Steps {
@@ -72,25 +49,9 @@ proof fn is_settled(state: State, top: CommentId, id: CommentId, last: CommentId
       ancestry.ancestors_add_up(state, other, steps.count - 1, 1)
       if ancestor(state, other, steps.count - 1) is some(answer) {
         ancestry.is_under_ancestor(state, answer, other, steps.count - 1)
-        is_below_barren(state, top, answer, other, steps.count - 1)
       }
     }
   }
-}
-
-pub proof fn is_below_barren(
-  state: State,
-  top: CommentId,
-  barren: CommentId,
-  id: CommentId,
-  depth: Int,
-) {
-  claim if is_barren(state, top, barren) and is_under(state, barren, id, depth) {
-    state.is_removed(id) and id != top
-  }
-
-  steps = Steps { count: depth }
-  prove is_under(state, barren, id, steps.count) == is_under(state, barren, id, depth)
 }
 
 pub proof fn has_barren_answer(state: State, top: CommentId, id: CommentId, answer: CommentId) {
@@ -102,10 +63,8 @@ pub proof fn has_barren_answer(state: State, top: CommentId, id: CommentId, answ
       if is_under(state, answer, other, steps.count) { state.is_removed(other) and other != top }
     }
   } by {
-    ancestry.is_under_ancestor(state, answer, other, steps.count)
     ancestry.ancestors_add_up(state, other, steps.count, 1)
     ancestry.is_under_ancestor(state, id, other, steps.count + 1)
-    is_below_barren(state, top, id, other, steps.count + 1)
   }
 }
 
@@ -119,6 +78,5 @@ pub proof fn barren_is_not_shown(state: State, top: CommentId, entry: Entry) {
     }
   } by {
     placeholders.within_is_under(state, visible, entry)
-    is_below_barren(state, top, entry.id, visible.id, visible.depth - entry.depth)
   }
 }

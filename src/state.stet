@@ -321,7 +321,6 @@ pub fn State.count_answers(self, id: CommentId) -> u32 {
   spec indexed = @comments.rows_with(it => it.parent, id)
   spec answers = @comments.contents().filter((other, _) => @parent_of(other) == id)
   prove every other: CommentId { indexed.has(other) == answers.has(other) }
-  prove indexed.size() == answers.size()
   count
 }
 

@@ -107,7 +107,6 @@ fn walk(state: State, top: CommentId) -> List<Entry>? {
   var entries = List<Entry>(), to_visit: List<Entry> = [Entry { id: top, depth: 0 }]
   var known = Set<Entry>()
   while to_visit.pop() is some(entry) {
-    invariant are_shown(state, known)
     invariant every e in to_visit { belongs(state, top, e) }
     invariant every e in entries { belongs(state, top, e) }
     invariant entries.has(Entry { id: top, depth: 0 }) or to_visit.has(Entry { id: top, depth: 0 })

@@ -81,7 +81,6 @@ proof fn has_all_lines(state: State, top: CommentId, tree: [Entry]) {
   // The top isn't barren, so it would be listed again if it were below itself.
   prove every steps: Steps { steps.count < 1 or ancestor(state, top, steps.count) != top } by {
     ancestry.is_under_ancestor(state, top, top, steps.count)
-    search.is_below_barren(state, top, top, top, 0)
     has_all_descendants(state, top, tree, top, steps.count)
   }
 
@@ -94,24 +93,15 @@ proof fn has_all_lines(state: State, top: CommentId, tree: [Entry]) {
 
   first = Entry { id: top, depth: 0 }
   if tree.size > 1 {
-    order.is_not_before_itself(state, first)
     second = if tree[0] == first { tree[1] } else { tree[0] }
-    prove tree.has(second) and second.depth > 0
     placeholders.within_is_under(state, second, first)
     placeholders.shows_ancestor(state, second, first)
-    prove is_shown(state, first)
   } else if state.is_removed(top) {
     prove every visible: Entry {
       if is_within(state, visible, first) { state.is_removed(visible.id) }
     } by {
       placeholders.within_is_under(state, visible, first)
-      prove if not state.is_removed(visible.id) { is_shown(state, visible) }
     }
-
-    prove not is_shown(state, first)
-  } else {
-    prove is_within(state, first, first)
-    prove is_shown(state, first)
   }
 }
 
