@@ -1,11 +1,5 @@
 # Notes
 
-## Open questions
-Rule 17 doesn't hold in these three cases. Are they worth a larger change?
-- Sites can fragment the memory, by editing thousands of comments through many sizes and leaving a few at each. Two sites with quotas of 50 MiB filled 256 MiB that way. A restart frees it. Ruling it out would mean storing bodies in pieces of one size.
-- Requests that are still arriving or being saved count toward no quota. Hundreds of the largest at once can get a large thread `try_later`, for as long as they last.
-- A theme's or a moderator's thread keeps all the text that's replaced until it has been read, and doesn't give way as a site's does. So a slow one can fill the memory while sites rewrite their comments.
-
 ## Rules that must always hold
 1. Only my comment's home site can write, edit or delete it.
 2. Once I delete my comment, it stays deleted, even if its original or an edit arrives afterward.
@@ -22,8 +16,11 @@ Rule 17 doesn't hold in these three cases. Are they worth a larger change?
 13. If a comment is in a thread, its branch has just the lines that the thread has for it and for everything below it, in the same order. Only the depths differ.
 14. Asking for a branch changes nothing, and makes nothing wanted.
 15. Sites can't take the turns that are kept for themes and moderators.
-16. With memory full, a stored comment can be deleted, with or without its `place`.
-17. On a server sized as README.md says, nothing that sites store or leave unread gets another caller's request refused for lack of memory.
+16. With memory full, a stored comment can be deleted, with or without its `place`. Among thousands of deletions at once, a few may get `try_later` and have to be sent again.
+17. On a server sized as README.md says, nothing that sites store or leave unread gets another caller's request refused for lack of memory. This rule has three limits:
+    - **Fragmented memory.** Sites can fill the memory by editing thousands of comments through many sizes, and leaving a few at each. A restart frees it.
+    - **Requests that are still arriving,** or being saved, count toward no quota. Hundreds of the largest at once can get a large thread `try_later` while they last.
+    - **A theme's or a moderator's slow thread** doesn't give way as a site's does. It keeps all the text that sites replace until it has been read.
 
 ## Other rules
 - The protocol is our own, and isn't ActivityPub. A site joins by a token from the blog's owner, so one site can't relay another's comments.
@@ -51,7 +48,7 @@ Rule 17 doesn't hold in these three cases. Are they worth a larger change?
 - A comment may be approved whatever its site's policy, and even while it's hidden. The approval counts whenever the site is held. No request takes one back, so hide the comment instead.
 - Any text is a valid `version`, so a made-up one is `stale`, and so is another comment's. A request's fields are checked before its caller, so a malformed ruling is `invalid` to everyone.
 - When memory is full, hiding a stored comment, unhiding and setting a policy still work, while the room that's kept back lasts. A site's policy needs none of it, once a new comment of that site has been stored by a build that moderates. Approving, or hiding an id that isn't stored, may get `try_later`. When the disk is full, any ruling may.
-- Hides need only work while the room that's kept back lasts, and no deletion is refused to save that room. At 64 MiB it takes about 75,000 short ids, or 2,000 of the longest. Deletions that correct a `place` use it too, and many large requests can fill it for a moment. `hide` then gets `try_later`. So may a deletion, for a moment, among thousands at once that bring the longest places.
+- Hides need only work while the room that's kept back lasts, and no deletion is refused to save that room. At 64 MiB it takes about 75,000 short ids, or 2,000 of the longest. Deletions that correct a `place` use it too, and many large requests can fill it for a moment. `hide` then gets `try_later`.
 - Rulings never expire, count toward no quota, and don't record which moderator made them. An earlier build won't start on the data once a ruling or a new comment has been saved.
 - A page of `withheld` doesn't wait for a turn, as a thread does. Like one, it may be cut off partway if memory runs short, so count its lines against `entries`.
 - Every caller who has a token may read any thread, branch or status. The tokens file is read only at startup.
