@@ -2,7 +2,7 @@
 """Fills the built server's memory with replies to one post. Once their site is blocked, the thread
 is small again, and is sent although the memory is still full.
 """
-from harness import Client, RULED, deliver, fill, original, server
+from harness import Client, RULED, deliver, fill, ids_of, original, server
 
 SITES = ["blog.example", "ann.example", "bob.example"]
 POST = "blog.example/p"
@@ -11,7 +11,7 @@ POST = "blog.example/p"
 def expect_small_thread():
     for caller in ["theme", "moderator", "bob.example"]:
         for kind in ["thread", "branch"]:
-            assert [line["id"] for line in Client(caller).thread(POST, kind)] == [POST, "bob.example/1"]
+            assert ids_of(Client(caller).thread(POST, kind)) == [POST, "bob.example/1"]
 
 
 with server(SITES, "64M"):

@@ -5,8 +5,8 @@ throughout.
 
 SEED and STEPS choose what the sites do.
 """
-import itertools, json, os, random, socket, threading
-from harness import ADDRESS, Client, RULED, deliver, edit, noise, original, outcome, server
+import itertools, os, random, socket, threading
+from harness import ADDRESS, Client, RULED, deliver, edit, encode, hello, noise, original, outcome, server
 
 BLOG = "blog.example"
 SITES = [letter * 253 for letter in "rstuvwxyz"]
@@ -21,8 +21,7 @@ def leave_unread(site, requests, connections):
     while len(stalled[site]) + connections > 48:
         stalled[site].pop(0).close()
 
-    lines = [{"type": "hello", "token": f"secret-token-of-{site}"}] + requests
-    data = "".join(json.dumps(each) + "\n" for each in lines).encode()
+    data = encode([hello(site)] + requests)
     for _ in range(connections):
         connection = socket.create_connection(ADDRESS)
         connection.setblocking(False)

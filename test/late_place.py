@@ -3,7 +3,8 @@
 deleted with its place, and that place counts.
 """
 import random
-from harness import Client, deletion, deliver, edit, fill, longest_id, noise, original, send_all, server
+from harness import (
+    Client, deletion, deliver, edit, fill, longest_id, noise, original, outcome, send_all, server)
 
 SITES = ["blog.example", "ann.example", "bob.example"]
 POST = "blog.example/p"
@@ -12,7 +13,8 @@ POST = "blog.example/p"
 def use_up_memory():
     flood = fill("bob.example", lambda i: original(f"bob.example/{i:0256}", POST, "x" * 300), "try_later")
     hides = send_all("moderator", [{"type": "hide", "id": reply["id"]} for reply in flood[:10_000]])
-    assert set(hides) == {"ruled", "try_later"}, set(hides)
+    outcomes = set(map(outcome, hides))
+    assert outcomes == {"ruled", "try_later"}, outcomes
 
 
 with server(SITES, "64M"):

@@ -1,65 +1,20 @@
 #!/usr/bin/env python3
-"""Asks the built server for threads while its memory is full, which a simulated one's never is."""
-import itertools, json, os, random, socket, subprocess, time
+"""Asks the built server for threads while its memory is full, which a simulated one's never is. Each
+is sent whole, refused or cut off, and none has an error among its lines.
+"""
+import random, time
 from concurrent.futures import ThreadPoolExecutor
-
-ADDRESS = ("127.0.0.1", int(os.environ["PORT"]))
+from harness import Client, deliver, fill_one_by_one, original, outcome, server
 
 # These run from threads that always fit to one that never does.
 SIZES = [0, 100, 1_000, 2_000, 3_000, 4_000, 6_000, 20_000]
 
 
-class Client:
-    def __init__(self, name):
-        self.socket = socket.create_connection(ADDRESS, 120)
-        self.lines = self.socket.makefile("rb")
-        self.send([{"type": "hello", "token": f"secret-token-of-{name}"}])
-        assert self.read()["type"] == "welcome"
-
-    def send(self, requests):
-        self.socket.sendall("".join(json.dumps(each) + "\n" for each in requests).encode())
-
-    def read(self):
-        """Returns None if the connection ends before a whole line has arrived."""
-        try:
-            line = self.lines.readline()
-        except ConnectionResetError:
-            return None
-        return json.loads(line) if line.endswith(b"\n") else None
-
-    def ask_all(self, requests):
-        self.send(requests)
-        return [self.read() for _ in requests]
-
-
-def original(id, parent=None, body="x"):
-    kind = {"type": "reply", "parent": parent} if parent else {"type": "post"}
-    return {**kind, "id": id, "published": "2027-01-05T09:00:00Z", "author": "Pat", "body": body}
-
-
 def post_thread(size):
     """Posts blog/SIZE, with that many one-letter replies."""
-    def send_share(first):
-        client = Client("ann")
-        share = [original(f"ann/{size}-{i}", f"blog/{size}") for i in range(first, size, 10)]
-        for at in range(0, len(share), 100):
-            assert all(reply["changed"] for reply in client.ask_all(share[at:at + 100]))
-
     # JSON takes six bytes for each of these, so memory may also run out once a thread has begun.
-    post = original(f"blog/{size}", body="\x01" * 32_768)
-    assert Client("blog").ask_all([post])[0]["changed"]
-    with ThreadPoolExecutor(10) as pool:
-        list(pool.map(send_share, range(10)))
-
-
-def fill_memory():
-    assert Client("blog").ask_all([original("blog/other")])[0]["changed"]
-    client = Client("bob")
-    for count in itertools.count():
-        [reply] = client.ask_all([original(f"bob/{count}", "blog/other", "x" * 30_000)])
-        if reply["type"] != "accepted":
-            assert reply["code"] == "try_later", reply
-            return
+    deliver("blog", [original(f"blog/{size}", body="\x01" * 32_768)])
+    deliver("ann", [original(f"ann/{size}-{i}", f"blog/{size}", "x") for i in range(size)])
 
 
 def read_threads(seed):
@@ -85,27 +40,18 @@ def read_threads(seed):
     return outcomes
 
 
-with open("tokens", "w") as tokens:
-    for name, role in [("blog", 1), ("ann", 1), ("bob", 1), ("theme", 0)]:
-        tokens.write(f"{name} {role} secret-token-of-{name}\n")
-
-server = subprocess.Popen(
-    [os.environ["PROGRAM"], "--listen", "%s:%d" % ADDRESS, "--tokens", "tokens"],
-    stdout=subprocess.PIPE, env={**os.environ, "STET_MEMORY": "64M"})
-try:
-    assert server.stdout.readline().startswith(b"listening on")
+with server(["blog", "ann", "bob"], "64M"):
     for size in SIZES:
         post_thread(size)
-    fill_memory()
+    deliver("blog", [original("blog/other")])
+    fill_one_by_one("bob", lambda i: original(f"bob/{i}", "blog/other", "x" * 30_000), "try_later")
 
     for kind in ["thread", "branch"]:
-        [first] = Client("theme").ask_all([{"type": kind, "id": "blog/20000"}])
-        assert first is not None, "the theme got no answer"
-        assert first == {"type": "thread", "entries": 20_001} or first["code"] == "try_later", first
+        first = Client("theme").ask(type=kind, id="blog/20000")
+        assert first == {"type": "thread", "entries": 20_001} or outcome(first) == "try_later", first
 
     # A small branch of that thread still fits.
-    [first] = Client("theme").ask_all([{"type": "branch", "id": "ann/20000-7"}])
-    assert first == {"type": "thread", "entries": 1}, first
+    assert len(Client("theme").thread("ann/20000-7", "branch")) == 1
 
     for readers in [1, 4, 16]:
         with ThreadPoolExecutor(readers) as pool:
@@ -115,7 +61,5 @@ try:
 
     # A connection that ends this way stops counting toward its site's 64.
     for _ in range(70):
-        [reply] = Client("blog").ask_all([{"type": "thread", "id": "blog/20000"}])
-        assert reply["code"] == "try_later", reply
-finally:
-    server.kill()
+        answer = Client("blog").ask(type="thread", id="blog/20000")
+        assert outcome(answer) == "try_later", answer
