@@ -4,53 +4,21 @@ slowest pages are those that pass over every comment and list none.
 
 COMMENTS and BODY set how many there are, and the size of each.
 """
-import json, os, socket, subprocess, time
-from concurrent.futures import ThreadPoolExecutor
+import os, time
+from harness import Client, RULED, deliver, original, server
 
 COUNT = int(os.environ.get("COMMENTS", 100_000))
 BODY = "x" * int(os.environ.get("BODY", 100))
 CONNECTIONS = 50
-ADDRESS = ("127.0.0.1", int(os.environ["PORT"]))
 SITE = "s" * 253
 IDS = [f"{SITE}/{i:0256}" for i in range(COUNT)]
-RULED = {"type": "ruled", "changed": True}
-
-
-class Client:
-    def __init__(self, name):
-        self.socket = socket.create_connection(ADDRESS, 120)
-        self.lines = self.socket.makefile("rb")
-        assert self.ask_all([{"type": "hello", "token": f"secret-token-of-{name}"}])[0]["type"] == "welcome"
-
-    def read(self):
-        return json.loads(self.lines.readline())
-
-    def ask_all(self, requests):
-        self.socket.sendall("".join(json.dumps(each) + "\n" for each in requests).encode())
-        return [self.read() for _ in requests]
-
-
-def change_all(name, requests):
-    def send_share(first):
-        client, share = Client(name), requests[first::CONNECTIONS]
-        for at in range(0, len(share), 50):
-            for reply in client.ask_all(share[at:at + 50]):
-                assert reply.get("changed") is True, reply
-
-    with ThreadPoolExecutor(CONNECTIONS) as pool:
-        list(pool.map(send_share, range(min(CONNECTIONS, len(requests)))))
-
-
-def original(id, **fields):
-    return {"type": "reply", "id": id, "parent": "blog/p", "published": "2027-01-05T09:00:00Z",
-            "author": "Pat", "body": BODY, **fields}
 
 
 def ask_quickly(**request):
     """Returns the moderator's answer and the lines that follow it, which have to take under a second."""
     began = time.monotonic()
-    [head] = moderator.ask_all([request])
-    lines = [moderator.read() for _ in range(head.get("entries", 0))]
+    head = moderator.ask(**request)
+    lines = moderator.read_entries(head) if "entries" in head else []
     took = time.monotonic() - began
     label = f"{request['type']} {request.get('why', '')}"
     slowest[label] = max(took, slowest.get(label, 0))
@@ -70,20 +38,12 @@ def list_all(why):
     return found
 
 
-with open("tokens", "w") as tokens:
-    for name, role in [(SITE, 1), ("big", 1), ("moderator", 2)]:
-        tokens.write(f"{name} {role} secret-token-of-{name}\n")
-
-server = subprocess.Popen(
-    [os.environ["PROGRAM"], "--listen", "%s:%d" % ADDRESS, "--tokens", "tokens", "--site-quota", "4096"],
-    stdout=subprocess.PIPE)
-try:
-    assert server.stdout.readline().startswith(b"listening on")
-    change_all(SITE, [original(id) for id in IDS])
+with server([SITE, "big"], quota=4096):
+    deliver(SITE, [original(id, "blog/p", BODY) for id in IDS], CONNECTIONS)
 
     # This is the largest page, since JSON takes six bytes for each byte of its text.
     big_ids = [f"big/{i:03}" for i in range(100)]
-    change_all("big", [original(id, author="\x02" * 256, body="\x01" * 32_768) for id in big_ids])
+    deliver("big", [original(id, "blog/p", author="\x02" * 256, body="\x01" * 32_768) for id in big_ids])
     moderator, slowest = Client("moderator"), {}
     rule(type="policy", site="big", policy="blocked")
     assert [id for id, _ in list_all("blocked")] == big_ids
@@ -95,15 +55,13 @@ try:
 
     approvals = [{"type": "approve", "id": id, "version": version} for id, version in held]
     rule(**approvals[0])
-    change_all("moderator", approvals[1:-1])
+    deliver("moderator", approvals[1:-1], CONNECTIONS)
     assert list_all("held") == held[-1:]
 
     rule(type="policy", site=SITE, policy="blocked")
     rule(type="hide", id=IDS[0])
-    change_all("moderator", [{"type": "hide", "id": id} for id in IDS[1:]])
+    deliver("moderator", [{"type": "hide", "id": id} for id in IDS[1:]], CONNECTIONS)
     rule(type="unhide", id=IDS[-1])
     assert list_all("blocked") == held[-1:] and list_all("held") == []
     for label, took in slowest.items():
         print(f"{label}: {took:.3f} s")
-finally:
-    server.kill()
