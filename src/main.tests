@@ -781,7 +781,7 @@ test "an activity that can't be saved isn't confirmed or shown" {
   })
 }
 
-// test/full.py fills the memory, where a deletion does get through.
+// test/when_full_comments_can_be_deleted.py fills the memory, where a deletion does get through.
 test "a deletion that a full disk can't save isn't confirmed, and works once there's room" {
   with_server(() => {
     expect send("blog", post("blog/1")) == changed

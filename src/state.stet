@@ -11,8 +11,8 @@ import ./versions { version_of }
 
 // What a comment counts for against its site's quota, besides its text. It stands for its ids, its
 // index keys and the piece that it may make the server want. It allows for the longest parent,
-// since a deletion may bring one later, and a quota can't refuse that. test/within_quota.py
-// compares it with the memory that's really used.
+// since a deletion may bring one later, and a quota can't refuse that.
+// test/quotas_fit_in_memory.py compares it with the memory that's really used.
 fn overhead_for(id: CommentId) -> Size { (2 << 10) + 3 * max(id.size() - 100, 0) }
 
 fn charge_for(id: CommentId, comment: Comment) -> Size { overhead_for(id) + comment.text_size() }
