@@ -2,8 +2,9 @@
 // shortened, so ann/1 is ann.example/1.
 import tasks
 import server/scenarios
-import ./main { about, is_error, send }
 import ./moderator { drawn, full, hide, reply, revise, set_policy, submit, with_blog }
+import ./requests { about }
+import ./scenes { is_error, send }
 
 with scenarios
 

@@ -4,81 +4,26 @@ import net
 import tasks
 import server/scenarios {
   checkpoint, close, count_files_containing, power_loss, run_command, send_sigterm, set_disk_fault,
-  start, wait, write_bytes,
+  wait, write_bytes,
 }
 import ./protocol { Response }
+import ./requests {
+  about, delete, delete_as_post, delete_under, hello, policies, post, reply_to, revise, set_policy,
+  wants,
+}
+import ./scenes {
+  changed, is_accepted, is_error, no_entries, no_wants, post_large_thread, read_thread, send,
+  sign_in, start_again, tokens, unchanged, with_server,
+}
 
 with scenarios
-
-const tokens = """
-  blog 1 secret-token-of-blog
-  ann 1 secret-token-of-ann
-  bob 1 secret-token-of-bob
-  theme 0 secret-token-of-theme
-  moderator 2 secret-token-of-moderator
-  """
-
-// Starts the server, and signs each caller in on a connection that has their name.
-pub fn with_server(more_tokens: Str = "", scenario: fn()) {
-  scenarios.run(
-    main,
-    settings: ["--listen", "127.0.0.1:8090", "--tokens", "tokens", "--site-quota", "1"],
-    files: [("tokens", "{tokens}\n{more_tokens}")],
-    () => {
-      for name in ["blog", "ann", "bob", "theme"] { sign_in(name, name) }
-      scenario()
-    },
-  )
-}
-
-pub fn sign_in(connection: Str, name: Str) {
-  expect send(connection, hello("secret-token-of-{name}")) == """
-    \{"type":"welcome","name":"{name}"}
-    """
-}
-
-pub fn hello(token: Str) -> Text { `{"type":"hello","token":"` + token + `"}` }
-
-// Sends a request on the named connection, which stays open. Returns the reply, which is empty if
-// there wasn't one.
-pub fn send(connection: Str, request: Str) -> Text {
-  write_bytes(connection, "{request}\n", 10s).bytes().utf8_lossy().trim_end()
-}
-
-pub fn post(id: Str, body: Str = "Hello") -> Text {
-  """
-    \{"type":"post","id":"{id}","published":"2027-01-01T00:00:00Z","author":"Pat","body":"{body}"}
-    """
-}
-
-pub fn reply_to(parent: Str, id: Str, body: Str = "Hello") -> Text {
-  post(id, body).replace(`"type":"post"`, `"type":"reply","parent":"` + parent + `"`)
-}
-
-pub fn revise(id: Str, revision: Int, body: Str) -> Text {
-  """
-    \{"type":"edit","id":"{id}","revision":{revision},"body":"{body}"}
-    """
-}
-
-pub fn about(kind: Str, id: Str) -> Text { `{"type":"` + kind + `","id":"` + id + `"}` }
-
-fn read_thread(id: Str) -> List<Text> { send("theme", about("thread", id)).lines().map(it => it) }
-
-pub fn is_error(reply: Str, code: Str) -> Bool {
-  reply.starts_with(`{"type":"error","code":"` + code + `",`)
-}
-
-const changed = `{"type":"accepted","changed":true,"wants":[]}`
-const unchanged = `{"type":"accepted","changed":false,"wants":[]}`
 
 test "a confirmed post survives a power failure, so repeating it changes nothing" {
   with_server(() => {
     expect send("blog", post("blog/1")) == changed
     power_loss()
-    start([])
-    sign_in("after", "blog")
-    expect send("after", post("blog/1")) == unchanged
+    start_again()
+    expect send("blog", post("blog/1")) == unchanged
   })
 }
 
@@ -235,7 +180,7 @@ test "a moderator reads as a theme does, on any number of connections, and isn't
     for i in 0..65 { sign_in("moderator-{i}", "moderator") }
     expect send("moderator-0", about("thread", "blog/1")) == read_thread("blog/1").join("\n")
     expect send("moderator-0", about("status", "blog/1")).starts_with(`{"type":"placed",`)
-    for request in [post("moderator/1"), about("delete", "blog/1"), `{"type":"wants"}`] {
+    for request in [post("moderator/1"), delete("blog/1"), wants] {
       expect is_error(send("moderator-0", request), "forbidden")
     }
   })
@@ -262,8 +207,8 @@ test "a theme gets a thread that has a reply which arrived before its post" {
     expect send("blog", post("blog/1")) == changed
     expect read_thread("blog/1") == [
       `{"type":"thread","entries":2}`,
-      `{"type":"comment","id":"blog/1","depth":0,"published":"2027-01-01T00:00:00.000Z","author":"Pat","body":"Hello"}`,
-      `{"type":"comment","id":"ann/1","parent":"blog/1","depth":1,"published":"2027-01-01T00:00:00.000Z","author":"Pat","body":"Two\nlines"}`,
+      `{"type":"comment","id":"blog/1","depth":0,"published":"2027-01-05T00:00:00.000Z","author":"Pat","body":"Hello"}`,
+      `{"type":"comment","id":"ann/1","parent":"blog/1","depth":1,"published":"2027-01-05T00:00:00.000Z","author":"Pat","body":"Two\nlines"}`,
     ]
     expect is_error(send("theme", about("thread", "ann/1")), "no_such_post")
   })
@@ -283,11 +228,7 @@ test "an edit waits for its original, and only the home site's latest is shown" 
 
 test "a comment that's deleted before it arrives is only ever a placeholder" {
   with_server(() => {
-    for request in [
-      about("delete", "ann/1"),
-      reply_to("blog/1", "ann/1"),
-      revise("ann/1", 1, "x"),
-    ] {
+    for request in [delete("ann/1"), reply_to("blog/1", "ann/1"), revise("ann/1", 1, "x")] {
       _ = send("ann", request)
     }
 
@@ -295,10 +236,10 @@ test "a comment that's deleted before it arrives is only ever a placeholder" {
     expect read_thread("blog/1").size == 2
 
     expect send("bob", reply_to("ann/1", "bob/1")) == changed
-    expect is_error(send("ann", about("delete", "bob/1")), "forbidden")
+    expect is_error(send("ann", delete("bob/1")), "forbidden")
     [_, _, placeholder, answer] = read_thread("blog/1") else panic("the thread is wrong")
     expect placeholder
-      == `{"type":"placeholder","id":"ann/1","parent":"blog/1","depth":1,"published":"2027-01-01T00:00:00.000Z"}`
+      == `{"type":"placeholder","id":"ann/1","parent":"blog/1","depth":1,"published":"2027-01-05T00:00:00.000Z"}`
     expect answer.starts_with(`{"type":"comment","id":"bob/1","parent":"ann/1","depth":2,`)
   })
 }
@@ -307,21 +248,12 @@ test "a deletion that gives its place frees the answers, with no original" {
   with_server(() => {
     expect send("blog", post("blog/1")) == changed
     _ = send("bob", reply_to("ann/1", "bob/1"))
-    _ = send("ann", about("delete", "ann/1"))
+    _ = send("ann", delete("ann/1"))
     expect read_thread("blog/1").size == 2
 
-    deletion = `{"type":"delete","id":"ann/1","place":{"parent":"blog/1","published":"2027-01-01T00:00:00Z"}}`
-    expect send("ann", deletion) == changed
+    expect send("ann", delete_under("blog/1", "ann/1")) == changed
     expect read_thread("blog/1").size == 4
   })
-}
-
-// Gives a post or a reply another time of day, such as "10:05".
-fn sent_at(time: Str, request: Str) -> Text { request.replace("T00:00", "T{time}") }
-
-// A deletion whose place leaves out the parent, as if the comment were a post.
-fn delete_as_post(id: Str, time: Str) -> Text {
-  `{"type":"delete","id":"` + id + `","place":{"published":"2027-01-01T` + time + `:00Z"}}`
 }
 
 // Each entry of a thread as its type, id, depth and time of day.
@@ -345,9 +277,9 @@ const answer_under_placeholder: List<Text> = [
 
 test "a deletion with the wrong place doesn't move a comment that has arrived, or its answers" {
   with_server(() => {
-    expect send("blog", sent_at("09:00", post("blog/p"))) == changed
-    expect send("ann", sent_at("10:00", reply_to("blog/p", "ann/1"))) == changed
-    expect send("bob", sent_at("10:05", reply_to("ann/1", "bob/1"))) == changed
+    expect send("blog", post("blog/p", at: "09:00")) == changed
+    expect send("ann", reply_to("blog/p", "ann/1", at: "10:00")) == changed
+    expect send("bob", reply_to("ann/1", "bob/1", at: "10:05")) == changed
 
     expect send("ann", delete_as_post("ann/1", "10:00")) == changed
     expect sketch_thread("blog/p") == answer_under_placeholder
@@ -360,12 +292,12 @@ test "a deletion with the wrong place doesn't move a comment that has arrived, o
 
 test "a deletion's place counts only until the original arrives" {
   with_server(() => {
-    expect send("blog", sent_at("09:00", post("blog/p"))) == changed
+    expect send("blog", post("blog/p", at: "09:00")) == changed
     expect send("ann", delete_as_post("ann/2", "08:00")) == changed
-    expect send("bob", sent_at("11:05", reply_to("ann/2", "bob/2"))) == changed
+    expect send("bob", reply_to("ann/2", "bob/2", at: "11:05")) == changed
     expect send("bob", about("status", "bob/2")) == `{"type":"placed","post":"ann/2","depth":1}`
 
-    original = sent_at("11:00", reply_to("blog/p", "ann/2", "Second thoughts"))
+    original = reply_to("blog/p", "ann/2", "Second thoughts", at: "11:00")
     expected: List<Text> = [
       "comment blog/p 0 09:00",
       "placeholder ann/2 1 11:00",
@@ -376,48 +308,31 @@ test "a deletion's place counts only until the original arrives" {
     expect count_files_containing("Second thoughts") == 0
 
     power_loss()
-    start([])
-    for name in ["ann", "theme"] {
-      close(name)
-      sign_in(name, name)
-    }
-
+    start_again()
     expect sketch_thread("blog/p") == expected
     expect send("ann", original) == unchanged
   })
 }
 
 // This was saved by a build that didn't record where a deleted comment's place came from. It was
-// sent blog/p, ann/1 and bob/1 as in `answer_under_placeholder`, on 2027-01-05, and then a deletion
-// of ann/1 as a post, which took ann/1 and bob/1 out of the thread.
+// sent blog/p, ann/1 and bob/1 as in `answer_under_placeholder`, and then a deletion of
+// ann/1 as a post, which took ann/1 and bob/1 out of the thread.
 const old_data = embed "../test/old-data/"
 
-pub fn with_old_data(saved: [(Str, [u8])] = old_data, scenario: fn()) {
-  settings = ["--listen", "127.0.0.1:8090", "--tokens", "tokens"]
-  paths = saved.map(((name, _)) => "data/{name}")
-  var files: List<(Str, [u8])> = [("tokens", tokens.bytes)]
-  for i, (_, bytes) in saved { files.push((paths[i], bytes)) }
-  scenarios.run(main, settings: settings, files: files, () => {
-    for name in ["ann", "theme", "moderator"] { sign_in(name, name) }
-    scenario()
-  })
-}
-
 test "old data opens with no rulings, and a policy covers its comments" {
-  with_old_data(() => {
-    expect send("moderator", `{"type":"policies"}`) == `{"type":"policies","policies":[]}`
+  with_server(saved: old_data, () => {
+    expect send("moderator", policies) == `{"type":"policies","policies":[]}`
     expect sketch_thread("blog/p") == ["comment blog/p 0 09:00"]
-    expect send("moderator", `{"type":"policy","site":"blog","policy":"held"}`)
-      == `{"type":"ruled","changed":true}`
-    expect read_thread("blog/p") == [`{"type":"thread","entries":0}`]
+    expect send("moderator", set_policy("blog", "held")) == `{"type":"ruled","changed":true}`
+    expect read_thread("blog/p") == [no_entries]
   })
 }
 
 test "in old data, a deleted comment's place is a deletion's, so its original repairs it" {
-  with_old_data(() => {
+  with_server(saved: old_data, () => {
     expect sketch_thread("blog/p") == ["comment blog/p 0 09:00"]
 
-    original = sent_at("10:00", reply_to("blog/p", "ann/1")).replace("01-01", "01-05")
+    original = reply_to("blog/p", "ann/1", at: "10:00")
     expect send("ann", original) == changed
     expect sketch_thread("blog/p") == answer_under_placeholder
   })
@@ -426,15 +341,14 @@ test "in old data, a deleted comment's place is a deletion's, so its original re
 test "a caller is told which piece is missing, and so is its home site, until it arrives" {
   with_server(() => {
     wanted = `"wants":[{"id":"ann/1","need":"original"}]`
-    nothing = `{"type":"wants","wants":[],"more":false}`
     expect send("bob", reply_to("ann/1", "bob/1"))
       == `{"type":"accepted","changed":true,` + wanted + "}"
-    expect send("ann", `{"type":"wants"}`) == `{"type":"wants",` + wanted + `,"more":false}`
-    expect send("bob", `{"type":"wants"}`) == nothing
-    expect is_error(send("theme", `{"type":"wants"}`), "forbidden")
+    expect send("ann", wants) == `{"type":"wants",` + wanted + `,"more":false}`
+    expect send("bob", wants) == no_wants
+    expect is_error(send("theme", wants), "forbidden")
 
     expect send("ann", post("ann/1")) == changed
-    expect send("ann", `{"type":"wants"}`) == nothing
+    expect send("ann", wants) == no_wants
   })
 }
 
@@ -459,7 +373,7 @@ test "a site is told when its quota is used up" {
     for i in 0..30 { expect send("ann", post("ann/{i}", body)) == changed }
     expect is_error(send("ann", post("ann/30", body)), "over_quota")
 
-    expect send("ann", about("delete", "ann/0")) == changed
+    expect send("ann", delete("ann/0")) == changed
     expect send("ann", post("ann/30", body)) == changed
   })
 }
@@ -473,33 +387,23 @@ test "a site at its quota can delete comments that haven't arrived, up to a quar
         == changed
     }
 
-    expect send("ann", about("delete", "ann/late")) == changed
+    expect send("ann", delete("ann/late")) == changed
     expect send("ann", reply_to("blog/q", "ann/late")) == changed
     lines = read_thread("blog/q")
     expect lines[0] == `{"type":"thread","entries":257}` and lines.size == 258
     expect not lines.any(line => line.contains("ann/late"))
 
-    for i in 0..127 {
-      expect send("ann", about("delete", "ann/late-{i}")) == changed
-    }
+    for i in 0..127 { expect send("ann", delete("ann/late-{i}")) == changed }
 
-    expect is_error(send("ann", about("delete", "ann/last")), "over_quota")
+    expect is_error(send("ann", delete("ann/last")), "over_quota")
     expect is_error(send("ann", reply_to("blog/q", "ann/new")), "over_quota")
 
     // The room that this frees is past the quota, so only a deletion may use it.
-    expect send("ann", about("delete", "ann/0")) == changed
+    expect send("ann", delete("ann/0")) == changed
     expect is_error(send("ann", reply_to("blog/q", "ann/new")), "over_quota")
     expect is_error(send("ann", revise("ann/1", 1, "x")), "over_quota")
-    expect send("ann", about("delete", "ann/last")) == changed
+    expect send("ann", delete("ann/last")) == changed
   })
-}
-
-// Makes the thread of blog/1 larger than the network's buffers.
-pub fn post_large_thread() {
-  expect send("blog", post("blog/1")) == changed
-  for i in 0..8 {
-    expect send("ann", reply_to("blog/1", "ann/{i}", "x".repeat(32_768))) == changed
-  }
 }
 
 // Asks for that thread, or its post's branch, on a new connection, and doesn't read it.
@@ -513,7 +417,7 @@ test "a slow reader gets the thread as it was when they asked" {
   with_server(() => {
     post_large_thread()
     ask_and_stall("slow", each("theme", "bob"), each("thread", "branch"))
-    expect send("ann", about("delete", "ann/7")) == changed
+    expect send("ann", delete("ann/7")) == changed
     expect send("bob", reply_to("ann/6", "bob/1")) == changed
     received = write_bytes("slow", "", 10s).bytes().utf8_lossy()
     lines = received.lines()
@@ -724,11 +628,11 @@ test "when an original, an edit, a deletion and an answer race, the thread is al
       ("blog", post("blog/1")),
       ("ann", reply_to("blog/1", "ann/1")),
       ("ann-2", revise("ann/1", 1, "Edited")),
-      ("ann-3", about("delete", "ann/1")),
+      ("ann-3", delete("ann/1")),
       ("bob", reply_to("ann/1", "bob/1")),
     ]
     replies = simulate(only: [], () => tasks.map(requests, ((from, line)) => send(from, line)))
-    expect replies.all(reply => reply.starts_with(`{"type":"accepted",`))
+    expect replies.all(reply => is_accepted(reply))
 
     expect read_thread("blog/1").map(line => line.cut_text(`,"depth"`).0) == [
       `{"type":"thread","entries":3}`,
@@ -736,7 +640,7 @@ test "when an original, an edit, a deletion and an answer race, the thread is al
       `{"type":"placeholder","id":"ann/1","parent":"blog/1"`,
       `{"type":"comment","id":"bob/1","parent":"ann/1"`,
     ]
-    expect send("ann", `{"type":"wants"}`) == `{"type":"wants","wants":[],"more":false}`
+    expect send("ann", wants) == no_wants
   })
 }
 
@@ -744,18 +648,17 @@ test "when an original, an edit, a deletion and an answer race, the thread is al
 test "whatever fails, a confirmed deletion is kept, and an unconfirmed one can be repeated" {
   with_server(() => {
     expect send("blog", post("blog/1")) == changed
-    reply = simulate(() => send("blog", about("delete", "blog/1")))
+    reply = simulate(() => send("blog", delete("blog/1")))
 
     sign_in("after", "blog")
     if reply != changed {
-      expect [changed, unchanged].has(send("after", about("delete", "blog/1")))
+      expect [changed, unchanged].has(send("after", delete("blog/1")))
     }
 
     power_loss()
-    start([])
-    sign_in("last", "blog")
-    expect send("last", post("blog/1")) == unchanged
-    expect send("last", about("thread", "blog/1")) == `{"type":"thread","entries":0}`
+    start_again()
+    expect send("blog", post("blog/1")) == unchanged
+    expect send("blog", about("thread", "blog/1")) == no_entries
   })
 }
 
@@ -765,8 +668,8 @@ test "whatever fails, a parked reply and the want for its parent are saved toget
 
     sign_in("after", "ann")
     is_saved = send("after", about("status", "bob/1")) == `{"type":"parked","missing":"ann/1"}`
-    expect is_saved == send("after", `{"type":"wants"}`).contains("ann/1")
-    expect is_saved or not reply.starts_with(`{"type":"accepted",`)
+    expect is_saved == send("after", wants).contains("ann/1")
+    expect is_saved or not is_accepted(reply)
   })
 }
 
@@ -786,12 +689,12 @@ test "a deletion that a full disk can't save isn't confirmed, and works once the
   with_server(() => {
     expect send("blog", post("blog/1")) == changed
     set_disk_fault(:full)
-    expect is_error(send("blog", about("delete", "blog/1")), "try_later")
+    expect is_error(send("blog", delete("blog/1")), "try_later")
     expect read_thread("blog/1").size == 2
 
     set_disk_fault(:ok)
-    expect send("blog", about("delete", "blog/1")) == changed
-    expect read_thread("blog/1") == [`{"type":"thread","entries":0}`]
+    expect send("blog", delete("blog/1")) == changed
+    expect read_thread("blog/1") == [no_entries]
   })
 }
 
@@ -804,7 +707,7 @@ test "the server doesn't fall back to plain text if it's given half of its TLS o
 
 test "a time is accepted just if it can be given to a theme in RFC 3339" {
   with_server(() => {
-    at = "2027-01-01T00:00:00Z"
+    at = "2027-01-05T00:00:00Z"
     for time in ["0000-01-01T00:00:00+00:01", "9999-12-31T23:59:00-00:01"] {
       expect is_error(send("blog", post("blog/1").replace(at, time)), "invalid")
       deletion = `{"type":"delete","id":"blog/1","place":{"published":"` + time + `"}}`

@@ -1,12 +1,12 @@
 // Compares the server's core, and then the whole server, with a slow model. The model is written
 // from the rules in words, looks at all of the activities at once, and calls nothing of the code's.
-import json
 import random
-import server/scenarios { close, power_loss, start }
+import server/scenarios { power_loss }
 import ./examples { delete, deliver, id_of, post, reply, revise, state_after }
 import ./history { Activity }
-import ./main { about, is_error, send, sign_in, with_server }
 import ./protocol { Code, Delete, FormerPlace, Response, Want }
+import ./requests { about, approve, hide, policies, set_policy, unhide, wants, withheld }
+import ./scenes { ask, is_error, send, start_again, with_server }
 import ./state { OverQuota, State }
 import ./thread
 
@@ -326,10 +326,6 @@ fn request_for(sent: Sent) -> Text {
   `{"id":"` + sent.id() + `",` + fields + "}"
 }
 
-fn ask(site: Str, request: Str) -> List<Response> {
-  send(site, request).lines().map(line => json.decode_strict<Response>(line))
-}
-
 fn Model.wants(self, ids: [Text]) -> List<Want> {
   ids.filter_map(id => @need(id).map(need => Want { id: id_of(id), need }))
 }
@@ -353,7 +349,7 @@ fn expect_server_to_agree(model: Model) {
   }
 
   for site in sites {
-    expect ask(site, `{"type":"wants"}`) is [:wants(page)]
+    expect ask(site, wants) is [:wants(page)]
       and not page.more
       and page.wants == model.wants(names.filter(name => id_of(name).site == site))
   }
@@ -379,12 +375,7 @@ test "the server agrees with the model, despite forgeries and a power cut" (seed
 
     expect_server_to_agree(model)
     power_loss()
-    start([])
-    for site in sites {
-      close(site)
-      sign_in(site, site)
-    }
-
+    start_again()
     expect_server_to_agree(model)
   })
 }
@@ -393,7 +384,7 @@ test "the server agrees with the model, despite forgeries and a power cut" (seed
 
 // Compares each list with the model's, and returns what the moderator read there, by its version.
 fn read_lists(model: Model) -> List<(Text, Reading)> {
-  expect ask("moderator", `{"type":"policies"}`) is [:policies(it)]
+  expect ask("moderator", policies) is [:policies(it)]
     and it.policies.map(row => "{row.site} {row.policy.name}")
       == sites
         .filter(site => model.policy(site) != "open")
@@ -402,7 +393,7 @@ fn read_lists(model: Model) -> List<(Text, Reading)> {
   var found = List<(Text, Reading)>()
   for why in ["hidden", "blocked", "held"] {
     expected = names.filter(name => model.why_withheld(name) == why)
-    answer = ask("moderator", `{"type":"withheld","why":"` + why + `"}`)
+    answer = ask("moderator", withheld(why))
     expect answer[0] is :withheld(head) and head.entries == expected.size and not head.more
     expect answer.size == 1 + expected.size
     for at, name in expected {
@@ -430,20 +421,19 @@ fn expect_ruled(request: Str, changed: Bool) {
 fn rule_at_random(edit rng: random.Rng, edit model: Model, seen: [(Text, Reading)]) {
   name = names[rng.below(names.size)]
   match rng.below(10) {
-    0 => expect_ruled(about("hide", name), model.hidden.add(name))
+    0 => expect_ruled(hide(name), model.hidden.add(name))
     1 | 2 => {
-      expect_ruled(about("unhide", name), model.hidden.has(name))
+      expect_ruled(unhide(name), model.hidden.has(name))
       model.hidden.retain(other => other != name)
     }
     3..=5 => {
       (site, policy) = (id_of(name).site, ["open", "held", "held", "blocked"][rng.below(4)])
-      request = `{"type":"policy","site":"` + site + `","policy":"` + policy + `"}`
-      expect_ruled(request, model.policy(site) != policy)
+      expect_ruled(set_policy(site, policy), model.policy(site) != policy)
       model.policies[site] = policy
     }
     else => {
       (version, reading) = rng.choice(seen) else return
-      request = `{"type":"approve","id":"` + reading.id + `","version":"` + version + `"}`
+      request = approve(reading.id, version)
       if model.reading(reading.id) == reading {
         expect_ruled(request, not model.approved.has(reading))
         model.approved.push(reading)
@@ -457,7 +447,6 @@ fn rule_at_random(edit rng: random.Rng, edit model: Model, seen: [(Text, Reading
 test "the server agrees with the model when rulings come between the activities" (seed: u32)
     with scenarios {
   with_server(() => {
-    sign_in("moderator", "moderator")
     var rng = random.new(seed), model = Model { sent: [] }, seen = List<(Text, Reading)>()
     for _ in 0..1 + rng.below(24) {
       sent = draw(edit rng)
@@ -472,12 +461,7 @@ test "the server agrees with the model when rulings come between the activities"
 
     expect_server_to_agree(model)
     power_loss()
-    start([])
-    for name in sites + ["moderator"] {
-      close(name)
-      sign_in(name, name)
-    }
-
+    start_again()
     expect_server_to_agree(model)
     seen.append(read_lists(model))
     for (version, reading) in seen {

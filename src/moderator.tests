@@ -1,11 +1,12 @@
 // These tests moderate the real main, on a simulated network, disk and clock.
-import json
 import tasks
 import server/scenarios {
   close, count_files_containing, kill, power_loss, set_disk_fault, start, wait, write_bytes,
 }
-import ./main { about, is_error, send, sign_in }
-import ./protocol { Response, WithheldComment }
+import ./main
+import ./protocol { WithheldComment }
+import ./requests { about }
+import ./scenes { ask, is_error, send, sign_in }
 
 with scenarios
 
@@ -36,10 +37,6 @@ pub fn with_blog(scenario: fn()) {
 // Ids are shortened in these tests, so spam/1 is spam.example/1.
 pub fn full(id: Str) -> Text { id.replace("/", ".example/") }
 fn short(id: Str) -> Text { id.replace(".example/", "/") }
-
-fn ask(caller: Str, request: Str) -> List<Response> {
-  send(caller, request).lines().map(line => json.decode_strict<Response>(line))
-}
 
 // ## Activities
 // Each is sent by its home site, has to be accepted, and returns `changed`.

@@ -2,10 +2,9 @@
 import random
 import runtime
 import server/scenarios { close, wait, write_bytes }
-import ./main {
-  about, ask_and_stall, is_error, post, post_large_thread, reply_to, revise, send, sign_in,
-  with_old_data, with_server,
-}
+import ./main { ask_and_stall }
+import ./requests { about, delete, delete_under, hide, post, reply_to, revise, wants }
+import ./scenes { is_accepted, is_error, post_large_thread, send, sign_in, with_server }
 
 with scenarios
 
@@ -14,19 +13,12 @@ fn draw_name(edit rng: random.Rng, letter: Str, most: Size) -> Text {
   letter.repeat([1, most, 1 + rng.below(most)][rng.below(3)])
 }
 
-fn is_accepted(reply: Str) -> Bool { reply.starts_with(`{"type":"accepted",`) }
-
-fn deletion_under(parent: Str, id: Str) -> Text {
-  place = `{"published":"2027-01-01T00:00:00Z","parent":"` + parent + `"}`
-  `{"type":"delete","id":"` + id + `","place":` + place + "}"
-}
-
 test "with memory full, any stored comment can be deleted, with or without its place" (seed: u32) {
   var rng = random.new(seed)
   site = draw_name(edit rng, "s", 253)
   id = "{site}/{draw_name(edit rng, "n", 256)}"
   parent = "{draw_name(edit rng, "p", 253)}/{draw_name(edit rng, "n", 256)}"
-  earlier = [revise(id, 1, ""), about("delete", id), reply_to(parent, id, "")]
+  earlier = [revise(id, 1, ""), delete(id), reply_to(parent, id, "")]
   chosen = 1 + rng.below(7)
   (is_answered, gives_place_later) = (rng.below(2) == 0, rng.below(2) == 0)
   with_server("{site} 1 secret-token-of-{site}", () => {
@@ -39,11 +31,10 @@ test "with memory full, any stored comment can be deleted, with or without its p
 
     runtime.simulate_memory_shortage(true)
     expect is_error(send("blog", post("blog/1")), "try_later")
-    sign_in("moderator", "moderator")
-    expect is_error(send("moderator", about("hide", id)), "try_later")
+    expect is_error(send("moderator", hide(id)), "try_later")
 
-    if gives_place_later { expect is_accepted(send("home", about("delete", id))) }
-    expect is_accepted(send("home", deletion_under(parent, id)))
+    if gives_place_later { expect is_accepted(send("home", delete(id))) }
+    expect is_accepted(send("home", delete_under(parent, id)))
     expect send("home", about("status", id)) == `{"type":"parked","missing":"` + parent + `"}`
   })
 }
@@ -58,12 +49,12 @@ test "the longest place fits, whatever the length of the comment's id" {
     + List.filled_by(256, i => "{site}/{"n".repeat(i + 1)}")
   with_server("{site} 1 secret-token-of-{site}", () => {
     sign_in(site, site)
-    for id in ids { expect is_accepted(send(id.cut('/').0, about("delete", id))) }
+    for id in ids { expect is_accepted(send(id.cut('/').0, delete(id))) }
 
     runtime.simulate_memory_shortage(true)
     for i, id in ids {
       parent = longest_parent[..507] + i.zero_pad(3)
-      expect is_accepted(send(id.cut('/').0, deletion_under(parent, id)))
+      expect is_accepted(send(id.cut('/').0, delete_under(parent, id)))
     }
   })
 }
@@ -73,10 +64,10 @@ test "the longest place fits, whatever the length of the comment's id" {
 const old_unplaced = embed "../test/old-unplaced/"
 
 test "with memory full, the comments in old data can be deleted with their places too" {
-  with_old_data(old_unplaced, () => {
+  with_server(saved: old_unplaced, () => {
     runtime.simulate_memory_shortage(true)
     for id in ["ann/early", "ann/gone"] {
-      expect is_accepted(send("ann", deletion_under(longest_parent, id)))
+      expect is_accepted(send("ann", delete_under(longest_parent, id)))
     }
   })
 }
@@ -116,7 +107,6 @@ test "a site that leaves a page of wants unread holds up only its own next page"
       expect is_accepted(send("bob", reply_to("ann/{i.zero_pad(256)}", "bob/{i}")))
     }
 
-    wants = `{"type":"wants"}`
     sign_in("slow", "ann")
     expect write_bytes("slow", "{wants}\n".repeat(3), 0s).bytes().is_empty()
     wait(1s)

@@ -2,18 +2,18 @@
 import net
 import random
 import server/scenarios { wait, write_bytes }
-import ./main { about, hello, is_error, post, post_large_thread, send, sign_in, with_server }
+import ./requests { about, hello, post, set_policy }
+import ./scenes { is_error, post_large_thread, send, with_server }
 
 with scenarios
 
 // Starts the server with the sites s0 to s7 and the themes t0 to t7. blog/1 has a thread that's
 // larger than the network's buffers, and blog/small has one line.
 fn with_readers(scenario: fn()) {
-  tokens = List.filled_by(8, i => "s{i} 1 secret-token-of-s{i}\nt{i} 0 secret-token-of-t{i}\n")
-  with_server(tokens.join(""), () => {
+  readers = List.filled_by(8, i => "s{i} 1 secret-token-of-s{i}\nt{i} 0 secret-token-of-t{i}\n")
+  with_server(readers.join(""), () => {
     post_large_thread()
     _ = send("blog", post("blog/small"))
-    sign_in("moderator", "moderator")
     scenario()
   })
 }
@@ -39,9 +39,7 @@ fn Reader.has_turn(self) -> Bool { @received.contains(`{"type":"thread",`) }
 
 test "sites that leave their threads unread don't keep the theme or the moderator waiting" {
   with_readers(() => {
-    for i in 0..8 {
-      _ = send("moderator", `{"type":"policy","site":"s` + "{i}" + `","policy":"blocked"}`)
-    }
+    for i in 0..8 { _ = send("moderator", set_policy("s{i}", "blocked")) }
 
     var stalled = List.filled_by(32, i => ask_as("s{i / 4}"))
     for caller in ["theme", "moderator"] {

@@ -1,0 +1,92 @@
+// What all the simulated tests share. They run the real main on a simulated network, disk and
+// clock, and send it the lines that requests.tests writes.
+import json
+import server/scenarios { close, start, write_bytes }
+import ./main
+import ./protocol { Response }
+import ./requests { about, hello, post, reply_to, token_of }
+
+with scenarios
+
+// ## The server
+
+pub const tokens = """
+  blog 1 secret-token-of-blog
+  ann 1 secret-token-of-ann
+  bob 1 secret-token-of-bob
+  spam 1 secret-token-of-spam
+  theme 0 secret-token-of-theme
+  moderator 2 secret-token-of-moderator
+  """
+
+const callers: List<Text> = ["blog", "ann", "bob", "spam", "theme", "moderator"]
+
+pub fn options(quota: Int = 1) -> List<Text> {
+  ["--listen", "127.0.0.1:8090", "--tokens", "tokens", "--site-quota", "{quota}"]
+}
+
+// Starts the server, and signs each of `callers` in on a connection that has their name. `saved` is
+// what its data folder starts with.
+pub fn with_server(more_tokens: Str = "", saved: [(Str, [u8])] = [], scene: fn()) {
+  (all_tokens, paths) = ("{tokens}\n{more_tokens}", saved.map(((name, _)) => "data/{name}"))
+  var files: List<(Str, [u8])> = [("tokens", all_tokens.bytes)]
+  for i, (_, bytes) in saved { files.push((paths[i], bytes)) }
+  settings = options()
+  scenarios.run(main.main, settings: settings.map(it => it[..]), files: files, () => {
+    for name in callers { sign_in(name, name) }
+    scene()
+  })
+}
+
+// Starts the server after a crash, and signs the callers in again.
+pub fn start_again() {
+  start([])
+  for name in callers {
+    close(name)
+    sign_in(name, name)
+  }
+}
+
+pub fn sign_in(connection: Str, name: Str) {
+  expect send(connection, hello(token_of(name))) == """
+    \{"type":"welcome","name":"{name}"}
+    """
+}
+
+// ## Sending
+
+// Sends a request on the named connection, which stays open. Returns the reply, which is empty if
+// there wasn't one.
+pub fn send(connection: Str, request: Str) -> Text {
+  write_bytes(connection, "{request}\n", 10s).bytes().utf8_lossy().trim_end()
+}
+
+// The same, but reads each line of the reply.
+pub fn ask(connection: Str, request: Str) -> List<Response> {
+  send(connection, request).lines().map(line => json.decode_strict<Response>(line))
+}
+
+pub fn read_thread(id: Str) -> List<Text> {
+  send("theme", about("thread", id)).lines().map(it => it)
+}
+
+// Makes the thread of blog/1 larger than the network's buffers. Its answer has 10 lines.
+pub fn post_large_thread() {
+  expect send("blog", post("blog/1")) == changed
+  for i in 0..8 {
+    expect send("ann", reply_to("blog/1", "ann/{i}", "x".repeat(32_768))) == changed
+  }
+}
+
+// ## Replies
+
+pub const changed = `{"type":"accepted","changed":true,"wants":[]}`
+pub const unchanged = `{"type":"accepted","changed":false,"wants":[]}`
+pub const no_wants = `{"type":"wants","wants":[],"more":false}`
+pub const no_entries = `{"type":"thread","entries":0}`
+
+pub fn is_accepted(reply: Str) -> Bool { reply.starts_with(`{"type":"accepted",`) }
+
+pub fn is_error(reply: Str, code: Str) -> Bool {
+  reply.starts_with(`{"type":"error","code":"` + code + `",`)
+}
