@@ -38,6 +38,14 @@ pub fn with_server(more_tokens: Str = "", saved: [(Str, [u8])] = [], scene: fn()
   })
 }
 
+// The same, with blog/p posted at 09:00.
+pub fn with_blog(scene: fn()) {
+  with_server(() => {
+    expect submit(post("blog/p", at: "09:00"))
+    scene()
+  })
+}
+
 // Starts the server after a crash, and signs the callers in again.
 pub fn start_again() {
   start([])
@@ -64,6 +72,35 @@ pub fn send(connection: Str, request: Str) -> Text {
 // The same, but reads each line of the reply.
 pub fn ask(connection: Str, request: Str) -> List<Response> {
   send(connection, request).lines().map(line => json.decode_strict<Response>(line))
+}
+
+// Sends an activity from its home site. It has to be accepted, and this returns `changed`.
+pub fn submit(activity: Str) -> Bool {
+  id = json.parse(activity).at("id").text()
+  [:accepted(answer)] = ask(id.cut('/').0, activity) else panic("it wasn't accepted")
+  answer.changed
+}
+
+// Sends a ruling from the moderator. It has to be ruled, and this returns `changed`.
+pub fn rule(ruling: Str) -> Bool {
+  [:ruled(answer)] = ask("moderator", ruling) else panic("it wasn't ruled")
+  answer.changed
+}
+
+// Draws a thread or a branch, which a theme, a moderator and a site all have to get alike.
+pub fn drawn(id: Str = "blog/p", kind: Str = "thread") -> Text {
+  request = about(kind, id)
+  for caller in ["moderator", "spam"] { expect send(caller, request) == send("theme", request) }
+
+  answer = ask("theme", request)
+  expect answer[0] is :thread(head) and head.entries == answer.size - 1
+  lines = answer[1..].map(line => match line {
+    :comment(it) => "{">".repeat(it.depth)}{it.id}"
+    :placeholder(it) => "{">".repeat(it.depth)}[{it.id}]"
+    else => panic("that isn't an entry")
+  })
+
+  lines.join(" ")
 }
 
 pub fn read_thread(id: Str) -> List<Text> {
