@@ -1,18 +1,16 @@
 // These tests run the real main on a simulated network, disk and clock.
-import json
 import net
 import tasks
 import server/scenarios {
   checkpoint, close, count_files_containing, power_loss, run_command, send_sigterm, set_disk_fault,
   wait, write_bytes,
 }
-import ./protocol { Response }
 import ./requests {
   about, delete, delete_as_post, delete_under, hello, policies, post, reply_to, revise, set_policy,
   wants,
 }
 import ./scenes {
-  changed, is_accepted, is_error, no_entries, no_wants, post_large_thread, read_thread, send,
+  changed, drawn, is_accepted, is_error, no_entries, no_wants, post_large_thread, read_thread, send,
   sign_in, start_again, tokens, unchanged, with_server,
 }
 
@@ -256,24 +254,7 @@ test "a deletion that gives its place frees the answers, with no original" {
   })
 }
 
-// Each entry of a thread as its type, id, depth and time of day.
-fn sketch_thread(id: Str) -> List<Text> {
-  read_thread(id)[1..].map(line => {
-    (kind, entry_id, depth, at) = match json.decode_strict<Response>(line) {
-      :comment(it) => ("comment", it.id, it.depth, it.published)
-      :placeholder(it) => ("placeholder", it.id, it.depth, it.published)
-      else => panic("that isn't an entry")
-    }
-
-    "{kind} {entry_id} {depth} {"{at}"[11..16]}"
-  })
-}
-
-const answer_under_placeholder: List<Text> = [
-  "comment blog/p 0 09:00",
-  "placeholder ann/1 1 10:00",
-  "comment bob/1 2 10:05",
-]
+const answer_under_placeholder = "blog/p@09:00 >[ann/1]@10:00 >>bob/1@10:05"
 
 test "a deletion with the wrong place doesn't move a comment that has arrived, or its answers" {
   with_server(() => {
@@ -282,11 +263,11 @@ test "a deletion with the wrong place doesn't move a comment that has arrived, o
     expect send("bob", reply_to("ann/1", "bob/1", at: "10:05")) == changed
 
     expect send("ann", delete_as_post("ann/1", "10:00")) == changed
-    expect sketch_thread("blog/p") == answer_under_placeholder
+    expect drawn(with_times: true) == answer_under_placeholder
     expect is_error(send("theme", about("thread", "ann/1")), "no_such_post")
 
     expect send("ann", delete_as_post("ann/1", "08:00")) == unchanged
-    expect sketch_thread("blog/p") == answer_under_placeholder
+    expect drawn(with_times: true) == answer_under_placeholder
   })
 }
 
@@ -298,18 +279,14 @@ test "a deletion's place counts only until the original arrives" {
     expect send("bob", about("status", "bob/2")) == `{"type":"placed","post":"ann/2","depth":1}`
 
     original = reply_to("blog/p", "ann/2", "Second thoughts", at: "11:00")
-    expected: List<Text> = [
-      "comment blog/p 0 09:00",
-      "placeholder ann/2 1 11:00",
-      "comment bob/2 2 11:05",
-    ]
+    expected = "blog/p@09:00 >[ann/2]@11:00 >>bob/2@11:05"
     expect send("ann", original) == changed
-    expect sketch_thread("blog/p") == expected
+    expect drawn(with_times: true) == expected
     expect count_files_containing("Second thoughts") == 0
 
     power_loss()
     start_again()
-    expect sketch_thread("blog/p") == expected
+    expect drawn(with_times: true) == expected
     expect send("ann", original) == unchanged
   })
 }
@@ -322,7 +299,7 @@ const old_data = embed "../test/old-data/"
 test "old data opens with no rulings, and a policy covers its comments" {
   with_server(saved: old_data, () => {
     expect send("moderator", policies) == `{"type":"policies","policies":[]}`
-    expect sketch_thread("blog/p") == ["comment blog/p 0 09:00"]
+    expect drawn(with_times: true) == "blog/p@09:00"
     expect send("moderator", set_policy("blog", "held")) == `{"type":"ruled","changed":true}`
     expect read_thread("blog/p") == [no_entries]
   })
@@ -330,11 +307,11 @@ test "old data opens with no rulings, and a policy covers its comments" {
 
 test "in old data, a deleted comment's place is a deletion's, so its original repairs it" {
   with_server(saved: old_data, () => {
-    expect sketch_thread("blog/p") == ["comment blog/p 0 09:00"]
+    expect drawn(with_times: true) == "blog/p@09:00"
 
     original = reply_to("blog/p", "ann/1", at: "10:00")
     expect send("ann", original) == changed
-    expect sketch_thread("blog/p") == answer_under_placeholder
+    expect drawn(with_times: true) == answer_under_placeholder
   })
 }
 

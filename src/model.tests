@@ -35,7 +35,7 @@ fn Sent.id(self) -> Text {
   }
 }
 
-fn draw(edit rng: random.Rng) -> Sent {
+fn random_activity(edit rng: random.Rng) -> Sent {
   at = rng.below(names.size)
 
   // Most parents come earlier in `names`, or there would seldom be a tree of any size.
@@ -252,7 +252,7 @@ fn expect_to_agree(state: State, model: Model) {
 test "threads, wants and statuses agree with the model, in any order and with repeats" (seed: u32) {
   var rng = random.new(seed), state = State.new(), model = Model { sent: [] }
   for _ in 0..1 + rng.below(16) {
-    sent = draw(edit rng)
+    sent = random_activity(edit rng)
     _ = deliver(edit state, activity_for(sent))
     model.sent.push(sent)
     expect_to_agree(state, model)
@@ -267,7 +267,7 @@ test "threads, wants and statuses agree with the model, in any order and with re
 test "the model agrees on what fits in a quota, to the byte, and on what's a change" (seed: u32) {
   var rng = random.new(seed), state = State.new(), model = Model { sent: [] }
   for _ in 0..24 {
-    sent = draw(edit rng)
+    sent = random_activity(edit rng)
     (id, site) = (sent.id(), id_of(sent.id()).site)
     next = Model { sent: model.sent + [sent] }
     needs_room = next.used_by(site) > model.used_by(site)
@@ -360,11 +360,11 @@ test "the server agrees with the model, despite forgeries and a power cut" (seed
   with_server(() => {
     var rng = random.new(seed), model = Model { sent: [] }
     for _ in 0..1 + rng.below(16) {
-      forged = draw(edit rng)
+      forged = random_activity(edit rng)
       forger = sites.filter(site => site != id_of(forged.id()).site)[rng.below(2)]
       expect is_error(send(forger, request_for(forged)), "forbidden")
 
-      sent = draw(edit rng)
+      sent = random_activity(edit rng)
       (id, facts) = (sent.id(), model.facts(sent.id()))
       model.sent.push(sent)
       near: List<Text> = [id, model.spot(id)?.parent else ""]
@@ -449,7 +449,7 @@ test "the server agrees with the model when rulings come between the activities"
   with_server(() => {
     var rng = random.new(seed), model = Model { sent: [] }, seen = List<(Text, Reading)>()
     for _ in 0..1 + rng.below(24) {
-      sent = draw(edit rng)
+      sent = random_activity(edit rng)
       (id, facts) = (sent.id(), model.facts(sent.id()))
       model.sent.push(sent)
       expect ask(id_of(id).site, request_for(sent)) is [:accepted(reply)]

@@ -2,6 +2,7 @@
 // clock, and send it the lines that requests.tests writes.
 import json
 import server/scenarios { close, start, write_bytes }
+import ./drawing { draw }
 import ./main
 import ./protocol { Response }
 import ./requests { about, hello, post, reply_to, token_of }
@@ -88,19 +89,13 @@ pub fn rule(ruling: Str) -> Bool {
 }
 
 // Draws a thread or a branch, which a theme, a moderator and a site all have to get alike.
-pub fn drawn(id: Str = "blog/p", kind: Str = "thread") -> Text {
+pub fn drawn(id: Str = "blog/p", kind: Str = "thread", with_times: Bool = false) -> Text {
   request = about(kind, id)
   for caller in ["moderator", "spam"] { expect send(caller, request) == send("theme", request) }
 
   answer = ask("theme", request)
   expect answer[0] is :thread(head) and head.entries == answer.size - 1
-  lines = answer[1..].map(line => match line {
-    :comment(it) => "{">".repeat(it.depth)}{it.id}"
-    :placeholder(it) => "{">".repeat(it.depth)}[{it.id}]"
-    else => panic("that isn't an entry")
-  })
-
-  lines.join(" ")
+  draw(answer[1..], with_times)
 }
 
 pub fn read_thread(id: Str) -> List<Text> {

@@ -1,21 +1,24 @@
 import random
 import tasks
 import ./access
+import ./drawing { draw }
 import ./examples { delete, deliver, id_of, post, reply, state_after }
 import ./history { Activity }
+import ./protocol { Response }
 
-// Writes a > for each level.
-fn draw(entries: [Entry]) -> Text {
-  entries.map(entry => "{">".repeat(entry.depth)}{entry.id}").join(" ")
+fn lines_for(state: State, entries: [Entry]) -> List<Response> {
+  entries.map(entry => Response.for_entry(state, entry.id, entry.depth))
 }
 
 // Draws the thread of blog/1.
 fn drawn(activities: [Activity]) -> Text {
-  draw(outline(state_after(activities), id_of("blog/1")) else return "no post")
+  state = state_after(activities)
+  draw(lines_for(state, outline(state, id_of("blog/1")) else return "no post"))
 }
 
 fn drawn_branch(activities: [Activity], top: Str) -> Text {
-  draw(branch(state_after(activities), id_of(top)) else return "no comment")
+  state = state_after(activities)
+  draw(lines_for(state, branch(state, id_of(top)) else return "no comment"))
 }
 
 test "answers follow their parent, oldest first, and ties go by id" {
@@ -67,12 +70,12 @@ test "a deleted comment is listed only while it has a visible answer below it" {
     reply("bob/2", "bob/1"),
   ]
   for (id, expected) in [
-    ("ann/1", "blog/1 >ann/1 >>ann/2 >>>ann/3 >>ann/4 >bob/1 >>bob/2"),
-    ("ann/4", "blog/1 >ann/1 >>ann/2 >>>ann/3 >bob/1 >>bob/2"),
-    ("ann/2", "blog/1 >ann/1 >>ann/2 >>>ann/3 >bob/1 >>bob/2"),
+    ("ann/1", "blog/1 >[ann/1] >>ann/2 >>>ann/3 >>ann/4 >bob/1 >>bob/2"),
+    ("ann/4", "blog/1 >[ann/1] >>ann/2 >>>ann/3 >bob/1 >>bob/2"),
+    ("ann/2", "blog/1 >[ann/1] >>[ann/2] >>>ann/3 >bob/1 >>bob/2"),
     ("ann/3", "blog/1 >bob/1 >>bob/2"),
-    ("blog/1", "blog/1 >bob/1 >>bob/2"),
-    ("bob/2", "blog/1 >bob/1"),
+    ("blog/1", "[blog/1] >bob/1 >>bob/2"),
+    ("bob/2", "[blog/1] >bob/1"),
     ("bob/1", ""),
   ] {
     activities.push(delete(id))
@@ -154,7 +157,8 @@ const flood_ids = List.filled_by(3_000, i => "ann/{i.zero_pad(256)}")
 // The test fails if this takes more than a little memory.
 fn drawn_in_little_memory(state: State, top: Str) -> Text {
   limits = tasks.Limits { memory: 128 << 10 }
-  tasks.isolated(limits: limits, () => draw(branch(state, id_of(top)) else return "no comment"))
+  entries = tasks.isolated(limits: limits, () => branch(state, id_of(top)))
+  draw(lines_for(state, entries else return "no comment"))
 }
 
 test "removed comments that give no line don't make a branch need memory, however they're arranged" {
@@ -172,7 +176,7 @@ test "removed comments that give no line don't make a branch need memory, howeve
 
   // Now one of them gives a line, and the rest are still beside it and below it.
   _ = deliver(edit state, reply("bob/2", flood_ids[0]))
-  expect drawn_in_little_memory(state, "blog/1") == "blog/1 >{flood_ids[0]} >>bob/2 >bob/1"
+  expect drawn_in_little_memory(state, "blog/1") == "blog/1 >[{flood_ids[0]}] >>bob/2 >bob/1"
 }
 
 test "nor do removed comments that form a loop" {
