@@ -5,13 +5,14 @@ import server/scenarios {
   checkpoint, close, count_files_containing, power_loss, run_command, send_sigterm, set_disk_fault,
   wait, write_bytes,
 }
+import ./readers { Reader, stall }
 import ./requests {
   about, delete, delete_as_post, delete_under, hello, policies, post, reply_to, revise, set_policy,
   wants,
 }
 import ./scenes {
-  changed, drawn, is_accepted, is_error, no_entries, no_wants, post_large_thread, read_thread, send,
-  sign_in, start_again, tokens, unchanged, with_server,
+  changed, drawn, is_accepted, is_error, is_welcome, no_entries, no_wants, post_large_thread,
+  read_thread, send, sign_in, start_again, tokens, unchanged, with_server,
 }
 
 with scenarios
@@ -383,107 +384,24 @@ test "a site at its quota can delete comments that haven't arrived, up to a quar
   })
 }
 
-// Asks for that thread, or its post's branch, on a new connection, and doesn't read it.
-pub fn ask_and_stall(connection: Str, name: Str, kind: Str = "thread") {
-  sign_in(connection, name)
-  expect write_bytes(connection, "{about(kind, "blog/1")}\n", 0s).bytes().is_empty()
-  wait(1s)
-}
-
 test "a slow reader gets the thread as it was when they asked" {
   with_server(() => {
     post_large_thread()
-    ask_and_stall("slow", each("theme", "bob"), each("thread", "branch"))
+    var slow = stall(each("theme", "bob"), [about(each("thread", "branch"), "blog/1")])
     expect send("ann", delete("ann/7")) == changed
     expect send("bob", reply_to("ann/6", "bob/1")) == changed
-    received = write_bytes("slow", "", 10s).bytes().utf8_lossy()
+    received = slow.read_rest()
     lines = received.lines()
     expect lines.size == 10 and lines[0] == `{"type":"thread","entries":9}`
     expect lines[9].starts_with(`{"type":"comment","id":"ann/7",`)
   })
 }
 
-test "a caller who stops reading threads holds up only themselves, and only for a while" {
-  with_server(() => {
-    post_large_thread()
-    for i in 0..4 { ask_and_stall("stalled-{i}", "bob") }
-
-    expect read_thread("blog/1").size == 10
-    refusal = write_bytes("bob", "{about("thread", "blog/1")}\n", 20s)
-    expect is_error(refusal.bytes().utf8_lossy(), "try_later")
-
-    wait(2m)
-    expect send("bob", about("thread", "blog/1")).lines().size == 10
-  })
-}
-
-test "32 threads are sent at once, and the next waits 10 seconds for a turn" {
-  readers = List.filled_by(8, i => "reader{i} 0 secret-token-of-reader{i}\n").join("")
-  with_server(readers, () => {
-    post_large_thread()
-    for i in 0..31 { ask_and_stall("stalled-{i}", "reader{i / 4}") }
-    expect read_thread("blog/1").size == 10
-
-    ask_and_stall("stalled-31", "reader7")
-    expect write_bytes("theme", "{about("thread", "blog/1")}\n", 9s).bytes().is_empty()
-    expect is_error(write_bytes("theme", "", 2s).bytes().utf8_lossy(), "try_later")
-    expect send("bob", post("bob/1")) == changed
-
-    close("stalled-0")
-    expect read_thread("blog/1").size == 10
-  })
-}
-
-test "branches and threads wait for the same turns, a caller's 4 and everyone's 32" {
-  (stalled, asked) = each(("branch", "thread"), ("thread", "branch"))
-  (count, caller) = each((4, "reader0"), (32, "theme"))
-  readers = List.filled_by(8, i => "reader{i} 0 secret-token-of-reader{i}\n").join("")
-  with_server(readers, () => {
-    post_large_thread()
-    for i in 0..count { ask_and_stall("stalled-{i}", "reader{i / 4}", stalled) }
-    sign_in("late", caller)
-    refusal = write_bytes("late", "{about(asked, "blog/1")}\n", 20s)
-    expect is_error(refusal.bytes().utf8_lossy(), "try_later")
-
-    close("stalled-0")
-    expect send("late", about(asked, "blog/1")).lines().size == 10
-  })
-}
-
-// Reads the thread or branch of blog/1 at 1,000 bytes a second for this long, so that the listener
-// never takes the reader for a silent one, and then reads the rest at once. Returns what arrived.
-fn read_slowly(kind: Str, time: Duration) -> Text {
-  :ok(socket) = Net.connect("127.0.0.1", 8090) else panic("the server isn't listening")
-  expect Net.write(socket, "{hello("secret-token-of-theme")}\n{about(kind, "blog/1")}\n") is :sent
-  var received = List<u8>()
-  for _ in 0..time.seconds() {
-    wait(1s)
-    _ = Net.read_some(socket, edit received, 1_000)
-  }
-
-  while tasks.limit_waits(1s, () => Net.read(socket, edit received, 1 << 20)) is :ok(_) {}
-  received.utf8_lossy()
-}
-
-test "a thread that's read slowly is cut off after 2 minutes, and not before" {
-  kind = each("thread", "branch")
-  with_server(() => {
-    post_large_thread()
-    whole = `{"type":"welcome","name":"theme"}` + "\n{read_thread("blog/1").join("\n")}\n"
-    expect read_slowly(kind, 118s) == whole
-
-    part = read_slowly(kind, 122s)
-    expect whole.starts_with(part) and part.size == 120 * 1_000
-  })
-}
-
 // Work takes no time in a scene, so the post at the end shows how far the server went.
 test "the server stops working through a caller's statuses or threads once they've hung up" {
   with_server(() => {
-    reads = "{about(each("status", "thread", "branch"), "blog/1")}\n".repeat(10)
-    :ok(socket) = Net.connect("127.0.0.1", 8090) else panic("the server isn't listening")
-    expect Net.write(socket, "{hello("secret-token-of-blog")}\n{reads}{post("blog/1")}\n") is :sent
-    Net.close(socket)
+    reads = List.filled(10, about(each("status", "thread", "branch"), "blog/1"))
+    Reader("blog", reads + [post("blog/1")]).hang_up()
     wait(1s)
     expect send("theme", about("status", "blog/1")) == `{"type":"parked","missing":"blog/1"}`
   })
@@ -496,8 +414,6 @@ test "a connection is closed after 5 idle minutes, or 30 seconds into a line" {
     expect write_bytes("theme", "", 4s).is_closed()
   })
 }
-
-fn is_welcome(reply: Str) -> Bool { reply.starts_with(`{"type":"welcome",`) }
 
 test "a site may be signed in on 64 connections, and other callers still get in" {
   with_server(() => {
@@ -540,7 +456,7 @@ type Ending =
   | stall_in_thread
 
 // Ends a connection that's signed in, and waits until the server should have noticed.
-fn end_connection(socket: net.Conn, ending: Ending) {
+fn end_connection(socket: net.ConnId, ending: Ending) {
   last_words: Text = match ending {
     :hang_up | :half_close | :reset | :idle => ""
     :not_json => "HELLO\n"
@@ -571,17 +487,14 @@ test "however a connection ends, just one of a site's racing hellos takes its pl
   ending = each(Ending.all)
   with_server(() => {
     post_large_thread()
-    :ok(socket) = Net.connect("127.0.0.1", 8090) else panic("the server isn't listening")
-    expect Net.write(socket, "{hello("secret-token-of-bob")}\n") is :sent
-    var welcome = List<u8>()
-    expect Net.read(socket, edit welcome, 100) is :ok(_) and is_welcome(welcome.utf8_lossy())
+    reader = Reader("bob")
 
     // This makes it the first to be idle for 5 minutes.
     close("bob")
     wait(4m)
     expect race_to_sign_in("bob", "first", 70) == 63
 
-    end_connection(socket, ending)
+    end_connection(reader.socket, ending)
     expect race_to_sign_in("bob", "second", 3) == 1
   })
 }

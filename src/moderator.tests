@@ -1,9 +1,8 @@
 // These tests moderate the real main, on a simulated network, disk and clock.
 import tasks
-import server/scenarios {
-  count_files_containing, kill, power_loss, set_disk_fault, wait, write_bytes,
-}
+import server/scenarios { count_files_containing, kill, power_loss, set_disk_fault, wait }
 import ./protocol { WithheldComment }
+import ./readers { stall }
 import ./requests {
   about, approve, delete, hide, policies, reply_to, revise, set_policy, unhide, wants, withheld,
 }
@@ -264,14 +263,11 @@ test "a slow moderator gets a page as it was when they asked" {
     }
 
     whole = send("moderator", withheld("held"))
-
-    sign_in("slow", "moderator")
-    expect write_bytes("slow", "{withheld("held")}\n", 0s).bytes().is_empty()
-    wait(1s)
+    var slow = stall("moderator", [withheld("held")])
     expect submit(delete("bob/7"))
     expect submit(revise("bob/6", 1, "Edited"))
     expect rule(set_policy("bob", "open"))
-    expect write_bytes("slow", "", 10s).bytes().utf8_lossy().trim_end() == whole
+    expect slow.read_rest().trim_end() == whole
   })
 }
 

@@ -117,6 +117,7 @@ pub const unchanged = `{"type":"accepted","changed":false,"wants":[]}`
 pub const no_wants = `{"type":"wants","wants":[],"more":false}`
 pub const no_entries = `{"type":"thread","entries":0}`
 
+pub fn is_welcome(reply: Str) -> Bool { reply.starts_with(`{"type":"welcome",`) }
 pub fn is_accepted(reply: Str) -> Bool { reply.starts_with(`{"type":"accepted",`) }
 
 pub fn is_error(reply: Str, code: Str) -> Bool {

@@ -1,9 +1,9 @@
 // These tests run the real main, with the runtime reporting that its memory is full.
 import random
 import runtime
-import server/scenarios { close, wait, write_bytes }
-import ./main { ask_and_stall }
-import ./requests { about, delete, delete_under, hide, post, reply_to, revise, wants }
+import server/scenarios { wait }
+import ./readers { Reader, stall }
+import ./requests { about, delete, delete_under, hide, post, reply_to, revise }
 import ./scenes { is_accepted, is_error, post_large_thread, send, sign_in, with_server }
 
 with scenarios
@@ -74,21 +74,20 @@ test "with memory full, the comments in old data can be deleted with their place
 
 // ## Unread answers
 
-// Returns how many whole lines arrive on a connection that had stopped reading.
-fn count_lines_left(connection: Str) -> Int {
-  write_bytes(connection, "", 10s).bytes().count(byte => byte == '\n')
-}
+fn count_whole_lines(edit reader: Reader) -> Int { reader.read_rest().count("\n") }
 
 test "when memory runs short, the sites' unread threads are cut off, and nobody else's" {
   with_server(() => {
     post_large_thread()
-    kind = each("thread", "branch")
-    for name in ["ann", "bob", "theme", "moderator"] { ask_and_stall("slow-{name}", name, kind) }
+    request = about(each("thread", "branch"), "blog/1")
+    var sites = ["ann", "bob"].map(name => stall(name, [request]))
+    var others = ["theme", "moderator"].map(name => stall(name, [request]))
+    wait(1s)
 
     runtime.simulate_memory_shortage(true)
     wait(1s)
-    for name in ["ann", "bob"] { expect count_lines_left("slow-{name}") < 10 }
-    for name in ["theme", "moderator"] { expect count_lines_left("slow-{name}") == 10 }
+    for edit reader in sites { expect count_whole_lines(edit reader) < 10 }
+    for edit reader in others { expect count_whole_lines(edit reader) == 10 }
   })
 }
 
@@ -96,25 +95,8 @@ test "a site's thread isn't cut off if the memory was just as full before it ask
   with_server(() => {
     post_large_thread()
     runtime.simulate_memory_shortage(true)
-    ask_and_stall("slow", "bob")
-    expect count_lines_left("slow") == 10
-  })
-}
-
-test "a site that leaves a page of wants unread holds up only its own next page" {
-  with_server(() => {
-    for i in 0..400 {
-      expect is_accepted(send("bob", reply_to("ann/{i.zero_pad(256)}", "bob/{i}")))
-    }
-
-    sign_in("slow", "ann")
-    expect write_bytes("slow", "{wants}\n".repeat(3), 0s).bytes().is_empty()
+    var slow = stall("bob")
     wait(1s)
-    expect send("bob", wants).starts_with(`{"type":"wants",`)
-    expect is_accepted(send("ann", post("ann/1")))
-    expect is_error(write_bytes("ann", "{wants}\n", 11s).bytes().utf8_lossy(), "try_later")
-
-    close("slow")
-    expect send("ann", wants).starts_with(`{"type":"wants",`)
+    expect count_whole_lines(edit slow) == 10
   })
 }
