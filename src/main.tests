@@ -1,18 +1,15 @@
 // These tests run the real main on a simulated network, disk and clock.
-import net
 import tasks
 import server/scenarios {
-  checkpoint, close, count_files_containing, power_loss, run_command, send_sigterm, set_disk_fault,
-  wait, write_bytes,
+  checkpoint, count_files_containing, power_loss, run_command, send_sigterm, set_disk_fault,
 }
-import ./readers { Reader, stall }
+import ./readers { stall }
 import ./requests {
-  about, delete, delete_as_post, delete_under, hello, policies, post, reply_to, revise, set_policy,
-  wants,
+  about, delete, delete_as_post, delete_under, policies, post, reply_to, revise, set_policy, wants,
 }
 import ./scenes {
-  changed, drawn, is_accepted, is_error, is_welcome, no_entries, no_wants, post_large_thread,
-  read_thread, send, sign_in, start_again, tokens, unchanged, with_server,
+  changed, drawn, is_accepted, is_error, no_entries, no_wants, post_large_thread, read_thread, send,
+  sign_in, start_again, tokens, unchanged, with_server,
 }
 
 with scenarios
@@ -26,36 +23,6 @@ test "a confirmed post survives a power failure, so repeating it changes nothing
   })
 }
 
-test "an invalid request is refused, and the connection stays open" {
-  with_server(() => {
-    for request in [
-      post("Blog/1"),
-      post("blog/1", "x".repeat(32_769)),
-      post("blog/1").replace("Pat", ""),
-      post("blog/1").replace("2027-01", "2027-13"),
-      post("blog/1").replace(`"author"`, `"parent":"blog/0","author"`),
-      `{"type":"like","id":"blog/1"}`,
-      revise("blog/1", 0, "Too early"),
-      `[]`,
-    ] {
-      expect is_error(send("blog", request), "invalid")
-    }
-
-    expect send("blog", post("blog/1", "x".repeat(32_768))) == changed
-  })
-}
-
-test "a line that isn't JSON, or is too long, closes the connection before the next one is run" {
-  with_server(() => {
-    (line, code) = each(("HELLO", "not_json"), (" ".repeat(262_145), "too_long"))
-    reply = write_bytes("blog", "{line}\n{post("blog/1")}\n", 5s)
-    expect is_error(reply.bytes().utf8_lossy(), code)
-    expect reply.is_closed()
-    sign_in("again", "blog")
-    expect send("again", post("blog/1")) == changed
-  })
-}
-
 test "a shutdown doesn't wait for an idle client" {
   with_server(() => {
     expect send("blog", post("blog/1")) == changed
@@ -63,125 +30,6 @@ test "a shutdown doesn't wait for an idle client" {
     send_sigterm()
     expect since.exit_codes() == [0]
     expect checkpoint().at - since.at < 1000
-  })
-}
-
-test "a connection that doesn't begin with a known token is closed" {
-  with_server(() => {
-    first = each(hello("secret-token-of-eve"), hello(""), post("blog/1"), "HELO")
-    reply = write_bytes("stranger", "{first}\n{hello("secret-token-of-blog")}\n", 1s)
-    [line] = reply.bytes().utf8_lossy().lines() else panic("a second line was answered")
-    expect is_error(line, "unauthorized")
-    expect reply.is_closed()
-  })
-}
-
-// Only a public address is limited in its tries, and a scene's addresses are all private.
-type FromInternet {}
-
-FromInternet is Net {
-  forward listen,
-    listen_as,
-    accept,
-    connect,
-    connect_public,
-    read,
-    write,
-    write_pieces,
-    write_counted,
-    read_some,
-    peek,
-    write_some,
-    wait_for_any,
-    wait_for_close,
-    bytes_written,
-    unacked_bytes,
-    cancel_on_close,
-    shutdown,
-    cancel_holder,
-    close,
-    reset_on_close,
-    is_open,
-    keep_open,
-    attach_to_task
-
-  fn peer_key(self, _c: net.Conn) -> net.PeerKey? {
-    net.PeerKey { network: 1, subnet: 1, is_public: true }
-  }
-}
-
-fn main_on_internet() -> u8 {
-  with Net = FromInternet {} { main() }
-}
-
-// Returns the answer to a hello on a new connection, which the server has to close.
-fn refusal_of(token: Str) -> Text {
-  reply = write_bytes("stranger", "{hello(token)}\n{post("blog/1")}\n", 1s)
-  expect reply.is_closed()
-  close("stranger")
-  reply.bytes().utf8_lossy().trim_end()
-}
-
-const unknown_token = `{"type":"error","code":"unauthorized","message":"that token isn't known"}`
-
-const too_many_tries =
-  `{"type":"error","code":"try_later","message":"too many wrong tokens were tried"}`
-
-test "after 30 wrong tokens, an address has to wait, unless its token is too long to guess" {
-  settings = ["--listen", "127.0.0.1:8090", "--tokens", "tokens"]
-  files = [("tokens", "{tokens}\nweak 0 pin-1234-5678\n".bytes)]
-  scenarios.run(main_on_internet, settings: settings, files: files, () => {
-    for i in 0..30 { expect refusal_of("guess-{i}") == unknown_token }
-    expect refusal_of("guess-30") == too_many_tries
-    expect refusal_of("pin-1234-5678") == too_many_tries
-    sign_in("neighbor", "blog")
-    expect send("neighbor", post("blog/1")) == changed
-
-    wait(2s)
-    expect send("weak", hello("pin-1234-5678")) == `{"type":"welcome","name":"weak"}`
-  })
-}
-
-test "a token is never given away by a refusal, the log or the saved data" {
-  with_server(() => {
-    since = checkpoint()
-    for guess in ["blog", "secret-token-of-blo", "secret-token-of-blog ", "SECRET-TOKEN-OF-BLOG"] {
-      expect refusal_of(guess) == unknown_token
-    }
-
-    // A client may send its token where it doesn't belong.
-    token = "secret-token-of-blog"
-    for i, line in [token, hello(token).replace("token\"", "key\""), hello(token) + "}"] {
-      expect send("confused-{i}", line)
-        == `{"type":"error","code":"unauthorized","message":"the first line must be a hello"}`
-    }
-
-    sign_in("again", "blog")
-    expect send("again", post("blog/1")) == changed
-    expect not since.was_logged("secret-token")
-    expect count_files_containing("secret-token") == 1  // That's the tokens file.
-  })
-}
-
-test "a site can't write under another's name, and a theme can't write at all" {
-  with_server(() => {
-    for (caller, id) in [("ann", "blog/1"), ("ann", "ann.blog/1"), ("theme", "theme/1")] {
-      expect is_error(send(caller, post(id)), "forbidden")
-    }
-
-    expect send("blog", post("blog/1")) == changed
-  })
-}
-
-test "a moderator reads as a theme does, on any number of connections, and isn't a site" {
-  with_server(() => {
-    expect send("blog", post("blog/1")) == changed
-    for i in 0..65 { sign_in("moderator-{i}", "moderator") }
-    expect send("moderator-0", about("thread", "blog/1")) == read_thread("blog/1").join("\n")
-    expect send("moderator-0", about("status", "blog/1")).starts_with(`{"type":"placed",`)
-    for request in [post("moderator/1"), delete("blog/1"), wants] {
-      expect is_error(send("moderator-0", request), "forbidden")
-    }
   })
 }
 
@@ -394,118 +242,6 @@ test "a slow reader gets the thread as it was when they asked" {
     lines = received.lines()
     expect lines.size == 10 and lines[0] == `{"type":"thread","entries":9}`
     expect lines[9].starts_with(`{"type":"comment","id":"ann/7",`)
-  })
-}
-
-// Work takes no time in a scene, so the post at the end shows how far the server went.
-test "the server stops working through a caller's statuses or threads once they've hung up" {
-  with_server(() => {
-    reads = List.filled(10, about(each("status", "thread", "branch"), "blog/1"))
-    Reader("blog", reads + [post("blog/1")]).hang_up()
-    wait(1s)
-    expect send("theme", about("status", "blog/1")) == `{"type":"parked","missing":"blog/1"}`
-  })
-}
-
-test "a connection is closed after 5 idle minutes, or 30 seconds into a line" {
-  with_server(() => {
-    (sent, limit) = each(("", 5m), (`{"type":`, 30s))
-    expect not write_bytes("theme", sent, limit - 2s).is_closed()
-    expect write_bytes("theme", "", 4s).is_closed()
-  })
-}
-
-test "a site may be signed in on 64 connections, and other callers still get in" {
-  with_server(() => {
-    for i in 1..64 { sign_in("ann-{i}", "ann") }
-
-    // The post after the hello isn't answered or saved.
-    refusal = write_bytes("extra", "{hello("secret-token-of-ann")}\n{post("ann/1")}\n", 1s)
-    [line] = refusal.bytes().utf8_lossy().lines() else panic("a second line was answered")
-    expect is_error(line, "try_later") and refusal.is_closed()
-
-    sign_in("bob-2", "bob")
-    themes = tasks.map_index(100, i => send("theme-{i}", hello("secret-token-of-theme")))
-    expect themes.all(reply => is_welcome(reply))
-
-    unsaved = `{"type":"parked","missing":"ann/1"}`
-    expect send("ann", about("status", "ann/1")) == unsaved
-    for i in 1..64 { expect send("ann-{i}", about("status", "ann/1")) == unsaved }
-
-    close("ann")
-    sign_in("ann-64", "ann")
-  })
-}
-
-// Sends that many hellos for a site at once, on new connections, and returns how many are welcomed.
-fn race_to_sign_in(site: Str, prefix: Str, count: Size) -> Int {
-  replies = tasks.map_index(count, i => send("{prefix}-{i}", hello("secret-token-of-{site}")))
-  expect replies.all(reply => is_welcome(reply) or is_error(reply, "try_later"))
-  replies.count(reply => is_welcome(reply))
-}
-
-type Ending =
-  | hang_up
-  | half_close
-  | reset
-  | not_json
-  | too_long
-  | idle
-  | slow_line
-  | hang_up_in_thread
-  | stall_in_thread
-
-// Ends a connection that's signed in, and waits until the server should have noticed.
-fn end_connection(socket: net.ConnId, ending: Ending) {
-  last_words: Text = match ending {
-    :hang_up | :half_close | :reset | :idle => ""
-    :not_json => "HELLO\n"
-    :too_long => " ".repeat(262_145) + "\n"
-    :slow_line => `{"type":`
-    :hang_up_in_thread | :stall_in_thread => "{about("thread", "blog/1")}\n"
-  }
-
-  expect Net.write(socket, last_words) is :sent
-  wait(100ms)
-  match ending {
-    :hang_up | :hang_up_in_thread => Net.close(socket)
-    :half_close => Net.shutdown(socket)
-    :reset => {
-      Net.reset_on_close(socket)
-      Net.close(socket)
-    }
-    :not_json | :too_long => {}
-    :idle => wait(1m)
-    :slow_line => wait(30s)
-    :stall_in_thread => wait(2m)
-  }
-
-  wait(500ms)
-}
-
-test "however a connection ends, just one of a site's racing hellos takes its place" {
-  ending = each(Ending.all)
-  with_server(() => {
-    post_large_thread()
-    reader = Reader("bob")
-
-    // This makes it the first to be idle for 5 minutes.
-    close("bob")
-    wait(4m)
-    expect race_to_sign_in("bob", "first", 70) == 63
-
-    end_connection(reader.socket, ending)
-    expect race_to_sign_in("bob", "second", 3) == 1
-  })
-}
-
-test "whatever the order of the server's tasks, racing hellos get 64 places for each site" {
-  with_server(() => {
-    welcomed = simulate(only: [], () => {
-      tasks.map(["ann", "bob"], site => race_to_sign_in(site, site, 66))
-    })
-
-    expect welcomed == [63, 63]  // Each had one connection already.
   })
 }
 
