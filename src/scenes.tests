@@ -22,17 +22,17 @@ pub const tokens = """
 
 const callers: List<Text> = ["blog", "ann", "bob", "spam", "theme", "moderator"]
 
-pub fn options(quota: Int = 1) -> List<Text> {
+pub fn options(quota: Int) -> List<Text> {
   ["--listen", "127.0.0.1:8090", "--tokens", "tokens", "--site-quota", "{quota}"]
 }
 
 // Starts the server, and signs each of `callers` in on a connection that has their name. `saved` is
 // what its data folder starts with.
-pub fn with_server(more_tokens: Str = "", saved: [(Str, [u8])] = [], scene: fn()) {
+pub fn with_server(more_tokens: Str = "", quota: Int = 1, saved: [(Str, [u8])] = [], scene: fn()) {
   (all_tokens, paths) = ("{tokens}\n{more_tokens}", saved.map(((name, _)) => "data/{name}"))
   var files: List<(Str, [u8])> = [("tokens", all_tokens.bytes)]
   for i, (_, bytes) in saved { files.push((paths[i], bytes)) }
-  settings = options()
+  settings = options(quota)
   scenarios.run(main.main, settings: settings.map(it => it[..]), files: files, () => {
     for name in callers { sign_in(name, name) }
     scene()
@@ -47,10 +47,11 @@ pub fn with_blog(scene: fn()) {
   })
 }
 
-// Starts the server after a crash, and signs the callers in again.
-pub fn start_again() {
-  start([])
-  for name in callers {
+// Starts the server after a crash, or restarts it, and signs the callers in again. It keeps its
+// options unless it's given new ones.
+pub fn start_again(new_options: [Text] = [], names: [Text] = callers) {
+  start(new_options)
+  for name in names {
     close(name)
     sign_in(name, name)
   }
