@@ -131,6 +131,8 @@ pub data WithheldComment {
 
 pub data Refusal { code: Code, message: Text }
 
+pub const busy: Refusal = Refusal { code: :try_later, message: "the server is busy" }
+
 // Why a request was refused, and whether the server then closes the connection.
 pub table Code    | closes: Bool {
   not_json        | true  // The client may be speaking some other protocol.

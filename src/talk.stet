@@ -15,11 +15,12 @@ import ./ids { CommentId }
 import ./pressure
 import ./protocol {
   Accepted, Greeting, Policies, Refusal, Request, Response, Ruled, SitePolicy, ThreadHead,
-  WantsPage, Welcome, WithheldHead, WithheldQuery,
+  WantsPage, Welcome, WithheldHead, WithheldQuery, busy,
 }
 import ./sending { Sending }
 import ./state { database, OverQuota, Ruling, Stale, State }
 import ./thread
+import ./turns
 
 pub const options: listener.Options = listener.Options {
   idle_timeout: 5m,
@@ -30,21 +31,12 @@ pub const options: listener.Options = listener.Options {
 // Without this, one site could hold all of the listener's connections, and shut the theme out.
 const connections_per_site = slots.Limit { name: "connections", max_per_key: 64 }
 
-// Sending a thread holds its outline and a snapshot in memory, so slow readers have to be limited.
-// A branch counts as a thread.
-const max_threads_per_caller = 4
-const max_threads_for_sites = 16
-const max_threads_in_all = 32
-const max_wait_for_turn = 10s
-const time_between_tries_for_turn = 50ms
 const max_time_to_send_thread = 2m
 
 // A caller who doesn't read leaves the server holding these, on each of their connections.
 const max_answers_held_back = 8
 
 pub data Settings { callers: Callers, site_quota: Size, identity: tls.Identity? }
-
-const busy = Refusal { code: :try_later, message: "the server is busy" }
 
 const too_many_connections = Refusal {
   code: :try_later,
@@ -201,10 +193,9 @@ fn list_policies(caller: Caller) -> Response {
   :policies(Policies { policies: rows.map(((site, policy)) => SitePolicy { site, policy }) })
 }
 
-// A page can take some 300 KB until it's read, which is too much for each of a site's connections.
 fn send_wants_in_turn(edit connection: listener.Connection, caller: Caller, after: CommentId?) {
   connection.flush()
-  in_turn("wants for {caller.name}", 1, () => {
+  turns.for_wants(caller, () => {
     line = list_wants(caller, after).line()
     connection.send(line)
     connection.flush()
@@ -251,30 +242,14 @@ fn send_thread_in_turn(edit connection: listener.Connection, caller: Caller, ext
   claim never uses saved_state.Database.change
 
   connection.flush()
+  turns.for_thread(caller, () => send_thread_promptly(edit connection, caller, extent))
+}
+
+// A thread is cut off if it's read too slowly, or if it's a site's and others need the memory.
+fn send_thread_promptly(edit connection: listener.Connection, caller: Caller, extent: Extent) {
   socket = connection.socket
-  in_turn("threads for {caller.name}", max_threads_per_caller, () => {
-    in_shared_turn(caller, () => {
-      pressure.while_memory_lasts(caller, socket, () => {
-        tasks.limit_waits(max_time_to_send_thread, () => send_thread(edit connection, extent))
-      })
-    })
-  })
-}
-
-fn in_turn(line: Str, max_at_once: Int, work: fn() fails Refusal | listener.EndReason) {
-  slots.run_when_free(line, () => max_at_once, max_wait_for_turn, work) else fail busy
-}
-
-fn in_shared_turn(caller: Caller, work: fn() fails Refusal | listener.EndReason) {
-  if caller.role is not :site { return in_turn("threads", max_threads_in_all, work) }
-
-  // A site only takes a turn that's free. If it stood in line, a theme could be behind it.
-  give_up_at = Clock.monotonic() + max_wait_for_turn
-  in_turn("threads of sites", max_threads_for_sites, () => {
-    while slots.run_when_free("threads", () => max_threads_in_all, 0s, work) is none {
-      if Clock.monotonic() >= give_up_at { fail busy }
-      if tasks.sleep(time_between_tries_for_turn) is not :woke { fail busy }
-    }
+  pressure.while_memory_lasts(caller, socket, () => {
+    tasks.limit_waits(max_time_to_send_thread, () => send_thread(edit connection, extent))
   })
 }
 
