@@ -1,6 +1,6 @@
 // These tests race callers against one another, and crash the real main or fail its disk.
 import tasks
-import server/scenarios { power_loss, set_disk_fault }
+import server/scenarios { checkpoint, power_loss, set_disk_fault }
 import ./requests { about, delete, post, reply_to, revise, wants }
 import ./scenes {
   changed, is_accepted, is_error, no_entries, no_wants, read_thread, send, sign_in, start_again,
@@ -86,7 +86,9 @@ test "whatever fails, a repeat isn't confirmed before the activity that it repea
 test "an activity that can't be saved isn't confirmed or shown" {
   with_server(() => {
     set_disk_fault(:full)
+    since = checkpoint()
     expect is_error(send("blog", post("blog/1")), "try_later")
+    expect since.was_logged("can't save an activity: ")
     expect is_error(send("theme", about("thread", "blog/1")), "no_such_post")
 
     set_disk_fault(:ok)

@@ -13,11 +13,16 @@ import server/listener
 import server/rules
 import server/saved_state
 import ./access { Callers }
+import ./changes
 import ./state { database }
 import ./talk
 
 // Nothing else changes the stored data, so no later request can skip the check of its caller.
-claim never uses saved_state.Database.change except [talk.save, talk.rule, keep_room_for_places]
+claim never uses saved_state.Database.change except [
+  changes.save,
+  changes.rule,
+  keep_room_for_places,
+]
 
 type Mebibytes = Int where 1 <= it <= 1 << 30
 

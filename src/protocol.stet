@@ -1,5 +1,6 @@
 // The messages on the wire, each of which is one line of JSON. README.md describes them.
 import json { Json }
+import ./access { Caller, MayModerate }
 import ./comment {
   Author, Body, Comment, Content, KeptPlace, Original, Place, Published, Revision, RevisionNumber,
 }
@@ -152,6 +153,11 @@ pub fn parse<T: Json + Owned>(line: [u8]) -> T {
     code: Code = if e.cause is :not_json { :not_json } else { :invalid }
     fail Refusal { code, message: e.public_message() }
   }
+}
+
+pub fn as_moderator(caller: Caller) -> MayModerate {
+  caller.may_moderate()
+    else fail Refusal { code: :forbidden, message: "only a moderator can ask for that" }
 }
 
 pub fn wants_of(wanted: [(CommentId, Need)]) -> List<Want> {

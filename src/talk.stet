@@ -1,24 +1,22 @@
 // Handles one connection. An activity or a ruling is confirmed only once it's safely on disk, and a
 // read sees only what's on disk.
 import cores
-import error
 import net
 import tasks
 import tls { Tls }
 import server/listener
-import server/rules
 import server/saved_state
 import server/slots
-import ./access { Caller, Callers, MayModerate, SignInError }
-import ./comment { Comment }
+import ./access { Caller, Callers, SignInError }
+import ./changes
 import ./ids { CommentId }
 import ./pressure
 import ./protocol {
-  Accepted, Greeting, Policies, Refusal, Request, Response, Ruled, SitePolicy, ThreadHead,
-  WantsPage, Welcome, WithheldHead, WithheldQuery, busy,
+  Greeting, Policies, Refusal, Request, Response, SitePolicy, ThreadHead, WantsPage, Welcome,
+  WithheldHead, WithheldQuery, busy,
 }
 import ./sending { Sending }
-import ./state { database, OverQuota, Ruling, Stale, State }
+import ./state { database, State }
 import ./thread
 import ./turns
 
@@ -102,18 +100,18 @@ fn answer_next_request(edit connection: listener.Connection, caller: Caller, quo
 
   // Neither the line nor the request is kept while its answer waits to be read.
   response = match read_request(edit connection) {
-    :post(post) => save(caller, post.id, post.news(), quota)
-    :reply(reply) => save(caller, reply.id, reply.news(), quota)
-    :edit(change) => save(caller, change.id, change.news(), quota)
-    :delete(deletion) => save(caller, deletion.id, deletion.news(), quota)
+    :post(post) => changes.save(caller, post.id, post.news(), quota)
+    :reply(reply) => changes.save(caller, reply.id, reply.news(), quota)
+    :edit(change) => changes.save(caller, change.id, change.news(), quota)
+    :delete(deletion) => changes.save(caller, deletion.id, deletion.news(), quota)
     :wants(query) => return send_wants_in_turn(edit connection, caller, query.after)
     :status(about) => find_status(edit connection, caller, about.id)
     :thread(about) => return send_thread_in_turn(edit connection, caller, :thread(about.id))
     :branch(about) => return send_thread_in_turn(edit connection, caller, :branch(about.id))
-    :hide(about) => rule(caller, :hide(about.id))
-    :unhide(about) => rule(caller, :unhide(about.id))
-    :policy(choice) => rule(caller, :policy(choice.site, choice.policy))
-    :approve(approval) => rule(caller, :approve(approval.id, approval.version))
+    :hide(about) => changes.rule(caller, :hide(about.id))
+    :unhide(about) => changes.rule(caller, :unhide(about.id))
+    :policy(choice) => changes.rule(caller, :policy(choice.site, choice.policy))
+    :approve(approval) => changes.rule(caller, :approve(approval.id, approval.version))
     :policies => list_policies(caller)
     :withheld(query) => return send_withheld(edit connection, caller, query)
   }
@@ -125,70 +123,10 @@ fn read_request(edit connection: listener.Connection) -> Request {
   protocol.parse<Request>(connection.read_line(protocol.max_line_size))
 }
 
-fn save(caller: Caller, id: CommentId, news: Comment, quota: Size) -> Response {
-  // **Home sites.** A change is made only for the comment's home site, and accepted only once the
-  // store has confirmed it.
-  claim if not (caller.role is :site and caller.name == id.site) {
-    saved_state.Database.change never called
-  }
-
-  claim if succeeds { saved_state.Database.change returned _ }
-  claim if caller.role is :site and caller.name == id.site { saved_state.Database.change called }
-
-  permission = caller.may_write(id)
-    else fail Refusal { code: :forbidden, message: "only a comment's home site can change it" }
-
-  changed = database.change(rules.no_caller(), (state, tx) => {
-    // A comment can be taken down even when the server has no room for new ones.
-    if news is :deleted(_) and state.comments.has(id) { tx.allow_when_full() }
-    state.receive(permission, news, quota)
-  }) catch e {
-    match e {
-      OverQuota(_) => fail Refusal { code: :over_quota, message: "your site's quota is used up" }
-      error.Error(failure) => {
-        // It may have been saved all the same, but an activity is always safe to repeat.
-        Log.line("can't save an activity: {failure}")
-        fail Refusal { code: :try_later, message: "the activity may not have been saved" }
-      }
-    }
-  }
-
-  :accepted(Accepted { changed, wants: protocol.wants_of(database.state().wanted_near(id)) })
-}
-
-fn as_moderator(caller: Caller) -> MayModerate {
-  caller.may_moderate()
-    else fail Refusal { code: :forbidden, message: "only a moderator can ask for that" }
-}
-
-fn rule(caller: Caller, ruling: Ruling) -> Response {
-  // **Moderators.** A ruling is made only for a moderator, and `ruled` only once the store has
-  // confirmed it.
-  claim if caller.role is not :moderator { saved_state.Database.change never called }
-  claim if succeeds { saved_state.Database.change returned _ }
-  claim if caller.role is :moderator { saved_state.Database.change called }
-
-  permission = as_moderator(caller)
-  changed = database.change(rules.no_caller(), (state, tx) => {
-    if state.is_urgent(ruling) { tx.allow_when_full() }
-    state.rule(permission, ruling)
-  }) catch e {
-    match e {
-      Stale(_) => fail Refusal { code: :stale, message: "that isn't the comment's current version" }
-      error.Error(failure) => {
-        Log.line("can't save a ruling: {failure}")
-        fail Refusal { code: :try_later, message: "the ruling may not have been saved" }
-      }
-    }
-  }
-
-  :ruled(Ruled { changed })
-}
-
 fn list_policies(caller: Caller) -> Response {
   claim succeeds == (caller.role is :moderator)
 
-  _ = as_moderator(caller)
+  _ = protocol.as_moderator(caller)
   rows = database.state().restricted_sites()
   :policies(Policies { policies: rows.map(((site, policy)) => SitePolicy { site, policy }) })
 }
@@ -267,7 +205,7 @@ fn send_thread(edit connection: listener.Connection, extent: Extent) {
 fn send_withheld(edit connection: listener.Connection, caller: Caller, query: WithheldQuery) {
   claim if caller.role is not :moderator { saved_state.Database.state never called }
 
-  _ = as_moderator(caller)
+  _ = protocol.as_moderator(caller)
   connection.flush()
   state = database.state()
   limit = protocol.withheld_per_page
