@@ -14,6 +14,7 @@ import server/rules
 import server/saved_state
 import ./access { Callers }
 import ./changes
+import ./sending
 import ./state { database }
 import ./talk
 
@@ -66,7 +67,7 @@ fn run_listener(address: net.Address, settings: talk.Settings) {
     talk.options,
     port => Console.line("listening on {address.line_with_port(port)}"),
     connection => talk.handle_connection(edit connection, settings),
-    talk.send_goodbye,
+    sending.send_goodbye,
   )
   if not has_listened { tasks.quit(1) }
 }
