@@ -22,8 +22,7 @@ pub fn save(caller: Caller, id: CommentId, news: Comment, quota: Size) -> Respon
     else fail Refusal { code: :forbidden, message: "only a comment's home site can change it" }
 
   changed = database.change(rules.no_caller(), (state, tx) => {
-    // A comment can be taken down even when the server has no room for new ones.
-    if news is :deleted(_) and state.comments.has(id) { tx.allow_when_full() }
+    if state.activity_may_use_reserve(id, news) { tx.allow_when_full() }
     state.receive(permission, news, quota)
   }) catch e {
     match e {
@@ -44,7 +43,7 @@ pub fn rule(caller: Caller, ruling: Ruling) -> Response {
 
   permission = protocol.as_moderator(caller)
   changed = database.change(rules.no_caller(), (state, tx) => {
-    if state.is_urgent(ruling) { tx.allow_when_full() }
+    if state.ruling_may_use_reserve(ruling) { tx.allow_when_full() }
     state.rule(permission, ruling)
   }) catch e {
     match e {

@@ -10,7 +10,6 @@ import tasks
 import tls
 import server/config
 import server/listener
-import server/rules
 import server/saved_state
 import ./access { Callers }
 import ./changes
@@ -18,12 +17,10 @@ import ./sending
 import ./state { database }
 import ./talk
 
-// Nothing else changes the stored data, so no later request can skip the check of its caller.
-claim never uses saved_state.Database.change except [
-  changes.save,
-  changes.rule,
-  keep_room_for_places,
-]
+// Only these change the stored data, so no later request can skip the check of its caller. The
+// first two make that check. The third has no caller, since it runs at startup, and it claims to
+// leave every comment, want and ruling alone.
+claim never uses saved_state.Database.change except [changes.save, changes.rule, state.save_filler]
 
 type Mebibytes = Int where 1 <= it <= 1 << 30
 
@@ -41,22 +38,6 @@ fn load_identity(options: Options) -> tls.Identity? {
     (some(cert), some(key)) => config.load_identity(cert.path(), key.path())
     (none, none) => none
     else => fail config.exit_error(2, "--cert and --key must be given together")
-  }
-}
-
-// Earlier builds kept no room for places. If it doesn't all fit, the next start tries again.
-fn keep_room_for_places() {
-  var missing = database.state().count_unplaced() - database.state().room_for_places()
-  while missing > 0 {
-    count = min(missing, 50)  // A small change takes little memory to make.
-    database.change(rules.no_caller(), (state, tx) => {
-      tx.allow_when_full()
-      state.add_room_for_places(count)
-    }) catch e {
-      return Log.line("can't keep room for the places of all the older comments: {e}")
-    }
-
-    missing -= count
   }
 }
 
@@ -85,7 +66,7 @@ fn main() {
   data: Path = options.data?.path() else "data"
   with saved_state.Store = database.open_in(data) {
     database.upkeep().run(() => {
-      keep_room_for_places()
+      state.add_missing_filler()
       run_listener(options.listen, settings)
     })
   }

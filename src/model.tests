@@ -232,7 +232,7 @@ fn real_lines(state: State, outline: List<thread.Entry>?) -> List<Text>? {
 }
 
 fn expect_to_agree(state: State, model: Model) {
-  expect state.room_for_places()
+  expect state.places_with_filler()
     == names.count(name => model.sent.any(sent => sent.id() == name) and model.spot(name) is none)
   for name in names {
     expect real_lines(state, thread.outline(state, id_of(name))) == model.thread(name)

@@ -57,25 +57,6 @@ pub fn State.rule(edit self, _permission: MayModerate, ruling: Ruling) -> Bool {
   true
 }
 
-// Whether a ruling may use the little room that's kept back once memory is full. The others could
-// use it up, and then a flood couldn't be stopped.
-pub fn State.is_urgent(self, ruling: Ruling) -> Bool {
-  match ruling {
-    :hide(id) => @comments.has(id)
-    :unhide(_) | :policy(_, _) => true
-    :approve(_, _) => false
-  }
-}
-
-// Sites' deletions can use that room up too, but the store still allows a change that adds no data.
-// So a site has a row from its first comment on, and blocking it only has to overwrite that.
-fn State.make_room_for_policy(edit self, site: Site) {
-  claim every other: Site { @policy_of(other) == (old self).policy_of(other) }
-  claim identical(self, State { ..old self, policies: @policies })
-
-  if not @policies.has(site) { @policies.put(site, :open) }
-}
-
 fn State.stands(self, ruling: Ruling) -> Bool {
   match ruling {
     :hide(id) => @hidden.has(id)

@@ -1,6 +1,7 @@
 // The stored data, and the rules that every change to it has to follow.
-part moderation, spare_room
+part full_memory, moderation
 
+import server/rules
 import server/saved_state
 import server/store
 import ./access { MayModerate, MayWrite }
@@ -44,7 +45,7 @@ pub type State {
   // These are approved as they now appear, since `receive` removes one whose appearance changes.
   pub readonly approved: store.Table<CommentId, ()> = store.Table(),
 
-  // These keep room for places. Their keys count up from 0.
+  // full_memory.stet says what these are for. Their keys count up from 0.
   large_filler: Filler = store.Table(),
   small_filler: Filler = store.Table(),
 }
@@ -196,9 +197,8 @@ pub fn State.receive(edit self, permission: MayWrite, news: Comment, quota: Size
   growth = charge_for(id, merged) - (known.map(comment => charge_for(id, comment)) else 0)
   if growth > 0 and @used_by(id.site) + growth > limit_for(news, quota) { fail OverQuota {} }
 
-  if known is none { @make_room_for_policy(id.site) }
+  @prepare_for_full_memory(id.site, known, merged)
   if @approved.has(id) and known?.appearance() != merged.appearance() { @approved.remove(id) }
-  @add_room_for_places(Int(is_unplaced(merged)) - Int(is_unplaced(known)))
   @comments.put(id, merged)
   @update_wanted(id)
   if merged.parent() is some(parent) { @update_wanted(parent) }

@@ -1,5 +1,5 @@
 #!/usr/bin/env python3
-"""Fills the built server's memory, and the room that's kept back too. A stored comment can still be
+"""Fills the built server's memory, and the store's reserve too. A stored comment can still be
 deleted with its place, and that place counts.
 """
 import random
@@ -31,7 +31,7 @@ with server(SITES, "64M"):
     # One deletion may fit by luck.
     deliver("ann.example", [deletion(id, longest_id()) for id in others])
 
-# The room that's kept for places is really there, in any order and after a crash.
+# The filler for places really frees the memory, in any order and after a crash.
 random.seed(1)
 ids = [f"ann.example/{noise(random.choice([16, 88, 256]))}" for _ in range(10_000)]
 with server(SITES, "64M"):

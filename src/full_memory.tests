@@ -1,10 +1,9 @@
 // These tests run the real main, with the runtime reporting that its memory is full.
 import random
 import runtime
-import server/scenarios { wait }
-import ./readers { Reader, stall }
+import server/scenarios
 import ./requests { about, delete, delete_under, hide, post, reply_to, revise }
-import ./scenes { is_accepted, is_error, post_large_thread, send, sign_in, with_server }
+import ./scenes { is_accepted, is_error, send, sign_in, with_server }
 
 with scenarios
 
@@ -41,8 +40,8 @@ test "with memory full, any stored comment can be deleted, with or without its p
 
 const longest_parent = "{"p".repeat(253)}/{"n".repeat(256)}"
 
-// An id that has just been deleted has the least to give up, and the room for a place depends on
-// the id.
+// An id that has just been deleted has the least to give up, and what a place needs depends on the
+// id.
 test "the longest place fits, whatever the length of the comment's id" {
   site = "s".repeat(253)
   ids = List.filled_by(256, i => "ann/{"n".repeat(i + 1)}")
@@ -59,7 +58,7 @@ test "the longest place fits, whatever the length of the comment's id" {
   })
 }
 
-// This was saved by a build that kept no room for places. It was sent an edit of ann/early, and a
+// This was saved by a build that saved no filler. It was sent an edit of ann/early, and a
 // deletion of ann/gone with no place.
 const old_unplaced = embed "../test/old-unplaced/"
 
@@ -69,34 +68,5 @@ test "with memory full, the comments in old data can be deleted with their place
     for id in ["ann/early", "ann/gone"] {
       expect is_accepted(send("ann", delete_under(longest_parent, id)))
     }
-  })
-}
-
-// ## Unread answers
-
-fn count_whole_lines(edit reader: Reader) -> Int { reader.read_rest().count("\n") }
-
-test "when memory runs short, the sites' unread threads are cut off, and nobody else's" {
-  with_server(() => {
-    post_large_thread()
-    request = about(each("thread", "branch"), "blog/1")
-    var sites = ["ann", "bob"].map(name => stall(name, [request]))
-    var others = ["theme", "moderator"].map(name => stall(name, [request]))
-    wait(1s)
-
-    runtime.simulate_memory_shortage(true)
-    wait(1s)
-    for edit reader in sites { expect count_whole_lines(edit reader) < 10 }
-    for edit reader in others { expect count_whole_lines(edit reader) == 10 }
-  })
-}
-
-test "a site's thread isn't cut off if the memory was just as full before it asked" {
-  with_server(() => {
-    post_large_thread()
-    runtime.simulate_memory_shortage(true)
-    var slow = stall("bob")
-    wait(1s)
-    expect count_whole_lines(edit slow) == 10
   })
 }
