@@ -5,7 +5,7 @@ import ./ancestry { Steps, ancestor, is_in_loop, is_under }
 import ./history { Activity, has_same_activities, has_same_comments, is_built_from }
 import ./ids { CommentId, Site }
 import ./order { above, comes_before, is_in_order }
-import ./placeholders { is_shown, is_within }
+import ./placeholders { gives_line, is_within }
 import ./state { State }
 import ./thread { Entry, Standing, is_standing, is_thread }
 
@@ -178,10 +178,10 @@ proof fn same_thread(a: State, b: State, post: CommentId, lines: [Entry]) {
   }
 
   prove every entry: Entry {
-    lines.has(entry) == (is_under(b, post, entry.id, entry.depth) and is_shown(b, entry))
+    lines.has(entry) == (is_under(b, post, entry.id, entry.depth) and gives_line(b, entry))
   } by {
     same_depth(a, b, post, entry.id, entry.depth)
-    same_shown(a, b, entry)
+    gives_line_in_both(a, b, entry)
   }
 }
 
@@ -204,9 +204,9 @@ proof fn same_loop(a: State, b: State, id: CommentId) {
   }
 }
 
-proof fn same_shown(a: State, b: State, top: Entry) {
+proof fn gives_line_in_both(a: State, b: State, top: Entry) {
   require has_same_comments(a, b) and removes_the_same(a, b)
-  claim if is_shown(a, top) { is_shown(b, top) }
+  claim if gives_line(a, top) { gives_line(b, top) }
 
   prove every entry: Entry { is_within(a, entry, top) == is_within(b, entry, top) } by {
     same_within(a, b, entry, top)

@@ -4,7 +4,7 @@ import ./ancestry { is_under }
 import ./ids { CommentId }
 import ./layout { is_nested }
 import ./order { above, comes_before, is_in_order }
-import ./placeholders { is_shown, is_within, within_is_under }
+import ./placeholders { gives_line, is_within, within_is_under }
 import ./state { State }
 import ./thread { Entry, is_branch, is_thread }
 
@@ -55,18 +55,18 @@ spec fn counted_from(top: Entry, line: Entry) -> Entry {
 
 proof fn is_in_branch(state: State, lines: [Entry], top: Entry, entry: Entry) {
   require top.depth >= 0 and excerpt(state, lines, top).has(entry)
-  require every line in lines { is_shown(state, line) }
-  claim is_under(state, top.id, entry.id, entry.depth) and is_shown(state, entry)
+  require every line in lines { gives_line(state, line) }
+  claim is_under(state, top.id, entry.id, entry.depth) and gives_line(state, entry)
 
   prove every line in lines {
     if is_within(state, line, top) and counted_from(top, line) == entry {
-      is_under(state, top.id, entry.id, entry.depth) and is_shown(state, entry)
+      is_under(state, top.id, entry.id, entry.depth) and gives_line(state, entry)
     }
   } by {
     within_is_under(state, line, top)
     prove every visible: Entry {
       if is_within(state, visible, line) and not state.is_removed(visible.id) {
-        is_shown(state, entry)
+        gives_line(state, entry)
       }
     } by {
       within_is_under(state, visible, line)
@@ -92,7 +92,7 @@ proof fn is_in_thread(
   depths_add_up(state, post, top, entry.id, entry.depth)
   prove every visible: Entry {
     if is_within(state, visible, entry) and not state.is_removed(visible.id) {
-      is_shown(state, line)
+      gives_line(state, line)
     }
   } by {
     within_is_under(state, visible, entry)

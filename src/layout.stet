@@ -4,7 +4,7 @@
 import ./ancestry { is_in_loop, is_under }
 import ./ids { CommentId }
 import ./order { above, comes_before, is_in_order }
-import ./placeholders { is_shown }
+import ./placeholders { gives_line }
 import ./state { State }
 import ./thread { Entry, is_thread }
 
@@ -79,7 +79,7 @@ proof fn finds_parent(state: State, top: CommentId, entries: [Entry], j: Int) {
 
   answer = entries[j]
   parent = above(state, answer) else return
-  placeholders.shows_parent(state, answer, parent)
+  placeholders.parent_gives_line(state, answer, parent)
   order.is_one_way(state, parent, answer)
   i = entries.find(parent) else return
   prove every k in i + 1..j { entries[k].depth > parent.depth } by {

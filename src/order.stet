@@ -1,4 +1,4 @@
-// Defines the order of a thread's lines, without walking the tree as the code does, and proves the
+// Defines the order of a thread's lines, without walking them as the code does, and proves the
 // facts about it that the outline's proof needs. Nothing here runs.
 import ./state { State }
 import ./thread { Entry }
@@ -10,8 +10,8 @@ pub spec fn above(state: State, entry: Entry) -> Entry? {
   Entry { id: parent, depth: entry.depth - 1 }
 }
 
-// A comment comes before its answers. Otherwise, follow both comments up to where their branches
-// part, and the one whose branch is older comes first.
+// A comment comes before its answers. Otherwise, follow both comments up until they reach two
+// answers to the same parent. The one that led to the older of those comes first.
 pub spec fn comes_before(state: State, a: Entry, b: Entry) -> Bool {
   decreases max(a.depth, 0) + max(b.depth, 0)
 

@@ -1,4 +1,4 @@
-// Defines which comments a thread shows, and proves that every placeholder has a line beneath it.
+// Defines which comments give a line, and proves that every placeholder has a line beneath it.
 // Nothing here runs.
 import ./ancestry { is_under }
 import ./ids { CommentId }
@@ -13,8 +13,8 @@ pub spec fn is_within(state: State, entry: Entry, top: Entry) -> Bool {
   entry == top or (above(state, entry) is some(parent) and is_within(state, parent, top))
 }
 
-// A comment is shown if it isn't removed, or if one that's somewhere below it isn't.
-pub spec fn is_shown(state: State, entry: Entry) -> Bool {
+// A comment gives a line if it's visible, or if one that's somewhere below it is.
+pub spec fn gives_line(state: State, entry: Entry) -> Bool {
   any visible: Entry {
     is_within(state, visible, entry) and not state.is_removed(visible.id)
   }
@@ -37,9 +37,9 @@ pub proof fn within_is_under(state: State, entry: Entry, top: Entry) {
   if above(state, entry) is some(parent) { within_is_under(state, parent, top) }
 }
 
-pub proof fn shows_parent(state: State, answer: Entry, parent: Entry) {
+pub proof fn parent_gives_line(state: State, answer: Entry, parent: Entry) {
   require above(state, answer) == parent
-  claim if is_shown(state, answer) { is_shown(state, parent) }
+  claim if gives_line(state, answer) { gives_line(state, parent) }
 
   prove every e: Entry {
     if is_within(state, e, answer) { is_within(state, e, parent) }
@@ -48,13 +48,13 @@ pub proof fn shows_parent(state: State, answer: Entry, parent: Entry) {
   }
 }
 
-pub proof fn shows_ancestor(state: State, entry: Entry, top: Entry) {
-  claim if is_within(state, entry, top) and is_shown(state, entry) { is_shown(state, top) }
+pub proof fn ancestor_gives_line(state: State, entry: Entry, top: Entry) {
+  claim if is_within(state, entry, top) and gives_line(state, entry) { gives_line(state, top) }
   decreases max(entry.depth, 0)
 
   if above(state, entry) is some(parent) {
-    shows_parent(state, entry, parent)
-    shows_ancestor(state, parent, top)
+    parent_gives_line(state, entry, parent)
+    ancestor_gives_line(state, parent, top)
   }
 }
 
@@ -67,7 +67,7 @@ proof fn is_within_parent(state: State, entry: Entry, answer: Entry, parent: Ent
 }
 
 // The direct answer to `top` that an entry is within.
-spec fn branch_of(state: State, entry: Entry, top: Entry) -> Entry {
+spec fn answer_toward(state: State, entry: Entry, top: Entry) -> Entry {
   claim if is_within(state, entry, top) and entry != top {
     above(state, result) == top and is_within(state, entry, result)
   }
@@ -75,7 +75,7 @@ spec fn branch_of(state: State, entry: Entry, top: Entry) -> Entry {
   decreases max(entry.depth, 0)
 
   if above(state, entry) is some(parent) and parent != top {
-    branch_of(state, parent, top)
+    answer_toward(state, parent, top)
   } else {
     entry
   }
@@ -96,14 +96,14 @@ proof fn is_answered(state: State, top: CommentId, lines: [Entry], at: Int) {
   require is_thread(state, top, lines) and 0 <= at < lines.size and state.is_removed(lines[at].id)
   claim at + 1 < lines.size and lines[at + 1].depth > lines[at].depth
 
-  // An answer is shown, and the next line is no later than that answer, so it's deeper.
+  // An answer gives a line, and the next line is no later than that answer, so it's deeper.
   entry = lines[at]
   prove every visible: Entry {
     if is_within(state, visible, entry) and not state.is_removed(visible.id) {
       at + 1 < lines.size and lines[at + 1].depth > entry.depth
     }
   } by {
-    answer = branch_of(state, visible, entry)
+    answer = answer_toward(state, visible, entry)
     order.is_one_way(state, entry, answer)
     if at + 1 < lines.size { order.is_deeper_between(state, entry, lines[at + 1], answer) }
   }

@@ -86,7 +86,7 @@ pub type Response =
   | parked(Parked)
   | looped
   | thread(ThreadHead)
-  | comment(ShownComment)
+  | comment(VisibleComment)
   | placeholder(Placeholder)
   | ruled(Ruled)
   | policies(Policies)
@@ -104,7 +104,7 @@ pub data Placed { post: CommentId, depth: Int }
 pub data Parked { missing: CommentId }
 pub data ThreadHead { entries: Int }  // That many lines follow.
 
-pub data ShownComment {
+pub data VisibleComment {
   id: CommentId,
   parent: CommentId?,
   depth: Int,
@@ -204,20 +204,20 @@ pub fn Response.for_entry(state: State, id: CommentId, depth: Int) -> Response {
 
   comment = state.comments.get(id) else panic("a thread has only stored comments")
   Place { published, parent } = comment.place() else panic("a comment in a thread has a place")
-  shown = if state.reason_to_withhold(id) is none { comment.content() } else { none }
+  visible_content = if state.reason_to_withhold(id) is none { comment.content() } else { none }
   Content { author, body, revision } =
-    shown else return :placeholder(Placeholder { id, parent, depth, published })
+    visible_content else return :placeholder(Placeholder { id, parent, depth, published })
 
-  :comment(ShownComment { id, parent, depth, published, author, body, revision })
+  :comment(VisibleComment { id, parent, depth, published, author, body, revision })
 }
 
 pub fn Response.for_withheld(state: State, id: CommentId) -> Response {
   // **Lists.** A moderator reads just what a thread would show, and the version is of just that.
   claim result is :withheld_comment(line)
-    and state.appearance_of(id) is some(shown)
-    and (line.id, line.version) == (id, version_of(id, shown))
-    and Place { published: line.published, parent: line.parent } == shown.place
-    and Content { author: line.author, body: line.body, revision: line.revision } == shown.content
+    and state.appearance_of(id) is some(current)
+    and (line.id, line.version) == (id, version_of(id, current))
+    and Place { published: line.published, parent: line.parent } == current.place
+    and Content { author: line.author, body: line.body, revision: line.revision } == current.content
 
   appearance = state.comments.get(id)?.appearance() else panic("a withheld comment has its text")
   Place { published, parent } = appearance.place

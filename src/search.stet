@@ -5,7 +5,7 @@ part search_lemmas
 import ./ancestry { Steps, ancestor, is_in_loop, is_under }
 import ./ids { CommentId }
 import ./order { above }
-import ./placeholders { is_shown, is_within }
+import ./placeholders { gives_line, is_within }
 import ./state { State }
 import ./thread { Entry }
 
@@ -21,36 +21,41 @@ pub spec fn is_barren(state: State, top: CommentId, id: CommentId) -> Bool {
   }
 }
 
-// Returns whether an entry below the top is visible or is a placeholder. A search adds all of the
-// placeholders that it comes upon to `known`, or a chain of them would be searched once for each.
-pub fn gives_line(state: State, top: CommentId, entry: Entry, edit known: Set<Entry>) -> Bool {
+// Works out `gives_line` for an entry below the top. It keeps all of the placeholders that it comes
+// upon, or a chain of them would be searched once for each.
+pub fn check_gives_line(
+  state: State,
+  top: CommentId,
+  entry: Entry,
+  edit known_placeholders: Set<Entry>,
+) -> Bool {
   proved require entry.depth > 0 and is_under(state, top, entry.id, entry.depth)
-  proved require are_shown(state, known)
-  claim are_shown(state, known)
-  claim if succeeds and result { is_shown(state, entry) and entry.id != top }
+  proved require all_give_lines(state, known_placeholders)
+  claim all_give_lines(state, known_placeholders)
+  claim if succeeds and result { gives_line(state, entry) and entry.id != top }
   claim if succeeds and not result { is_barren(state, top, entry.id) }
   claim if fails { is_in_loop(state, top) }
 
   proof ancestry.comes_back(state, top, entry.depth)
   if entry.id == top { fail InLoop {} }
-  if not state.is_removed(entry.id) or known.has(entry) { return true }
+  if not state.is_removed(entry.id) or known_placeholders.has(entry) { return true }
 
-  var shown = find_visible_below(state, top, entry) else return false
-  while shown.depth > entry.depth {
-    invariant is_within(state, shown, entry) and is_shown(state, shown)
+  var current = find_visible_below(state, top, entry) else return false
+  while current.depth > entry.depth {
+    invariant is_within(state, current, entry) and gives_line(state, current)
 
-    parent = parent_entry(state, shown)
-    proof placeholders.shows_parent(state, shown, parent)
-    known.add(parent)
-    shown = parent
+    parent = parent_entry(state, current)
+    proof placeholders.parent_gives_line(state, current, parent)
+    known_placeholders.add(parent)
+    current = parent
   }
 
   true
 }
 
-pub spec fn are_shown(state: State, entries: Set<Entry>) -> Bool {
+pub spec fn all_give_lines(state: State, entries: Set<Entry>) -> Bool {
   every entry: Entry {
-    if entries.has(entry) { is_shown(state, entry) }
+    if entries.has(entry) { gives_line(state, entry) }
   }
 }
 

@@ -68,9 +68,9 @@ pub proof fn has_barren_answer(state: State, top: CommentId, id: CommentId, answ
   }
 }
 
-pub proof fn barren_is_not_shown(state: State, top: CommentId, entry: Entry) {
+pub proof fn barren_gives_no_line(state: State, top: CommentId, entry: Entry) {
   require entry.depth >= 0
-  claim if is_barren(state, top, entry.id) { not is_shown(state, entry) }
+  claim if is_barren(state, top, entry.id) { not gives_line(state, entry) }
 
   prove every visible: Entry {
     if is_barren(state, top, entry.id) and is_within(state, visible, entry) {

@@ -1,14 +1,21 @@
 // Works out a post's thread, or any comment's branch. No tree is stored, so a reply whose parent is
 // missing is parked just by being out of reach of any post, and joins its thread as soon as the gap
 // is filled.
+//
+// The code and the proofs use these words:
+// - A comment is *removed* if it's deleted or withheld, and otherwise it's *visible*.
+// - A removed comment that has a visible one somewhere below it is a *placeholder*.
+// - A comment *gives a line* if it's visible or a placeholder.
+// - A *branch* is the lines for one comment, its *top*, and all that's below it. A *thread* is a
+//   post's branch.
 part walk_lemmas
 
 import ./ancestry { Steps, ancestor, has_no_top, is_in_loop, is_under, leads_to }
 import ./ids { CommentId }
 import ./layout { has_no_repeats, has_oldest_answers_first, is_nested }
 import ./order { above, comes_before, is_in_order }
-import ./placeholders { has_no_bare_placeholder, is_shown, is_within }
-import ./search { InLoop, are_shown, is_barren }
+import ./placeholders { gives_line, has_no_bare_placeholder, is_within }
+import ./search { InLoop, all_give_lines, is_barren }
 import ./state { State }
 
 // One line of a thread or a branch. The comment at its top has depth 0.
@@ -45,9 +52,8 @@ pub fn outline(state: State, post: CommentId) -> List<Entry>? {
   if state.is_post(post) { branch(state, post) } else { none }
 }
 
-// Lists a comment and all that's below it, with each comment followed by its answers. A removed
-// comment, which is one that's deleted or withheld, is listed only if it has a visible answer
-// somewhere below it. Returns none if the comment's place isn't known.
+// Lists a comment and all that's below it, with each comment followed by its answers. Only
+// those that give a line are listed. Returns none if the comment's place isn't known.
 pub fn branch(state: State, top: CommentId) -> List<Entry>? {
   claim (result is not none) == (state.place_of(top) is not none)
 
@@ -90,7 +96,7 @@ pub fn branch(state: State, top: CommentId) -> List<Entry>? {
 // A thread has each comment under its top that isn't removed, or has one below it that isn't.
 pub spec fn is_thread(state: State, top: CommentId, entries: [Entry]) -> Bool {
   is_in_order(state, entries) and every entry: Entry {
-    entries.has(entry) == (is_under(state, top, entry.id, entry.depth) and is_shown(state, entry))
+    entries.has(entry) == (is_under(state, top, entry.id, entry.depth) and gives_line(state, entry))
   }
 }
 
@@ -105,7 +111,7 @@ fn walk(state: State, top: CommentId) -> List<Entry>? {
 
   // A thread may be too deep to recurse over.
   var entries = List<Entry>(), to_visit: List<Entry> = [Entry { id: top, depth: 0 }]
-  var known = Set<Entry>()
+  var known_placeholders = Set<Entry>()
   while to_visit.pop() is some(entry) {
     invariant every e in to_visit { belongs(state, top, e) }
     invariant every e in entries { belongs(state, top, e) }
@@ -123,7 +129,10 @@ fn walk(state: State, top: CommentId) -> List<Entry>? {
     spec waiting = to_visit
     spec done = entries
     spec visited = entry
-    answers = shown_answers(state, top, entry, edit known) catch InLoop(_) { return none }
+    answers = answers_that_give_lines(state, top, entry, edit known_placeholders) catch InLoop(_) {
+      return none
+    }
+
     for at, id in reverse answers {
       invariant to_visit.size == waiting.size + answers.size - at
       invariant every i in waiting.size..to_visit.size {
@@ -148,17 +157,18 @@ fn walk(state: State, top: CommentId) -> List<Entry>? {
 
 // Returns the direct answers to an entry that give a line, oldest first. It keeps none of the
 // others, of which there may be too many to fit in memory.
-fn shown_answers(
+fn answers_that_give_lines(
   state: State,
   top: CommentId,
   entry: Entry,
-  edit known: Set<Entry>,
+  edit known_placeholders: Set<Entry>,
 ) -> List<CommentId> {
-  proved require is_under(state, top, entry.id, entry.depth) and are_shown(state, known)
-  claim are_shown(state, known)
+  proved require is_under(state, top, entry.id, entry.depth)
+    and all_give_lines(state, known_placeholders)
+  claim all_give_lines(state, known_placeholders)
   claim if fails { is_in_loop(state, top) }
   claim if succeeds {
-    every id in result { is_shown_answer(state, top, entry, id) }
+    every id in result { is_answer_that_gives_line(state, top, entry, id) }
   }
 
   claim if succeeds {
@@ -175,9 +185,9 @@ fn shown_answers(
 
   var dated = List<(Moment, CommentId)>()
   for row in state.comments.all_with_key(it => it.parent, entry.id) {
-    invariant are_shown(state, known)
+    invariant all_give_lines(state, known_placeholders)
     invariant every pair in dated {
-      is_shown_answer(state, top, entry, pair.1)
+      is_answer_that_gives_line(state, top, entry, pair.1)
         and state.place_of(pair.1)?.published == pair.0
         and not _rest.rows_left().has(pair.1)
     }
@@ -193,7 +203,7 @@ fn shown_answers(
     }
 
     answer = Entry { id: row.key(), depth: entry.depth + 1 }
-    if search.gives_line(state, top, answer, edit known) {
+    if search.check_gives_line(state, top, answer, edit known_placeholders) {
       dated.push((state.published(answer.id), answer.id))
     }
   }

@@ -1,17 +1,22 @@
 // The lemmas that `walk`'s proof uses. Nothing here runs.
 part of thread
 
-// The top is listed until it's known whether anything below it is shown.
+// The top is listed until it's known whether anything below it gives a line.
 spec fn belongs(state: State, top: CommentId, entry: Entry) -> Bool {
   is_under(state, top, entry.id, entry.depth)
-    and (entry.depth == 0 or (is_shown(state, entry) and entry.id != top))
+    and (entry.depth == 0 or (gives_line(state, entry) and entry.id != top))
 }
 
-spec fn is_shown_answer(state: State, top: CommentId, entry: Entry, id: CommentId) -> Bool {
+spec fn is_answer_that_gives_line(
+  state: State,
+  top: CommentId,
+  entry: Entry,
+  id: CommentId,
+) -> Bool {
   state.parent_of(id) == entry.id
     and id != top
     and entry.depth < Int.max_value()
-    and is_shown(state, Entry { id, depth: entry.depth + 1 })
+    and gives_line(state, Entry { id, depth: entry.depth + 1 })
 }
 
 // Each direct answer to the entry that isn't barren has been reached, and is one level deeper.
@@ -48,54 +53,54 @@ proof fn keeps_answers(
 proof fn has_all_descendants(
   state: State,
   top: CommentId,
-  tree: [Entry],
+  listed: [Entry],
   id: CommentId,
   depth: Int,
 ) {
-  require any e in tree { e.id == top and e.depth == 0 }
-  require every entry in tree { has_answers_of(state, top, entry, tree, []) }
+  require any e in listed { e.id == top and e.depth == 0 }
+  require every entry in listed { has_answers_of(state, top, entry, listed, []) }
   claim if is_under(state, top, id, depth) and not is_barren(state, top, id) {
-    any e in tree { e.id == id and e.depth == depth }
+    any e in listed { e.id == id and e.depth == depth }
   }
 
   if depth > 0 and state.parent_of(id) is some(parent) {
-    has_all_descendants(state, top, tree, parent, depth - 1)
+    has_all_descendants(state, top, listed, parent, depth - 1)
     if is_barren(state, top, parent) { search.has_barren_answer(state, top, parent, id) }
   }
 }
 
 // What a walk has listed when nothing is left to visit.
-proof fn has_all_lines(state: State, top: CommentId, tree: [Entry]) {
-  require tree.has(Entry { id: top, depth: 0 }) and is_in_order(state, tree)
-  require every e in tree {
-    belongs(state, top, e) and has_answers_of(state, top, e, tree, [])
+proof fn has_all_lines(state: State, top: CommentId, listed: [Entry]) {
+  require listed.has(Entry { id: top, depth: 0 }) and is_in_order(state, listed)
+  require every e in listed {
+    belongs(state, top, e) and has_answers_of(state, top, e, listed, [])
   }
 
   claim not is_in_loop(state, top)
-  claim if tree.size == 1 and state.is_removed(top) {
+  claim if listed.size == 1 and state.is_removed(top) {
     is_thread(state, top, [])
   } else {
-    is_thread(state, top, tree)
+    is_thread(state, top, listed)
   }
 
   // The top isn't barren, so it would be listed again if it were below itself.
   prove every steps: Steps { steps.count < 1 or ancestor(state, top, steps.count) != top } by {
     ancestry.is_under_ancestor(state, top, top, steps.count)
-    has_all_descendants(state, top, tree, top, steps.count)
+    has_all_descendants(state, top, listed, top, steps.count)
   }
 
   prove every e: Entry {
-    if is_under(state, top, e.id, e.depth) and is_shown(state, e) { tree.has(e) }
+    if is_under(state, top, e.id, e.depth) and gives_line(state, e) { listed.has(e) }
   } by {
-    has_all_descendants(state, top, tree, e.id, e.depth)
-    search.barren_is_not_shown(state, top, e)
+    has_all_descendants(state, top, listed, e.id, e.depth)
+    search.barren_gives_no_line(state, top, e)
   }
 
   first = Entry { id: top, depth: 0 }
-  if tree.size > 1 {
-    second = if tree[0] == first { tree[1] } else { tree[0] }
+  if listed.size > 1 {
+    second = if listed[0] == first { listed[1] } else { listed[0] }
     placeholders.within_is_under(state, second, first)
-    placeholders.shows_ancestor(state, second, first)
+    placeholders.ancestor_gives_line(state, second, first)
   } else if state.is_removed(top) {
     prove every visible: Entry {
       if is_within(state, visible, first) { state.is_removed(visible.id) }
