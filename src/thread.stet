@@ -26,28 +26,9 @@ pub fn outline(state: State, post: CommentId) -> List<Entry>? {
   claim (result is not none) == state.is_post(post)
   claim if state.is_post(post) { result == branch(state, post) }
 
-  // **Threads.** Everything that's listed is under the post, at its true depth.
-  claim if result is some(entries) {
-    every entry in entries { is_under(state, post, entry.id, entry.depth) }
-  }
-
-  // Everything that's under the post is listed, unless it's removed.
-  claim if result is some(entries) {
-    every entry: Entry {
-      if is_under(state, post, entry.id, entry.depth) and not state.is_removed(entry.id) {
-        entries.has(entry)
-      }
-    }
-  }
-
-  // **Placeholders and order.** It has just the lines that `is_thread` calls for, in that order.
-  claim if result is some(entries) { is_thread(state, post, entries) }
-  claim if result is some(entries) { has_no_bare_placeholder(state, entries) }
-
-  // **Layout.** No comment is listed twice, ahead of its parent, beneath a comment that it doesn't
-  // answer, or ahead of an older answer to the same one.
-  claim if result is some(entries) { has_no_repeats(entries) and is_nested(state, post, entries) }
-  claim if result is some(entries) { has_oldest_answers_first(state, entries) }
+  // **Threads.** A post is never in a loop, so all that's claimed of a branch holds of a thread,
+  // with no exception.
+  claim if state.is_post(post) { not is_in_loop(state, post) }
 
   if state.is_post(post) { branch(state, post) } else { none }
 }
@@ -57,11 +38,19 @@ pub fn outline(state: State, post: CommentId) -> List<Entry>? {
 pub fn branch(state: State, top: CommentId) -> List<Entry>? {
   claim (result is not none) == (state.place_of(top) is not none)
 
-  // **Branches.** It has the lines of a thread with this comment at its top, laid out as one is.
+  // **Branches.** It has just the lines that `is_branch` calls for, in that order.
   claim if result is some(entries) { is_branch(state, top, entries) }
   claim if result is some(entries) { has_no_bare_placeholder(state, entries) }
+
+  // **Layout.** No comment is listed twice, ahead of its parent, beneath a comment that it doesn't
+  // answer, or ahead of an older answer to the same one.
   claim if result is some(entries) { has_no_repeats(entries) and is_nested(state, top, entries) }
   claim if result is some(entries) { has_oldest_answers_first(state, entries) }
+
+  // Everything that's listed is under the top, at its true depth.
+  claim if result is some(entries) {
+    every entry in entries { is_under(state, top, entry.id, entry.depth) }
+  }
 
   // Everything that's under the top is listed, unless it's removed or the top is in a loop.
   claim if result is some(entries) and not is_in_loop(state, top) {
@@ -93,7 +82,7 @@ pub fn branch(state: State, top: CommentId) -> List<Entry>? {
   lines
 }
 
-// A thread has each comment under its top that isn't removed, or has one below it that isn't.
+// A thread has each comment under its top that gives a line, in order.
 pub spec fn is_thread(state: State, top: CommentId, entries: [Entry]) -> Bool {
   is_in_order(state, entries) and every entry: Entry {
     entries.has(entry) == (is_under(state, top, entry.id, entry.depth) and gives_line(state, entry))
