@@ -153,3 +153,11 @@ test "whatever the order of the server's tasks, racing hellos get 64 places for 
     expect welcomed == [63, 63]  // Each had one connection already.
   })
 }
+
+// This race is short, so many more of its orders are tried.
+test "whatever the order of the server's tasks, just one racing hello gets a site's last place" {
+  with_server(() => {
+    for i in 2..64 { sign_in("ann-{i}", "ann") }
+    expect simulate(only: [], () => race_to_sign_in("ann", "late", 3)) == 1
+  })
+}
