@@ -99,7 +99,6 @@ proof fn has_all_lines(state: State, top: CommentId, listed: [Entry]) {
   first = Entry { id: top, depth: 0 }
   if listed.size > 1 {
     second = if listed[0] == first { listed[1] } else { listed[0] }
-    placeholders.within_is_under(state, second, first)
     placeholders.ancestor_gives_line(state, second, first)
   } else if state.is_removed(top) {
     prove every visible: Entry {
